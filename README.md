@@ -1,0 +1,3 @@
+# spool
+
+A transmission spool for an ocean buoy. SPEC.md says what it's for.

@@ -1,0 +1,61 @@
+// A reading, as a line of text and as a record.
+import leb128
+import ./records
+
+// Readings are numbered from 1 in the order that they're added, so ids and times rise together.
+pub type Id = Int where 1 <= it
+
+// In any unit that the buoy likes, such as seconds since 1970.
+pub type Time = Int where 0 <= it
+
+pub data Reading { id: Id, time: Time, is_extreme: Bool = false, payload: List<u8> = [] }
+
+// Reads "TIME PAYLOAD", or for an extreme, "TIME! PAYLOAD".
+pub fn parse(line: [u8], id: Id) -> Reading? {
+  (stamp, rest) = line.cut(' ')
+  digits = stamp.strip_suffix("!") else stamp
+  time = try Time.of(try digits.parse_digits(10))
+  Reading { id, time, is_extreme: stamp.ends_with("!"), payload: copy (rest else []) }
+}
+
+// The id, and then the line that the reading was parsed from.
+pub fn Reading.line(self) -> List<u8> {
+  flag = if @is_extreme { "!" } else { "" }
+  space = if @payload.is_empty() { "" } else { " " }
+  concat(["{@id} {@time}{flag}{space}", @payload, "\n"])
+}
+
+fn Reading.id_and_flag(self) -> u64 {
+  u64(@id) * 2 + if @is_extreme { 1 } else { 0 }
+}
+
+// The bytes that the reading takes, in a segment and in a batch alike.
+pub fn Reading.stored_size(self) -> Size {
+  header_size = records.varint_size(@id_and_flag()) + records.varint_size(u64(@time))
+  records.framed_size(header_size + @payload.size)
+}
+
+pub fn Reading.encode(self) -> List<u8> {
+  var body = List<u8>()
+  leb128.put(edit body, @id_and_flag())
+  leb128.put(edit body, u64(@time))
+  body.extend(@payload)
+  records.frame(body)
+}
+
+fn decode_body(body: [u8]) -> Reading? {
+  var at = 0
+  id_and_flag = try leb128.read(body, edit at)
+  id = try Id.of(id_and_flag / 2)
+  time = try Time.of(try leb128.read(body, edit at))
+  Reading { id, time, is_extreme: id_and_flag % 2 == 1, payload: copy body[at..] }
+}
+
+// Decodes a segment or a batch. If it fails, `found` has the readings before the bad record.
+pub fn decode_into(bytes: [u8], edit found: List<Reading>) {
+  records.read_each(bytes, body => {
+    reading = decode_body(body) else return false
+    found.push(reading)
+    true
+  })
+}

@@ -1,0 +1,55 @@
+// The framing that the spool's files and its batches share. A record is the size of its body as a
+// varint, the body, and a CRC-32C of both. Each has its own checksum, so a transmission that's cut
+// short still delivers every record before the cut.
+import crc
+import cursor
+import leb128
+
+const checksum_size = 4
+
+// The record that starts at this offset is cut short or damaged.
+pub data BadRecord { offset: Int }
+
+pub fn varint_size(n: u64) -> Size {
+  var size = 1, rest = n
+  while rest >= 128 {
+    rest /= 128
+    size += 1
+  }
+
+  size
+}
+
+// The size of a whole record whose body has this size.
+pub fn framed_size(body_size: Size) -> Size {
+  varint_size(u64(body_size)) + body_size + checksum_size
+}
+
+pub fn frame(body: [u8]) -> List<u8> {
+  var record = List<u8>()
+  record.reserve(framed_size(body.size))
+  cursor.put_length_prefixed(edit record, body)
+  record.put_le32(crc.crc32c(0, record))
+  record
+}
+
+// Returns the body of the record at `at`, and moves `at` past the record.
+pub fn read_body(bytes: [u8], edit at: Int) -> [u8]? {
+  start = at
+  size = try Size.of(try leb128.read(bytes, edit at))
+  body = try bytes.slice(at, at + size)
+  end = at + size
+  if bytes.le32(end) != crc.crc32c(0, bytes[start..end]) { return none }
+  at = end + checksum_size
+  body
+}
+
+// Passes each record's body to `accept`, which returns false if the body makes no sense.
+pub fn read_each(bytes: [u8], accept: fn([u8]) -> Bool) {
+  var at = 0
+  while at < bytes.size {
+    offset = at
+    body = read_body(bytes, edit at) else fail BadRecord { offset }
+    if not accept(body) { fail BadRecord { offset } }
+  }
+}
