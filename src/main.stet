@@ -3,10 +3,12 @@ import cli
 import io
 import system
 import ./readings { Reading }
+import ./spans { Spans }
 
 // Spools a buoy's readings, and sends a backlog outline first.
 type Command =
-  | decode(batch: cli.File?)  // on shore, print the readings in a batch
+  | decode(batch: cli.File?)   // on shore, print the readings in a batch
+  | receipt(batch: cli.File?)  // on shore, print the ranges that acknowledge a batch
 
 Command is cli.Cli
 
@@ -17,6 +19,10 @@ fn read_input(file: cli.File?) -> List<u8> { io.reader_or_stdin(file?.path()).re
 
 fn print_readings(list: [Reading]) {
   io.with_stdout(add => for reading in list { add(reading.line()) })
+}
+
+fn print_receipt(received: [Reading]) {
+  io.write_stdout("{Spans.of_readings(received).ranges_text()}\n")
 }
 
 // A contact can end at any byte, so the readings before a bad record are shown all the same.
@@ -33,6 +39,7 @@ fn receive(batch: [u8], show: fn([Reading]) fails io.Error) {
 fn run(command: Command) {
   match command {
     :decode(batch) => receive(read_input(batch), print_readings)
+    :receipt(batch) => receive(read_input(batch), print_receipt)
   }
 }
 

@@ -23,3 +23,13 @@ test "decode prints a batch, or as much of it as arrived" with scenarios {
       == CommandResult { exit_code: 3, stderr: "spool: x: no such file or folder\n" }
   })
 }
+
+test "a receipt has the ranges of just the readings that arrived whole" with scenarios {
+  ids: List<readings.Id> = [9, 2, 4, 3, 7]
+  batch = ids.flat_map(id => Reading { id, time: id }.encode())
+  with_tool(() => {
+    expect run_command("receipt", batch) == CommandResult { stdout: "2-4,7,9\n" }
+    cut = run_command("receipt", batch[..batch.size - 1])
+    expect cut.exit_code == 1 and cut.stdout == "2-4,9\n"
+  })
+}

@@ -1,0 +1,110 @@
+// Runs of consecutive readings, which is how acknowledgments and losses are logged.
+import leb128
+import ./readings { Id, Reading, Time }
+import ./records
+
+// The times at its ends outlive the readings, since they are the edges of the gaps beside it.
+pub data Span { first: Id, last: Id, first_time: Time, last_time: Time } where first <= last
+
+pub fn Span.of(reading: Reading) -> Span {
+  Span { first: reading.id, last: reading.id, first_time: reading.time, last_time: reading.time }
+}
+
+// As in "7" or "7-12".
+pub fn Span.range_text(self) -> Text {
+  if @first == @last { "{@first}" } else { "{@first}-{@last}" }
+}
+
+pub spec fn covers(list: [Span], id: Int) -> Bool {
+  any span in list { span.first <= id <= span.last }
+}
+
+// A set of ids, as the fewest spans that cover it, in order.
+pub type Spans { pub readonly list: List<Span> = [] }
+  claim every i in 0..@list.size, j in i + 1..@list.size { @list[i].last + 1 < @list[j].first }
+
+// The spans may overlap, and be in any order.
+pub fn Spans.of(scattered: [Span]) -> Spans {
+  claim every id: Int { covers(result.list, id) == covers(scattered, id) }
+
+  in_order = scattered.sorted_by(span => span.first)
+  var merged = Spans {}
+  for at, span in in_order {
+    invariant every id: Int { covers(merged.list, id) == covers(in_order[..at], id) }
+    invariant every done in merged.list, next in in_order[at..] { done.first <= next.first }
+
+    merged.push(span)
+  }
+
+  merged
+}
+
+fn Spans.push(edit self, span: Span) {
+  proved require every done in @list { done.first <= span.first }
+  claim every done in @list { done.first <= span.first }
+  claim every id: Int {
+    covers(@list, id) == (covers(old @list, id) or span.first <= id <= span.last)
+  }
+
+  if @list.last() is some(latest) and span.first - 1 <= latest.last {
+    if span.last > latest.last {
+      @list[@list.size - 1] = Span { ..latest, last: span.last, last_time: span.last_time }
+    }
+  } else {
+    @list.push(span)
+  }
+}
+
+pub fn Spans.of_readings(list: [Reading]) -> Spans {
+  claim every id: Int {
+    covers(result.list, id) == list.any(reading => reading.id == id)
+  }
+
+  Spans.of(list.map(reading => Span.of(reading)))
+}
+
+pub fn Spans.has(self, id: Id) -> Bool {
+  claim result == covers(@list, id)
+
+  at = @list.partition_point(span => span.last < id)
+  at < @list.size and @list[at].first <= id
+}
+
+// The number of ids.
+pub fn Spans.count(self) -> Int { @list.sum(span => span.last - span.first + 1) }
+
+// As in "1-5,9,12-20".
+pub fn Spans.ranges_text(self) -> Text { @list.map(span => span.range_text()).join(",") }
+
+pub fn Spans.encode(self) -> List<u8> {
+  @list.flat_map(span => {
+    var body = List<u8>()
+    for n in [span.first, span.last, span.first_time, span.last_time] {
+      leb128.put(edit body, u64(n))
+    }
+
+    records.frame(body)
+  })
+}
+
+fn decode_body(body: [u8]) -> Span? {
+  var at = 0
+  first = try Id.of(try leb128.read(body, edit at))
+  last = try Id.of(try leb128.read(body, edit at))
+  first_time = try Time.of(try leb128.read(body, edit at))
+  last_time = try Time.of(try leb128.read(body, edit at))
+  if at < body.size or last < first { return none }
+  Span { first, last, first_time, last_time }
+}
+
+// Decodes a log, which is any number of encodings, one after another.
+pub fn decode(log: [u8]) -> Spans {
+  var found = List<Span>()
+  records.read_each(log, body => {
+    span = decode_body(body) else return false
+    found.push(span)
+    true
+  })
+
+  Spans.of(found)
+}
