@@ -1,0 +1,42 @@
+// SPEC.md's rules, worked out slowly from the whole history, and with none of the program's logic.
+import ./readings { Reading }
+
+pub type Fate = held | acknowledged | lost
+pub data Entry { reading: Reading, fate: Fate = :held }
+
+fn size_of(reading: Reading) -> Int { reading.encode().size }
+
+// The waiting reading with the widest gap around it, then the earliest gap, then nearest its
+// middle.
+fn next_ordinary(waiting: [Reading], seen: [Int], start: Int) -> Reading? {
+  waiting.min_by(reading => {
+    before = seen.filter(time => time < reading.time).max() else start
+    after = seen.filter(time => time > reading.time).min() else panic("the newest goes first")
+    (before - after, before, (2 * reading.time - before - after).abs(), reading.time)
+  })
+}
+
+pub fn batch(history: [Entry], allowance: Int) -> List<Reading> {
+  var seen: List<Int> =
+    history.filter(entry => entry.fate is :acknowledged).map(entry => Int(entry.reading.time))
+  var waiting = history.filter(entry => entry.fate is :held).map(entry => entry.reading)
+  waiting.retain(reading => size_of(reading) <= allowance)
+
+  var chosen = List<Reading>()
+  while waiting.max_by(reading => reading.time) is some(newest) {
+    next = if seen.all(time => time < newest.time) {
+      newest
+    } else {
+      waiting.first_where(reading => reading.is_extreme)
+        else next_ordinary(waiting, seen, history[0].reading.time)
+        else panic("a reading is waiting")
+    }
+
+    if chosen.sum(size_of) + size_of(next) > allowance { break }
+    chosen.push(next)
+    seen.push(next.time)
+    waiting.retain(reading => reading.id != next.id)
+  }
+
+  chosen
+}
