@@ -1,0 +1,59 @@
+// The manifest says which files make up the spool, and how much of each has been committed.
+// Replacing it is the one step that makes a change take effect.
+import bytes { Bytes }
+import ./readings { Time }
+import ./records
+
+pub type ByteLimit = Size where 1 <= it
+
+pub table FileKind | extension: Str {
+  segment          | "seg"
+}
+
+// The committed start of a file. Bytes past `size` are left from a change that never took effect.
+pub data Extent { kind: FileKind, number: Size, size: Size = 0 }
+
+// The times of the first and the latest reading that were ever added, and the latest one's id.
+pub data Added { first_time: Time, last_time: Time, last_id: readings.Id }
+
+pub data Manifest {
+  capacity: ByteLimit,
+  segment_size: ByteLimit,
+  added: Added? = none,
+
+  // New records go at the end of the last segment.
+  segments: List<Extent> = [],
+
+  // A number that has been committed is never used again.
+  next_file_number: Size = 1,
+}
+
+Manifest is Bytes { is_saved = true }
+
+pub fn Extent.file_name(self) -> Text { "{@number.zero_pad(8)}.{@kind.extension}" }
+
+// Whether the spool could have given a file this name.
+pub fn is_data_file(name: Str) -> Bool {
+  (number, extension) = name.cut('.')
+  number.size >= 8
+    and number.parse_digits(10) is not none
+    and FileKind.all.any(kind => kind.extension == extension)
+}
+
+pub fn Manifest.files(self) -> List<Extent> { @segments }
+
+pub fn Manifest.new_file(edit self, kind: FileKind) -> Extent {
+  @next_file_number += 1
+  Extent { kind, number: @next_file_number - 1 }
+}
+
+pub fn Manifest.last_id(self) -> Int { @added?.last_id else 0 }
+
+pub fn Manifest.encode(self) -> List<u8> { records.frame(bytes.encode(self)) }
+
+pub fn decode(saved: [u8]) -> Manifest? {
+  var at = 0
+  body = try records.read_body(saved, edit at)
+  if at < saved.size { return none }
+  bytes.try_decode<Manifest>(body)
+}

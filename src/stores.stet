@@ -1,0 +1,73 @@
+// The spool's folder. A change syncs its bytes past the committed ends of files, then replaces the
+// manifest, and only then removes files. So a crash leaves the old spool or the new one.
+import io
+import system
+import ./manifests { Extent, Manifest }
+
+const manifest_name = "manifest"
+
+pub type FolderError = not_a_spool | not_empty
+pub data Damaged { file_name: Text }
+
+// Holds the folder's lock until it's dropped.
+pub type Store { folder: Path, lock: io.Lock, pub readonly manifest: Manifest }
+
+pub type Access = to_read | to_write
+
+pub fn create(folder: Path, manifest: Manifest) {
+  io.make_folders(folder)
+  _lock = io.lock("{folder}/")
+
+  // An earlier try that was killed may have left a hidden file.
+  if io.list_names(folder).any(name => not name.starts_with(".")) { fail FolderError.not_empty }
+  io.save("{folder}/{manifest_name}", manifest.encode())
+}
+
+pub fn open(folder: Path, access: Access) -> Store {
+  if not io.exists("{folder}/{manifest_name}") { fail FolderError.not_a_spool }
+  lock = io.lock("{folder}/", shared: access is :to_read)
+
+  // The last writer may have been killed before its manifest was durable. If a batch were made from
+  // that, a power cut could give its ids to other readings, which the shore would then acknowledge.
+  io.sync(folder)
+
+  saved = io.read("{folder}/{manifest_name}")
+  manifest = manifests.decode(saved) else fail Damaged { file_name: manifest_name }
+  store = Store { folder, lock, manifest }
+  if access is :to_write { store.remove_unlisted_files() }
+  store
+}
+
+pub fn Store.read(self, extent: Extent) -> List<u8> {
+  if extent.size == 0 { return [] }
+  file_name = extent.file_name()
+  io.open("{@folder}/{file_name}").read_exact(0, extent.size) else fail Damaged { file_name }
+}
+
+// Returns the longer extent, which counts only once a manifest that lists it is committed.
+pub fn Store.append(self, extent: Extent, bytes: [u8]) -> Extent {
+  if bytes.is_empty() { return extent }
+  file_name = extent.file_name()
+  var file = io.open_appender("{@folder}/{file_name}")
+  if file.size < extent.size { fail Damaged { file_name } }
+  file.cut_to(extent.size)
+  file.add(bytes)
+  file.sync()
+  Extent { ..extent, size: extent.size + bytes.size }
+}
+
+pub fn Store.commit(edit self, take next: Manifest) {
+  io.save("{@folder}/{manifest_name}", next.encode())
+  @manifest = next
+}
+
+// Frees the files that a commit has retired, and those of a change that was never committed.
+pub fn Store.remove_unlisted_files(self) {
+  listed = Set.of(@manifest.files().map(extent => extent.file_name()))
+  for name in io.list_names(@folder) {
+    if manifests.is_data_file(name) and not listed.has(name) {
+      // If a power cut brings the file back, the next writer removes it again.
+      io.remove("{@folder}/{name}", durable: false)
+    }
+  }
+}
