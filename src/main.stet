@@ -2,15 +2,31 @@
 import cli
 import io
 import system
+import ./intake
+import ./manifests { ByteLimit, Manifest }
 import ./readings { Reading }
 import ./spans { Spans }
+import ./spools
+import ./stores
 
 // Spools a buoy's readings, and sends a backlog outline first.
 type Command =
-  | decode(batch: cli.File?)   // on shore, print the readings in a batch
-  | receipt(batch: cli.File?)  // on shore, print the ranges that acknowledge a batch
+  | init(folder: cli.File, Limits)          // make an empty spool
+  | add(folder: cli.File, file: cli.File?)  // add lines of "TIME PAYLOAD" or "TIME! PAYLOAD"
+  | list(folder: cli.File)                  // print the readings that are held
+  | decode(batch: cli.File?)                // on shore, print the readings in a batch
+  | receipt(batch: cli.File?)               // on shore, print the ranges that acknowledge a batch
+
+data Limits {
+  capacity: ByteLimit,               // the most that the readings may take
+  segment_size: ByteLimit = 65_536,  // the size at which a new file is begun
+}
 
 Command is cli.Cli
+
+Limits is cli.Cli {
+  capacity as "--capacity BYTES", segment_size as "--segment-size BYTES"
+}
 
 // The input can't be accepted.
 data Refusal { message: Text }
@@ -19,6 +35,10 @@ fn read_input(file: cli.File?) -> List<u8> { io.reader_or_stdin(file?.path()).re
 
 fn print_readings(list: [Reading]) {
   io.with_stdout(add => for reading in list { add(reading.line()) })
+}
+
+fn print_ranges(label: Str, ids: Spans) {
+  if not ids.list.is_empty() { io.write_stdout("{label} {ids.ranges_text()}\n") }
 }
 
 fn print_receipt(received: [Reading]) {
@@ -38,6 +58,10 @@ fn receive(batch: [u8], show: fn([Reading]) fails io.Error) {
 
 fn run(command: Command) {
   match command {
+    :init(folder, Limits { capacity, segment_size }) =>
+      stores.create(folder.path(), Manifest { capacity, segment_size })
+    :add(folder, file) => print_ranges("added", spools.add(folder.path(), read_input(file)))
+    :list(folder) => print_readings(spools.read(folder.path()).held())
     :decode(batch) => receive(read_input(batch), print_readings)
     :receipt(batch) => receive(read_input(batch), print_receipt)
   }
@@ -52,6 +76,10 @@ fn main() -> u8 {
   run(command) catch failure {
     return match failure {
       Refusal(refusal) => report(1, refusal.message)
+      intake.BadLine(bad) => report(1, "line {bad.line_number}: {bad.problem.message}")
+      stores.FolderError(:not_a_spool) => report(1, "there's no spool in that folder")
+      stores.FolderError(:not_empty) => report(1, "that folder isn't empty")
+      stores.Damaged(damaged) => report(3, "the spool's file {damaged.file_name} is damaged")
       io.Error(e) => report(3, e.unquoted())
     }
   }

@@ -1,11 +1,29 @@
 // These tests run the real main on a simulated machine.
-import server/scenarios { CommandResult, run_command }
+import server/scenarios { CommandResult, read_file_bytes, run_command, write_file }
 
 fn with_tool(scene: fn()) { scenarios.run(main, autostart: false, scene) }
 
 fn refused(message: Str) -> CommandResult {
   CommandResult { exit_code: 1, stderr: "spool: {message}\n" }
 }
+
+// Runs a command that has to succeed, and returns what it prints.
+fn output_of(arguments: Str, input: [u8] = []) -> Text {
+  outcome = run_command(arguments, input)
+  expect outcome == CommandResult { stdout: outcome.stdout }
+  outcome.stdout
+}
+
+// A spool in the folder s, whose segments hold four of its nine readings of 10 bytes.
+fn with_nine_readings(capacity: Int = 1000, scene: fn()) {
+  with_tool(() => {
+    expect output_of("init s --capacity {capacity} --segment-size 40") == ""
+    expect output_of("add s", List.filled_by(9, i => "{i + 1}0 abc\n").join("")) == "added 1-9\n"
+    scene()
+  })
+}
+
+fn size_of_file(name: Str) -> Size? { read_file_bytes("s/{name}")?.size }
 
 test "decode prints a batch, or as much of it as arrived" with scenarios {
   batch = Reading { id: 9, time: 90, payload: "calm".bytes }.encode()
@@ -31,5 +49,46 @@ test "a receipt has the ranges of just the readings that arrived whole" with sce
     expect run_command("receipt", batch) == CommandResult { stdout: "2-4,7,9\n" }
     cut = run_command("receipt", batch[..batch.size - 1])
     expect cut.exit_code == 1 and cut.stdout == "2-4,9\n"
+  })
+}
+
+test "readings are numbered, kept and listed" with scenarios {
+  with_tool(() => {
+    expect output_of("init s --capacity 1000") == "" and output_of("list s") == ""
+    expect output_of("add s", "0 calm\n\n5! gale\n") == "added 1-2\n"
+    write_file("more", "7")
+    expect output_of("add s more") == "added 3\n" and output_of("add s") == ""
+    expect output_of("list s") == "1 0 calm\n2 5! gale\n3 7\n"
+  })
+}
+
+test "a segment is filled before the next is begun" with scenarios {
+  with_nine_readings(() => {
+    expect output_of("add s", "100 abc\n110 {"x".repeat(50)}\n120 abc\n") == "added 10-12\n"
+    expect List.filled_by(5, i => size_of_file("0000000{i + 1}.seg") else 0) == [40, 40, 20, 57, 10]
+  })
+}
+
+test "one bad line refuses the whole input" with scenarios {
+  with_nine_readings(() => {
+    before = output_of("list s")
+    not_later = "its time isn't later than the reading before it"
+    expect run_command("add s", "90 again\n") == refused("line 1: {not_later}")
+    expect run_command("add s", "100 a\n99 b\n") == refused("line 2: {not_later}")
+    expect run_command("add s", "100 a\nnoon b\n")
+      == refused("line 2: expected TIME or TIME!, and then a space and the payload")
+    expect output_of("list s") == before
+  })
+}
+
+test "the wrong folder and a damaged file are reported" with scenarios {
+  with_nine_readings(() => {
+    expect run_command("list elsewhere") == refused("there's no spool in that folder")
+    expect run_command("init s --capacity 5") == refused("that folder isn't empty")
+    expect run_command("init t --capacity 0").exit_code == 2
+
+    write_file("s/00000002.seg", "x".repeat(40))
+    expect run_command("list s")
+      == CommandResult { exit_code: 3, stderr: "spool: the spool's file 00000002.seg is damaged\n" }
   })
 }

@@ -1,7 +1,7 @@
 // The manifest says which files make up the spool, and how much of each has been committed.
 // Replacing it is the one step that makes a change take effect.
 import bytes { Bytes }
-import ./readings { Time }
+import ./readings { Id, Reading, Time }
 import ./records
 
 pub type ByteLimit = Size where 1 <= it
@@ -14,7 +14,7 @@ pub table FileKind | extension: Str {
 pub data Extent { kind: FileKind, number: Size, size: Size = 0 }
 
 // The times of the first and the latest reading that were ever added, and the latest one's id.
-pub data Added { first_time: Time, last_time: Time, last_id: readings.Id }
+pub data Added { first_time: Time, last_time: Time, last_id: Id }
 
 pub data Manifest {
   capacity: ByteLimit,
@@ -48,6 +48,11 @@ pub fn Manifest.new_file(edit self, kind: FileKind) -> Extent {
 }
 
 pub fn Manifest.last_id(self) -> Int { @added?.last_id else 0 }
+
+pub fn Manifest.note_added(edit self, reading: Reading) {
+  first_time = @added?.first_time else reading.time
+  @added = Added { first_time, last_time: reading.time, last_id: reading.id }
+}
 
 pub fn Manifest.encode(self) -> List<u8> { records.frame(bytes.encode(self)) }
 

@@ -1,0 +1,28 @@
+// Checks and numbers the lines that are to be added to a spool.
+import ./manifests { Manifest }
+import ./readings { Reading }
+
+pub table Problem | message: Str {
+  malformed       | "expected TIME or TIME!, and then a space and the payload"
+  not_later       | "its time isn't later than the reading before it"
+}
+
+pub data BadLine { line_number: Int, problem: Problem }
+
+pub fn parse(input: [u8], manifest: Manifest) -> List<Reading> {
+  var parsed = List<Reading>(), line_number = 0, last_time = manifest.added?.last_time
+  for line in input.split('\n') {
+    line_number += 1
+    if line.is_empty() { continue }
+    id = manifest.last_id() + parsed.size + 1
+    reading = readings.parse(line, id) else fail BadLine { line_number, problem: :malformed }
+    if last_time is some(time) and reading.time <= time {
+      fail BadLine { line_number, problem: :not_later }
+    }
+
+    last_time = reading.time
+    parsed.push(reading)
+  }
+
+  parsed
+}

@@ -1,0 +1,54 @@
+// The spool's operations. Each holds the folder's lock from its start to its end.
+import ./backlogs { Backlog, Segment }
+import ./intake
+import ./manifests { Extent, Manifest }
+import ./readings { Reading }
+import ./records
+import ./spans { Spans }
+import ./stores { Damaged, Store }
+
+fn load_segment(store: Store, extent: Extent) -> Segment {
+  var found = List<Reading>()
+  readings.decode_into(store.read(extent), edit found) catch records.BadRecord(_) {
+    fail Damaged { file_name: extent.file_name() }
+  }
+
+  Segment { extent, readings: found }
+}
+
+fn load(store: Store) -> Backlog {
+  Backlog { segments: store.manifest.segments.map(extent => load_segment(store, extent)) }
+}
+
+// Writes the readings to the last segment, and to new ones as each fills up, and lists them in
+// `next`. A reading that's larger than a segment gets one to itself.
+fn append_readings(store: Store, edit next: Manifest, list: [Reading]) {
+  if list.is_empty() { return }
+  var head = next.segments.pop() else next.new_file(:segment), pending = List<u8>()
+  for reading in list {
+    record = reading.encode()
+    used = head.size + pending.size
+    if used > 0 and used + record.size > next.segment_size {
+      next.segments.push(store.append(head, pending))
+      head = next.new_file(:segment)
+      pending.clear()
+    }
+
+    pending.extend(record)
+  }
+
+  next.segments.push(store.append(head, pending))
+}
+
+// Adds every line of the input, or none, and returns the ids that they were given.
+pub fn add(folder: Path, input: [u8]) -> Spans {
+  var store = stores.open(folder, :to_write)
+  incoming = intake.parse(input, store.manifest)
+  var next = copy store.manifest
+  for reading in incoming { next.note_added(reading) }
+  append_readings(store, edit next, incoming)
+  store.commit(next)
+  Spans.of_readings(incoming)
+}
+
+pub fn read(folder: Path) -> Backlog { load(stores.open(folder, :to_read)) }
