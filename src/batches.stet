@@ -13,6 +13,8 @@ pub type Batch {
 }
   claim @bytes.size <= @allowance
 
+pub fn Batch.empty(allowance: Size) -> Batch { Batch { allowance, oversized_count: 0 } }
+
 // Returns false if there's no room for the reading.
 fn Batch.add(edit self, reading: Reading) -> Bool {
   record = reading.encode()

@@ -13,6 +13,7 @@ import ./stores
 type Command =
   | init(folder: cli.File, Limits)          // make an empty spool
   | add(folder: cli.File, file: cli.File?)  // add lines of "TIME PAYLOAD" or "TIME! PAYLOAD"
+  | batch(folder: cli.File, Contact)        // write the batch for a contact
   | list(folder: cli.File)                  // print the readings that are held
   | decode(batch: cli.File?)                // on shore, print the readings in a batch
   | receipt(batch: cli.File?)               // on shore, print the ranges that acknowledge a batch
@@ -22,7 +23,13 @@ data Limits {
   segment_size: ByteLimit = 65_536,  // the size at which a new file is begun
 }
 
+data Contact {
+  bytes: Size,     // the contact's allowance
+  out: cli.File?,  // where to write the batch, in place of standard output
+}
+
 Command is cli.Cli
+Contact is cli.Cli { bytes as "--bytes BYTES", out as "-o --out FILE" }
 
 Limits is cli.Cli {
   capacity as "--capacity BYTES", segment_size as "--segment-size BYTES"
@@ -45,6 +52,25 @@ fn print_receipt(received: [Reading]) {
   io.write_stdout("{Spans.of_readings(received).ranges_text()}\n")
 }
 
+fn write_batch(folder: Path, allowance: Size, out: Path?) {
+  if out is some(path) and io.is_within(path, folder) {
+    fail Refusal { message: "--out can't be in the spool's folder" }
+  }
+
+  batch = spools.batch(folder, allowance)
+  write_within(allowance, batch.bytes, out)
+  if batch.oversized_count > 0 {
+    count = batch.oversized_count.with_noun("reading", "readings")
+    io.print_error("spool: left out {count} larger than the whole allowance")
+  }
+}
+
+fn write_within(allowance: Size, batch: [u8], out: Path?) {
+  proved require batch.size <= allowance
+
+  io.save_or_print(out, add => add(batch))
+}
+
 // A contact can end at any byte, so the readings before a bad record are shown all the same.
 fn receive(batch: [u8], show: fn([Reading]) fails io.Error) {
   var received = List<Reading>()
@@ -61,6 +87,7 @@ fn run(command: Command) {
     :init(folder, Limits { capacity, segment_size }) =>
       stores.create(folder.path(), Manifest { capacity, segment_size })
     :add(folder, file) => print_ranges("added", spools.add(folder.path(), read_input(file)))
+    :batch(folder, contact) => write_batch(folder.path(), contact.bytes, contact.out?.path())
     :list(folder) => print_readings(spools.read(folder.path()).held())
     :decode(batch) => receive(read_input(batch), print_readings)
     :receipt(batch) => receive(read_input(batch), print_receipt)

@@ -92,3 +92,31 @@ test "the wrong folder and a damaged file are reported" with scenarios {
       == CommandResult { exit_code: 3, stderr: "spool: the spool's file 00000002.seg is damaged\n" }
   })
 }
+
+// What the shore would print after a contact with this allowance.
+fn contact(allowance: Int) -> Text {
+  expect output_of("batch s --bytes {allowance} --out batch") == ""
+  expect read_file_bytes("batch") is some(sent) and sent.size <= allowance
+  output_of("decode batch")
+}
+
+test "a batch fits its allowance, and is the same until it's acknowledged" with scenarios {
+  with_nine_readings(() => {
+    for _ in 0..2 { expect contact(39) == "9 90 abc\n5 50 abc\n3 30 abc\n" }
+    expect output_of("init empty --capacity 1") == "" and output_of("batch empty --bytes 9") == ""
+  })
+}
+
+test "a reading that can't fit any such contact is mentioned" with scenarios {
+  with_nine_readings(() => {
+    expect run_command("batch s --bytes 9")
+      == CommandResult { stderr: "spool: left out 9 readings larger than the whole allowance\n" }
+  })
+}
+
+test "a batch can't overwrite the spool" with scenarios {
+  with_nine_readings(() => {
+    expect run_command("batch s --bytes 99 --out s/manifest")
+      == refused("--out can't be in the spool's folder")
+  })
+}

@@ -1,5 +1,6 @@
 // The spool's operations. Each holds the folder's lock from its start to its end.
 import ./backlogs { Backlog, Segment }
+import ./batches { Batch }
 import ./intake
 import ./manifests { Extent, Manifest }
 import ./readings { Reading }
@@ -52,3 +53,12 @@ pub fn add(folder: Path, input: [u8]) -> Spans {
 }
 
 pub fn read(folder: Path) -> Backlog { load(stores.open(folder, :to_read)) }
+
+// It changes nothing, so a reading whose transmission failed is simply chosen again.
+pub fn batch(folder: Path, allowance: Size) -> Batch {
+  claim if succeeds { result.bytes.size <= allowance }
+
+  store = stores.open(folder, :to_read)
+  added = store.manifest.added else return Batch.empty(allowance)
+  batches.compose(load(store).held(), Spans.of([]), added.first_time, allowance)
+}
