@@ -1,14 +1,44 @@
 // What a spool's files hold, once they have been read.
 import ./manifests { Extent }
 import ./readings { Reading }
+import ./spans { Spans, covers }
 
+// `readings` includes those that have left the spool, until the segment is compacted.
 pub data Segment { extent: Extent, readings: List<Reading> }
 
-pub data Backlog { segments: List<Segment> }
+pub data Backlog { segments: List<Segment>, acknowledged: Spans }
+
+// The segment's readings that are still in the spool.
+pub fn Backlog.held_in(self, segment: Segment) -> List<Reading> {
+  claim every reading: Reading {
+    result.has(reading)
+      == (segment.readings.has(reading) and not covers(@acknowledged.list, reading.id))
+  }
+
+  segment.readings.filter(reading => not @acknowledged.has(reading.id))
+}
 
 // The readings that are still in the spool, oldest first.
 pub fn Backlog.held(self) -> List<Reading> {
-  var held = @segments.flat_map(segment => segment.readings)
+  var held = @segments.flat_map(segment => @held_in(segment))
   held.sort_by_int(reading => reading.id)
   held
+}
+
+// Acknowledges the held readings that are in `ranges`, and returns them. Any other id there has
+// left already, so a receipt can safely arrive twice.
+pub fn Backlog.acknowledge(edit self, ranges: Spans) -> Spans {
+  // Only what the shore named is acknowledged, and no earlier acknowledgment is forgotten.
+  claim every id: Int {
+    if covers(result.list, id) { covers(ranges.list, id) }
+  }
+
+  claim every id: Int {
+    covers(@acknowledged.list, id)
+      == (covers(old @acknowledged.list, id) or covers(result.list, id))
+  }
+
+  newly = Spans.of_readings(@held().filter(reading => ranges.has(reading.id)))
+  @acknowledged.add_all(newly)
+  newly
 }

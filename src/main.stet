@@ -5,6 +5,7 @@ import system
 import ./intake
 import ./manifests { ByteLimit, Manifest }
 import ./readings { Reading }
+import ./receipts
 import ./spans { Spans }
 import ./spools
 import ./stores
@@ -14,6 +15,7 @@ type Command =
   | init(folder: cli.File, Limits)          // make an empty spool
   | add(folder: cli.File, file: cli.File?)  // add lines of "TIME PAYLOAD" or "TIME! PAYLOAD"
   | batch(folder: cli.File, Contact)        // write the batch for a contact
+  | ack(folder: cli.File, file: cli.File?)  // log acknowledged ranges, such as 1-5,9
   | list(folder: cli.File)                  // print the readings that are held
   | decode(batch: cli.File?)                // on shore, print the readings in a batch
   | receipt(batch: cli.File?)               // on shore, print the ranges that acknowledge a batch
@@ -88,6 +90,8 @@ fn run(command: Command) {
       stores.create(folder.path(), Manifest { capacity, segment_size })
     :add(folder, file) => print_ranges("added", spools.add(folder.path(), read_input(file)))
     :batch(folder, contact) => write_batch(folder.path(), contact.bytes, contact.out?.path())
+    :ack(folder, file) =>
+      print_ranges("acknowledged", spools.acknowledge(folder.path(), read_input(file)))
     :list(folder) => print_readings(spools.read(folder.path()).held())
     :decode(batch) => receive(read_input(batch), print_readings)
     :receipt(batch) => receive(read_input(batch), print_receipt)
@@ -104,6 +108,11 @@ fn main() -> u8 {
     return match failure {
       Refusal(refusal) => report(1, refusal.message)
       intake.BadLine(bad) => report(1, "line {bad.line_number}: {bad.problem.message}")
+      receipts.BadReceipt(:cut_short) =>
+        report(1, "the ranges don't end with a newline, so they may be cut short")
+      receipts.BadReceipt(:malformed(text)) =>
+        report(1, "\"{text}\" isn't a range such as 7 or 7-12")
+      receipts.BadReceipt(:never_added(id)) => report(1, "reading {id} was never added")
       stores.FolderError(:not_a_spool) => report(1, "there's no spool in that folder")
       stores.FolderError(:not_empty) => report(1, "that folder isn't empty")
       stores.Damaged(damaged) => report(3, "the spool's file {damaged.file_name} is damaged")

@@ -120,3 +120,37 @@ test "a batch can't overwrite the spool" with scenarios {
       == refused("--out can't be in the spool's folder")
   })
 }
+
+test "the next contact fills the gaps that the acknowledgments leave" with scenarios {
+  with_nine_readings(() => {
+    expect contact(30) == "9 90 abc\n5 50 abc\n3 30 abc\n"
+
+    // Reading 5 never arrived, which leaves the widest gap from 30 to 90.
+    expect output_of("ack s", "3,9\n") == "acknowledged 3,9\n"
+    expect contact(20) == "6 60 abc\n4 40 abc\n"
+    expect output_of("ack s", "3,9\n") == ""
+    expect output_of("ack s", "1-8\n") == "acknowledged 1-2,4-8\n"
+    expect contact(100) == "" and output_of("add s", "95 abc\n") == "added 10\n"
+  })
+}
+
+test "one bad range refuses the whole receipt" with scenarios {
+  with_nine_readings(() => {
+    before = output_of("list s")
+    expect run_command("ack s", "1,8-10\n") == refused("reading 10 was never added")
+    expect run_command("ack s", "1,5-2\n") == refused("\"5-2\" isn't a range such as 7 or 7-12")
+    expect run_command("ack s", "1,2")
+      == refused("the ranges don't end with a newline, so they may be cut short")
+    expect output_of("list s") == before
+  })
+}
+
+test "the log of acknowledgments starts afresh once its ranges have merged" with scenarios {
+  with_nine_readings(() => {
+    _ = output_of("ack s", "1,5,7,9\n")
+    expect size_of_file("00000000.ack") == 36
+    _ = output_of("ack s", "6,8\n")
+    expect size_of_file("00000000.ack") is none and size_of_file("00000004.ack") == 18
+    expect output_of("list s") == "2 20 abc\n3 30 abc\n4 40 abc\n"
+  })
+}

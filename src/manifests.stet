@@ -8,6 +8,7 @@ pub type ByteLimit = Size where 1 <= it
 
 pub table FileKind | extension: Str {
   segment          | "seg"
+  acknowledgments  | "ack"
 }
 
 // The committed start of a file. Bytes past `size` are left from a change that never took effect.
@@ -23,6 +24,7 @@ pub data Manifest {
 
   // New records go at the end of the last segment.
   segments: List<Extent> = [],
+  acknowledgments: Extent = Extent { kind: :acknowledgments, number: 0 },
 
   // A number that has been committed is never used again.
   next_file_number: Size = 1,
@@ -40,7 +42,7 @@ pub fn is_data_file(name: Str) -> Bool {
     and FileKind.all.any(kind => kind.extension == extension)
 }
 
-pub fn Manifest.files(self) -> List<Extent> { @segments }
+pub fn Manifest.files(self) -> List<Extent> { @segments + [@acknowledgments] }
 
 pub fn Manifest.new_file(edit self, kind: FileKind) -> Extent {
   @next_file_number += 1

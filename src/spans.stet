@@ -63,6 +63,14 @@ pub fn Spans.of_readings(list: [Reading]) -> Spans {
   Spans.of(list.map(reading => Span.of(reading)))
 }
 
+pub fn Spans.add_all(edit self, other: Spans) {
+  claim every id: Int {
+    covers(@list, id) == (covers(old @list, id) or covers(other.list, id))
+  }
+
+  self = Spans.of(other.list + @list)
+}
+
 pub fn Spans.has(self, id: Id) -> Bool {
   claim result == covers(@list, id)
 

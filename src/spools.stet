@@ -4,6 +4,7 @@ import ./batches { Batch }
 import ./intake
 import ./manifests { Extent, Manifest }
 import ./readings { Reading }
+import ./receipts
 import ./records
 import ./spans { Spans }
 import ./stores { Damaged, Store }
@@ -17,8 +18,36 @@ fn load_segment(store: Store, extent: Extent) -> Segment {
   Segment { extent, readings: found }
 }
 
+fn load_log(store: Store, extent: Extent) -> Spans {
+  spans.decode(store.read(extent)) catch records.BadRecord(_) {
+    fail Damaged { file_name: extent.file_name() }
+  }
+}
+
 fn load(store: Store) -> Backlog {
-  Backlog { segments: store.manifest.segments.map(extent => load_segment(store, extent)) }
+  Backlog {
+    segments: store.manifest.segments.map(extent => load_segment(store, extent)),
+    acknowledged: load_log(store, store.manifest.acknowledgments),
+  }
+}
+
+// Adds `newly` to a log, and returns its new extent. `merged` is all that the log then says. Spans
+// merge as the gaps between them fill, so a long log starts afresh once that would halve it.
+fn append_to_log(
+  store: Store,
+  edit next: Manifest,
+  log: Extent,
+  newly: Spans,
+  merged: Spans,
+) -> Extent {
+  entries = newly.encode()
+  grown_size = log.size + entries.size
+  if grown_size > next.segment_size {
+    checkpoint = merged.encode()
+    if checkpoint.size * 2 < grown_size { return store.append(next.new_file(log.kind), checkpoint) }
+  }
+
+  store.append(log, entries)
 }
 
 // Writes the readings to the last segment, and to new ones as each fills up, and lists them in
@@ -52,6 +81,19 @@ pub fn add(folder: Path, input: [u8]) -> Spans {
   Spans.of_readings(incoming)
 }
 
+// Logs a receipt's ranges, or none of them, and returns the readings that this releases.
+pub fn acknowledge(folder: Path, receipt: [u8]) -> Spans {
+  var store = stores.open(folder, :to_write)
+  ranges = receipts.parse(receipt, store.manifest.last_id())
+  var backlog = load(store), next = copy store.manifest
+  newly = backlog.acknowledge(ranges)
+  next.acknowledgments =
+    append_to_log(store, edit next, store.manifest.acknowledgments, newly, backlog.acknowledged)
+  store.commit(next)
+  store.remove_unlisted_files()
+  newly
+}
+
 pub fn read(folder: Path) -> Backlog { load(stores.open(folder, :to_read)) }
 
 // It changes nothing, so a reading whose transmission failed is simply chosen again.
@@ -60,5 +102,6 @@ pub fn batch(folder: Path, allowance: Size) -> Batch {
 
   store = stores.open(folder, :to_read)
   added = store.manifest.added else return Batch.empty(allowance)
-  batches.compose(load(store).held(), Spans.of([]), added.first_time, allowance)
+  backlog = load(store)
+  batches.compose(backlog.held(), backlog.acknowledged, added.first_time, allowance)
 }
