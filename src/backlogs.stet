@@ -1,4 +1,5 @@
 // What a spool's files hold, once they have been read.
+import ./compaction { Usage }
 import ./manifests { Extent }
 import ./readings { Reading }
 import ./spans { Spans, covers }
@@ -23,6 +24,11 @@ pub fn Backlog.held(self) -> List<Reading> {
   var held = @segments.flat_map(segment => @held_in(segment))
   held.sort_by_int(reading => reading.id)
   held
+}
+
+pub fn Backlog.usage(self, segment: Segment) -> Usage {
+  held_size = readings.total_size(@held_in(segment))
+  Usage { number: segment.extent.number, size: segment.extent.size, held_size }
 }
 
 // Acknowledges the held readings that are in `ranges`, and returns them. Any other id there has

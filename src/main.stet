@@ -116,6 +116,8 @@ fn main() -> u8 {
       stores.FolderError(:not_a_spool) => report(1, "there's no spool in that folder")
       stores.FolderError(:not_empty) => report(1, "that folder isn't empty")
       stores.Damaged(damaged) => report(3, "the spool's file {damaged.file_name} is damaged")
+      spools.CompactionFailed(failed) =>
+        report(3, "the change was saved, but compaction failed: {failed.cause.unquoted()}")
       io.Error(e) => report(3, e.unquoted())
     }
   }

@@ -154,3 +154,25 @@ test "the log of acknowledgments starts afresh once its ranges have merged" with
     expect output_of("list s") == "2 20 abc\n3 30 abc\n4 40 abc\n"
   })
 }
+
+test "a mostly acknowledged segment has the rest of its readings copied forward" with scenarios {
+  with_nine_readings(() => {
+    _ = output_of("ack s", "1,3\n")
+    expect size_of_file("00000001.seg") == 40
+    _ = output_of("ack s", "4\n")
+    expect size_of_file("00000001.seg") is none
+    expect output_of("decode s/00000003.seg") == "9 90 abc\n2 20 abc\n"
+    expect output_of("list s").lines().map(line => line[..1]) == ["2", "5", "6", "7", "8", "9"]
+  })
+}
+
+test "readings aren't copied into a segment that's about to be compacted" with scenarios {
+  with_tool(() => {
+    _ = output_of("init s --capacity 1000 --segment-size 60")
+    _ = output_of("add s", List.filled_by(23, i => "{i + 1} abc\n").join(""))
+
+    // Each segment keeps two readings. The fourth waits for the second round, and has room for one.
+    _ = output_of("ack s", "3-6,9-12,15-18,21-23\n")
+    expect output_of("list s") == [1, 2, 7, 8, 13, 14, 19, 20].map(id => "{id} {id} abc\n").join("")
+  })
+}

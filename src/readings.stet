@@ -35,6 +35,8 @@ pub fn Reading.stored_size(self) -> Size {
   records.framed_size(header_size + @payload.size)
 }
 
+pub fn total_size(list: [Reading]) -> Size { list.sum(reading => Int(reading.stored_size())) }
+
 pub fn Reading.encode(self) -> List<u8> {
   var body = List<u8>()
   leb128.put(edit body, @id_and_flag())

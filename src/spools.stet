@@ -1,6 +1,8 @@
 // The spool's operations. Each holds the folder's lock from its start to its end.
+import io
 import ./backlogs { Backlog, Segment }
 import ./batches { Batch }
+import ./compaction
 import ./intake
 import ./manifests { Extent, Manifest }
 import ./readings { Reading }
@@ -8,6 +10,9 @@ import ./receipts
 import ./records
 import ./spans { Spans }
 import ./stores { Damaged, Store }
+
+// The command's own change was committed, and a later one will finish the compaction.
+pub data CompactionFailed { cause: io.Error }
 
 fn load_segment(store: Store, extent: Extent) -> Segment {
   var found = List<Reading>()
@@ -70,6 +75,36 @@ fn append_readings(store: Store, edit next: Manifest, list: [Reading]) {
   next.segments.push(store.append(head, pending))
 }
 
+// `backlog` has to match the store's manifest.
+fn compact(edit store: Store, backlog: Backlog) {
+  usages = backlog.segments.map(segment => backlog.usage(segment))
+  rounds = compaction.plan(usages, store.manifest.capacity, store.manifest.segment_size)
+  planned = Set.of(rounds.join([]))
+
+  store.remove_unlisted_files()
+  for round in rounds {
+    retired = Set.of(round)
+    survivors = backlog.segments
+      .filter(segment => retired.has(segment.extent.number))
+      .flat_map(segment => backlog.held_in(segment))
+
+    var next = copy store.manifest
+    next.segments.retain(extent => not retired.has(extent.number))
+
+    // A later round would retire that segment knowing only the readings that it began with.
+    if not survivors.is_empty()
+        and next.segments.last() is some(last)
+        and planned.has(last.number) {
+      fresh = next.new_file(:segment)
+      next.segments.push(fresh)
+    }
+
+    append_readings(store, edit next, survivors)
+    store.commit(next)
+    store.remove_unlisted_files()
+  }
+}
+
 // Adds every line of the input, or none, and returns the ids that they were given.
 pub fn add(folder: Path, input: [u8]) -> Spans {
   var store = stores.open(folder, :to_write)
@@ -90,7 +125,7 @@ pub fn acknowledge(folder: Path, receipt: [u8]) -> Spans {
   next.acknowledgments =
     append_to_log(store, edit next, store.manifest.acknowledgments, newly, backlog.acknowledged)
   store.commit(next)
-  store.remove_unlisted_files()
+  compact(edit store, backlog) catch io.Error(cause) { fail CompactionFailed { cause } }
   newly
 }
 

@@ -1,0 +1,33 @@
+type HeldSize = Int where 0 <= it <= 100
+
+// Segments of 100 bytes, numbered from 1.
+fn usages(held_sizes: [HeldSize]) -> List<Usage> {
+  List.filled_by(held_sizes.size, i => Usage { number: i + 1, size: 100, held_size: held_sizes[i] })
+}
+
+test "with room to spare, only segments that are more than half waste are compacted" {
+  expect plan(usages([50, 49, 100]), 1000, 100) == [[2]]
+}
+
+test "without room, the most wasteful go too, until the rest fit" {
+  expect plan(usages([90, 70, 80, 100]), 370, 100) == [[2]]
+  expect plan(usages([90, 70, 80, 100]), 369, 100) == [[2], [3]]
+}
+
+test "empty segments are freed before anything is copied" {
+  expect plan(usages([40, 0, 40, 0, 40]), 1000, 100) == [[2, 4], [1, 3], [5]]
+}
+
+test "the segments fit afterward if their readings do" (held_sizes: List<HeldSize>, spare: u8) {
+  capacity = held_sizes.sum(size => Int(size)) + spare
+  rounds = plan(usages(held_sizes), capacity, 100)
+  for round in rounds {
+    expect round.sum(number => Int(held_sizes[number - 1])) <= 100
+  }
+
+  size_after = usages(held_sizes).sum(segment => {
+    if rounds.any(round => round.has(segment.number)) { Int(segment.held_size) } else { 100 }
+  })
+
+  expect size_after <= capacity
+}
