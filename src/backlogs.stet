@@ -1,5 +1,6 @@
 // What a spool's files hold, once they have been read.
 import ./compaction { Usage }
+import ./eviction
 import ./manifests { Extent }
 import ./readings { Reading }
 import ./spans { Spans, covers }
@@ -7,16 +8,20 @@ import ./spans { Spans, covers }
 // `readings` includes those that have left the spool, until the segment is compacted.
 pub data Segment { extent: Extent, readings: List<Reading> }
 
-pub data Backlog { segments: List<Segment>, acknowledged: Spans }
+pub data Backlog { segments: List<Segment>, acknowledged: Spans, lost: Spans }
 
 // The segment's readings that are still in the spool.
 pub fn Backlog.held_in(self, segment: Segment) -> List<Reading> {
   claim every reading: Reading {
     result.has(reading)
-      == (segment.readings.has(reading) and not covers(@acknowledged.list, reading.id))
+      == (segment.readings.has(reading)
+        and not covers(@acknowledged.list, reading.id)
+        and not covers(@lost.list, reading.id))
   }
 
-  segment.readings.filter(reading => not @acknowledged.has(reading.id))
+  segment.readings.filter(
+    reading => not @acknowledged.has(reading.id) and not @lost.has(reading.id)
+  )
 }
 
 // The readings that are still in the spool, oldest first.
@@ -46,5 +51,21 @@ pub fn Backlog.acknowledge(edit self, ranges: Spans) -> Spans {
 
   newly = Spans.of_readings(@held().filter(reading => ranges.has(reading.id)))
   @acknowledged.add_all(newly)
+  newly
+}
+
+// Lists as lost what has to go for the held and incoming readings to fit, and returns that.
+pub fn Backlog.make_room(edit self, incoming: [Reading], capacity: Size) -> Spans {
+  // Nothing is lost while there's room, and no earlier loss is forgotten.
+  claim if eviction.size_of((old self).held() + incoming) <= capacity {
+    every id: Int { not covers(result.list, id) }
+  }
+
+  claim every id: Int {
+    covers(@lost.list, id) == (covers(old @lost.list, id) or covers(result.list, id))
+  }
+
+  newly = Spans.of_readings(eviction.choose_losses(@held() + incoming, capacity))
+  @lost.add_all(newly)
   newly
 }

@@ -5,6 +5,7 @@ import ./readings { Reading }
 pub table Problem | message: Str {
   malformed       | "expected TIME or TIME!, and then a space and the payload"
   not_later       | "its time isn't later than the reading before it"
+  too_large       | "the reading is larger than the spool's whole capacity"
 }
 
 pub data BadLine { line_number: Int, problem: Problem }
@@ -18,6 +19,10 @@ pub fn parse(input: [u8], manifest: Manifest) -> List<Reading> {
     reading = readings.parse(line, id) else fail BadLine { line_number, problem: :malformed }
     if last_time is some(time) and reading.time <= time {
       fail BadLine { line_number, problem: :not_later }
+    }
+
+    if reading.stored_size() > manifest.capacity {
+      fail BadLine { line_number, problem: :too_large }
     }
 
     last_time = reading.time

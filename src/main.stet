@@ -17,6 +17,7 @@ type Command =
   | batch(folder: cli.File, Contact)        // write the batch for a contact
   | ack(folder: cli.File, file: cli.File?)  // log acknowledged ranges, such as 1-5,9
   | list(folder: cli.File)                  // print the readings that are held
+  | losses(folder: cli.File)                // print the ranges that were lost to full storage
   | decode(batch: cli.File?)                // on shore, print the readings in a batch
   | receipt(batch: cli.File?)               // on shore, print the ranges that acknowledge a batch
 
@@ -48,6 +49,14 @@ fn print_readings(list: [Reading]) {
 
 fn print_ranges(label: Str, ids: Spans) {
   if not ids.list.is_empty() { io.write_stdout("{label} {ids.ranges_text()}\n") }
+}
+
+fn print_losses(lost: Spans) {
+  io.with_stdout(
+    add => for span in lost.list {
+      add("{span.range_text()} from {span.first_time} to {span.last_time}\n")
+    }
+  )
 }
 
 fn print_receipt(received: [Reading]) {
@@ -88,11 +97,16 @@ fn run(command: Command) {
   match command {
     :init(folder, Limits { capacity, segment_size }) =>
       stores.create(folder.path(), Manifest { capacity, segment_size })
-    :add(folder, file) => print_ranges("added", spools.add(folder.path(), read_input(file)))
+    :add(folder, file) => {
+      addition = spools.add(folder.path(), read_input(file))
+      print_ranges("added", addition.added)
+      print_ranges("lost", addition.lost)
+    }
     :batch(folder, contact) => write_batch(folder.path(), contact.bytes, contact.out?.path())
     :ack(folder, file) =>
       print_ranges("acknowledged", spools.acknowledge(folder.path(), read_input(file)))
     :list(folder) => print_readings(spools.read(folder.path()).held())
+    :losses(folder) => print_losses(spools.read_losses(folder.path()))
     :decode(batch) => receive(read_input(batch), print_readings)
     :receipt(batch) => receive(read_input(batch), print_receipt)
   }

@@ -176,3 +176,34 @@ test "readings aren't copied into a segment that's about to be compacted" with s
     expect output_of("list s") == [1, 2, 7, 8, 13, 14, 19, 20].map(id => "{id} {id} abc\n").join("")
   })
 }
+
+test "a full spool drops its oldest ordinary readings, and records them" with scenarios {
+  with_nine_readings(capacity: 100, () => {
+    expect output_of("add s", "100! abc\n") == "added 10\n" and output_of("losses s") == ""
+    expect output_of("add s", "110 abc\n120 abc\n") == "added 11-12\nlost 1-2\n"
+    expect output_of("losses s") == "1-2 from 10 to 20\n"
+    expect output_of("list s").lines().size == 10 and size_of_file("00000001.seg") is none
+
+    // An acknowledgment that comes too late leaves the record as it is.
+    expect output_of("ack s", "2-3\n") == "acknowledged 3\n"
+    expect output_of("losses s") == "1-2 from 10 to 20\n"
+  })
+}
+
+test "the room that acknowledged readings take is used before anything is lost" with scenarios {
+  with_nine_readings(capacity: 90, () => {
+    _ = output_of("ack s", "2,6\n")
+    expect output_of("add s", "100 abc\n110 abc\n") == "added 10-11\n"
+    expect output_of("list s").lines().size == 9
+  })
+}
+
+test "an input can be larger than the spool, but a reading can't" with scenarios {
+  with_tool(() => {
+    _ = output_of("init s --capacity 20")
+    expect output_of("add s", "1! abc\n2 abc\n3 abc\n4 abc\n") == "added 1-4\nlost 2-3\n"
+    expect run_command("add s", "5 fourteen bytes\n")
+      == refused("line 1: the reading is larger than the spool's whole capacity")
+    expect output_of("list s") == "1 1! abc\n4 4 abc\n"
+  })
+}

@@ -9,6 +9,7 @@ pub type ByteLimit = Size where 1 <= it
 pub table FileKind | extension: Str {
   segment          | "seg"
   acknowledgments  | "ack"
+  losses           | "loss"
 }
 
 // The committed start of a file. Bytes past `size` are left from a change that never took effect.
@@ -25,6 +26,7 @@ pub data Manifest {
   // New records go at the end of the last segment.
   segments: List<Extent> = [],
   acknowledgments: Extent = Extent { kind: :acknowledgments, number: 0 },
+  losses: Extent = Extent { kind: :losses, number: 0 },
 
   // A number that has been committed is never used again.
   next_file_number: Size = 1,
@@ -42,12 +44,14 @@ pub fn is_data_file(name: Str) -> Bool {
     and FileKind.all.any(kind => kind.extension == extension)
 }
 
-pub fn Manifest.files(self) -> List<Extent> { @segments + [@acknowledgments] }
+pub fn Manifest.files(self) -> List<Extent> { @segments + [@acknowledgments, @losses] }
 
 pub fn Manifest.new_file(edit self, kind: FileKind) -> Extent {
   @next_file_number += 1
   Extent { kind, number: @next_file_number - 1 }
 }
+
+pub fn Manifest.used_size(self) -> Int { @segments.sum(extent => Int(extent.size)) }
 
 pub fn Manifest.last_id(self) -> Int { @added?.last_id else 0 }
 

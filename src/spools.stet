@@ -33,6 +33,7 @@ fn load(store: Store) -> Backlog {
   Backlog {
     segments: store.manifest.segments.map(extent => load_segment(store, extent)),
     acknowledged: load_log(store, store.manifest.acknowledgments),
+    lost: load_log(store, store.manifest.losses),
   }
 }
 
@@ -105,15 +106,42 @@ fn compact(edit store: Store, backlog: Backlog) {
   }
 }
 
-// Adds every line of the input, or none, and returns the ids that they were given.
-pub fn add(folder: Path, input: [u8]) -> Spans {
+fn commit_and_compact(edit store: Store, take next: Manifest, backlog: Backlog) {
+  store.commit(next)
+  compact(edit store, backlog) catch io.Error(cause) { fail CompactionFailed { cause } }
+}
+
+// `lost` can include readings that were only just added.
+pub data Addition { added: Spans, lost: Spans }
+
+// Adds every line of the input, or none.
+pub fn add(folder: Path, input: [u8]) -> Addition {
   var store = stores.open(folder, :to_write)
   incoming = intake.parse(input, store.manifest)
+  added = Spans.of_readings(incoming)
   var next = copy store.manifest
   for reading in incoming { next.note_added(reading) }
-  append_readings(store, edit next, incoming)
-  store.commit(next)
-  Spans.of_readings(incoming)
+
+  // While there's room, there's no need to read any segment.
+  if next.used_size() + readings.total_size(incoming) <= next.capacity {
+    append_readings(store, edit next, incoming)
+    store.commit(next)
+    return Addition { added, lost: Spans.of([]) }
+  }
+
+  var backlog = load(store)
+  lost = backlog.make_room(incoming, next.capacity)
+  next.losses = append_to_log(store, edit next, store.manifest.losses, lost, backlog.lost)
+  append_readings(store, edit next, incoming.filter(reading => not lost.has(reading.id)))
+
+  // Of the segments that were loaded, only the last can have grown.
+  _ = backlog.segments.pop()
+  for extent in next.segments[backlog.segments.size..] {
+    backlog.segments.push(load_segment(store, extent))
+  }
+
+  commit_and_compact(edit store, next, backlog)
+  Addition { added, lost }
 }
 
 // Logs a receipt's ranges, or none of them, and returns the readings that this releases.
@@ -124,12 +152,16 @@ pub fn acknowledge(folder: Path, receipt: [u8]) -> Spans {
   newly = backlog.acknowledge(ranges)
   next.acknowledgments =
     append_to_log(store, edit next, store.manifest.acknowledgments, newly, backlog.acknowledged)
-  store.commit(next)
-  compact(edit store, backlog) catch io.Error(cause) { fail CompactionFailed { cause } }
+  commit_and_compact(edit store, next, backlog)
   newly
 }
 
 pub fn read(folder: Path) -> Backlog { load(stores.open(folder, :to_read)) }
+
+pub fn read_losses(folder: Path) -> Spans {
+  store = stores.open(folder, :to_read)
+  load_log(store, store.manifest.losses)
+}
 
 // It changes nothing, so a reading whose transmission failed is simply chosen again.
 pub fn batch(folder: Path, allowance: Size) -> Batch {
