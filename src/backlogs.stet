@@ -31,6 +31,18 @@ pub fn Backlog.held(self) -> List<Reading> {
   held
 }
 
+// Whether each id up to `last_id` is exactly one of held, acknowledged and lost.
+pub fn Backlog.accounts_for(self, last_id: Int) -> Bool {
+  held = @segments.flat_map(segment => Spans.of_readings(@held_in(segment)).list)
+  var next_id = 1
+  for span in (held + @acknowledged.list + @lost.list).sorted_by(span => span.first) {
+    if span.first != next_id { return false }
+    next_id = span.last + 1
+  }
+
+  next_id == last_id + 1
+}
+
 pub fn Backlog.usage(self, segment: Segment) -> Usage {
   held_size = readings.total_size(@held_in(segment))
   Usage { number: segment.extent.number, size: segment.extent.size, held_size }

@@ -18,6 +18,7 @@ type Command =
   | ack(folder: cli.File, file: cli.File?)  // log acknowledged ranges, such as 1-5,9
   | list(folder: cli.File)                  // print the readings that are held
   | losses(folder: cli.File)                // print the ranges that were lost to full storage
+  | status(folder: cli.File)                // check every file, and print the totals
   | decode(batch: cli.File?)                // on shore, print the readings in a batch
   | receipt(batch: cli.File?)               // on shore, print the ranges that acknowledge a batch
 
@@ -105,8 +106,9 @@ fn run(command: Command) {
     :batch(folder, contact) => write_batch(folder.path(), contact.bytes, contact.out?.path())
     :ack(folder, file) =>
       print_ranges("acknowledged", spools.acknowledge(folder.path(), read_input(file)))
-    :list(folder) => print_readings(spools.read(folder.path()).held())
+    :list(folder) => print_readings(spools.read_held(folder.path()))
     :losses(folder) => print_losses(spools.read_losses(folder.path()))
+    :status(folder) => io.write_stdout(spools.read_status(folder.path()))
     :decode(batch) => receive(read_input(batch), print_readings)
     :receipt(batch) => receive(read_input(batch), print_receipt)
   }
@@ -130,6 +132,7 @@ fn main() -> u8 {
       stores.FolderError(:not_a_spool) => report(1, "there's no spool in that folder")
       stores.FolderError(:not_empty) => report(1, "that folder isn't empty")
       stores.Damaged(damaged) => report(3, "the spool's file {damaged.file_name} is damaged")
+      spools.Inconsistent(_) => report(3, "the spool's files don't account for every reading")
       spools.CompactionFailed(failed) =>
         report(3, "the change was saved, but compaction failed: {failed.cause.unquoted()}")
       io.Error(e) => report(3, e.unquoted())

@@ -207,3 +207,22 @@ test "an input can be larger than the spool, but a reading can't" with scenarios
     expect output_of("list s") == "1 1! abc\n4 4 abc\n"
   })
 }
+
+test "the status accounts for every reading" with scenarios {
+  with_nine_readings(capacity: 90, () => {
+    _ = output_of("add s", "100 abc\n")
+    _ = output_of("ack s", "5,8\n")
+    expect output_of("status s")
+      == "added 10\nacknowledged 2\nlost 1\nheld 7 in 70 bytes\nused 90 of 90 bytes in 3 segments\n"
+  })
+}
+
+test "a segment with the wrong readings in it is noticed" with scenarios {
+  with_nine_readings(() => {
+    write_file("s/00000002.seg", read_file_bytes("s/00000001.seg") else panic("it was written"))
+    expect run_command(each("status s", "batch s --bytes 99", "ack s")) == CommandResult {
+      exit_code: 3,
+      stderr: "spool: the spool's files don't account for every reading\n",
+    }
+  })
+}

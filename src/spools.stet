@@ -14,6 +14,9 @@ import ./stores { Damaged, Store }
 // The command's own change was committed, and a later one will finish the compaction.
 pub data CompactionFailed { cause: io.Error }
 
+// Every record is intact, but some reading is missing or appears twice.
+pub data Inconsistent {}
+
 fn load_segment(store: Store, extent: Extent) -> Segment {
   var found = List<Reading>()
   readings.decode_into(store.read(extent), edit found) catch records.BadRecord(_) {
@@ -30,11 +33,14 @@ fn load_log(store: Store, extent: Extent) -> Spans {
 }
 
 fn load(store: Store) -> Backlog {
-  Backlog {
+  backlog = Backlog {
     segments: store.manifest.segments.map(extent => load_segment(store, extent)),
     acknowledged: load_log(store, store.manifest.acknowledgments),
     lost: load_log(store, store.manifest.losses),
   }
+
+  if not backlog.accounts_for(store.manifest.last_id()) { fail Inconsistent {} }
+  backlog
 }
 
 // Adds `newly` to a log, and returns its new extent. `merged` is all that the log then says. Spans
@@ -156,7 +162,22 @@ pub fn acknowledge(folder: Path, receipt: [u8]) -> Spans {
   newly
 }
 
-pub fn read(folder: Path) -> Backlog { load(stores.open(folder, :to_read)) }
+pub fn read_held(folder: Path) -> List<Reading> { load(stores.open(folder, :to_read)).held() }
+
+pub fn read_status(folder: Path) -> Text {
+  store = stores.open(folder, :to_read)
+  backlog = load(store)
+  held = backlog.held()
+  segment_count = store.manifest.segments.size.with_noun("segment", "segments")
+  """
+    added {store.manifest.last_id()}
+    acknowledged {backlog.acknowledged.count()}
+    lost {backlog.lost.count()}
+    held {held.size} in {readings.total_size(held)} bytes
+    used {store.manifest.used_size()} of {store.manifest.capacity} bytes in {segment_count}
+
+    """
+}
 
 pub fn read_losses(folder: Path) -> Spans {
   store = stores.open(folder, :to_read)
