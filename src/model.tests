@@ -40,3 +40,22 @@ pub fn batch(history: [Entry], allowance: Int) -> List<Reading> {
 
   chosen
 }
+
+pub fn with_fate(history: [Entry], fate: Fate) -> List<Reading> {
+  history.filter(entry => entry.fate == fate).map(entry => entry.reading)
+}
+
+pub fn add(edit history: List<Entry>, incoming: [Reading], capacity: Int) {
+  for reading in incoming { history.push(Entry { reading }) }
+  while with_fate(history, :held).sum(size_of) > capacity {
+    older = with_fate(history[..history.size - 1], :held)
+    loss = older.min_by(reading => (reading.is_extreme, reading.time)) else panic("the newest fits")
+    history[loss.id - 1].fate = :lost
+  }
+}
+
+pub fn acknowledge(edit history: List<Entry>, ids: [Int]) {
+  for edit entry in history {
+    if entry.fate is :held and ids.has(entry.reading.id) { entry.fate = :acknowledged }
+  }
+}

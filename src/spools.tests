@@ -1,0 +1,86 @@
+import system { FakeDisk }
+import ./model { Entry }
+
+with Fs, Disk, FileInfo, FileControl = FakeDisk.new()
+
+type Few = Int where 1 <= it <= 9
+type Capacity = Int where 20 <= it <= 400
+type SegmentSize = Int where 1 <= it <= 80
+
+type Step =
+  | add(count: Few, pause: Few, payload_size: Few, extremes: u8)
+  // The bits say which of the batch's readings reach the shore.
+  | contact(allowance: u8, arrivals: u16)
+  // A range that may be repeated, or name readings that have been lost.
+  | late_receipt(from_end: Few, length: Few)
+
+fn add_to_both(edit history: List<Entry>, incoming: [Reading], capacity: Int) {
+  lost_before = model.with_fate(history, :lost).size
+  addition = add("s", incoming.flat_map(reading => copy (reading.line().cut(' ').1 else [])))
+  model.add(edit history, incoming, capacity)
+  expect addition.added.count() == incoming.size
+  expect addition.lost.count() == model.with_fate(history, :lost).size - lost_before
+}
+
+fn acknowledge_in_both(edit history: List<Entry>, ids: [Int]) {
+  _ = acknowledge("s", ids.map(id => "{id}\n").join(""))
+  model.acknowledge(edit history, ids)
+}
+
+fn take_step(edit history: List<Entry>, step: Step, capacity: Int) {
+  match step {
+    :add(count, pause, payload_size, extremes) => {
+      last_time = history.last()?.reading.time else 0
+      incoming = List.filled_by(count, i => Reading {
+        id: history.size + i + 1,
+        time: last_time + (i + 1) * pause,
+        is_extreme: extremes % 16 == i,
+        payload: List.filled((payload_size + i) % 10, u8('a' + i)),
+      })
+
+      add_to_both(edit history, incoming, capacity)
+    }
+    :contact(allowance, arrivals) => {
+      sent = model.batch(history, allowance)
+      expect batch("s", allowance).bytes == sent.flat_map(reading => reading.encode())
+      var arrived = List<Int>()
+      for at, reading in sent {
+        if (arrivals >> (at % 16)) % 2 == 0 { arrived.push(reading.id) }
+      }
+
+      acknowledge_in_both(edit history, arrived)
+    }
+    :late_receipt(from_end, length) => {
+      ids = List.filled_by(length, i => history.size + 1 - from_end - i)
+      acknowledge_in_both(edit history, ids.filter(id => id >= 1))
+    }
+  }
+}
+
+fn expect_files_to_match(history: [Entry], capacity: Int) {
+  store = stores.open("s", :to_read)
+  backlog = load(store)
+  expect backlog.held() == model.with_fate(history, :held)
+  expect backlog.acknowledged == Spans.of_readings(model.with_fate(history, :acknowledged))
+  expect backlog.lost == Spans.of_readings(model.with_fate(history, :lost))
+
+  segment_files = io.list("s").filter(entry => entry.name.ends_with(".seg"))
+  expect segment_files.sum(entry => Int(entry.stat.size)) <= capacity
+  for segment in backlog.segments {
+    expect backlog.usage(segment).held_size * 2 >= segment.extent.size
+  }
+}
+
+test "a spool matches the model" (
+  capacity: Capacity,
+  segment_size: SegmentSize,
+  steps: List<Step>,
+) {
+  set_time_limit(120s)
+  stores.create("s", Manifest { capacity, segment_size })
+  var history = List<Entry>()
+  for step in steps {
+    take_step(edit history, step, capacity)
+    expect_files_to_match(history, capacity)
+  }
+}
