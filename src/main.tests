@@ -1,5 +1,8 @@
 // These tests run the real main on a simulated machine.
-import server/scenarios { CommandResult, read_file_bytes, run_command, write_file }
+import server/scenarios {
+  CommandResult, check_all_or_nothing, check_concurrent, power_loss, read_file_bytes, run_command,
+  write_file,
+}
 
 fn with_tool(scene: fn()) { scenarios.run(main, autostart: false, scene) }
 
@@ -224,5 +227,60 @@ test "a segment with the wrong readings in it is noticed" with scenarios {
       exit_code: 3,
       stderr: "spool: the spool's files don't account for every reading\n",
     }
+  })
+}
+
+// Between them, these append to and rewrite a log, drop readings, and compact in several rounds.
+table Run       | arguments: Str | input: Str {
+  add_with_room | "add s"        | "100 abc\n"
+  add_when_full | "add s"        | "101 abc\n110! abc\n120 abc\n130 abc\n140 abc\n150 abc\n"
+  ack_one       | "ack s"        | "2\n"
+  ack_most      | "ack s"        | "1-4,6,8\n"
+  list          | "list s"       | ""
+}
+
+const state_commands: List<Text> = ["list s", "losses s"]
+
+fn with_busy_spool(scene: fn()) {
+  with_nine_readings(capacity: 100, () => {
+    _ = output_of("ack s", "1,7\n")
+    scene()
+  })
+}
+
+test "two commands at once act as if one ran after the other" with scenarios {
+  set_time_limit(120s)
+  (first, second) = (each(Run.all), each(Run.all))
+  with_busy_spool(
+    () => check_concurrent(
+      first.arguments,
+      second.arguments,
+      reads: state_commands,
+      first_input: first.input,
+      second_input: second.input,
+    )
+  )
+}
+
+test "whatever fails, a change is made completely or not at all" with scenarios {
+  set_time_limit(120s)
+  change = each(Run.add_with_room, Run.add_when_full, Run.ack_one, Run.ack_most)
+  with_busy_spool(() => check_all_or_nothing(change.arguments, change.input, reads: state_commands))
+}
+
+test "whatever fails, init makes a whole spool or none" with scenarios {
+  with_tool(() => check_all_or_nothing("init s --capacity 100", reads: ["status s"]))
+}
+
+test "an id that has been sent never goes to another reading" with scenarios {
+  with_nine_readings(() => {
+    _ = simulate(() => run_command("add s", "100 first\n"))
+    _ = contact(1000)
+    receipt = output_of("receipt batch")
+    power_loss()
+
+    _ = output_of("add s", "110 second\n")
+    _ = output_of("ack s", receipt)
+    expect output_of("list s").ends_with(" 110 second\n")
   })
 }

@@ -123,6 +123,10 @@ pub data Addition { added: Spans, lost: Spans }
 // Adds every line of the input, or none.
 pub fn add(folder: Path, input: [u8]) -> Addition {
   var store = stores.open(folder, :to_write)
+
+  // An earlier add was interrupted. Even if this is its retry, and is refused, that has to finish.
+  if store.manifest.used_size() > store.manifest.capacity { compact(edit store, load(store)) }
+
   incoming = intake.parse(input, store.manifest)
   added = Spans.of_readings(incoming)
   var next = copy store.manifest
