@@ -4,5 +4,25 @@ set -eu
 
 spool() { "$PROGRAM" "$@"; }
 
+expect() {
+  [ "$1" = "$2" ] || { echo "expected '$2', but got '$1'"; exit 1; }
+}
+
 spool --help | grep -q usage
-spool decode < /dev/null
+spool init buoy --capacity 1000000
+expect "$(seq -f '%g0 calm' 8 | spool add buoy)" "added 1-8"
+expect "$(printf '85! gale\n90 easing\n' | spool add buoy)" "added 9-10"
+
+spool batch buoy --bytes 50 > contact
+expect "$(spool decode contact | cut -d' ' -f1 | xargs)" "10 9 5 3"
+
+# The link drops partway through the third reading.
+head -c 30 contact > arrived
+if spool receipt arrived > receipt 2> err; then echo "a cut batch wasn't reported"; exit 1; fi
+expect "$(spool ack buoy receipt)" "acknowledged 9-10"
+expect "$(spool batch buoy --bytes 11 | spool decode)" "5 50 calm"
+
+# A payload needn't be text.
+printf '100 \000\377\r\n' | spool add buoy > /dev/null
+printf '11 100 \000\377\r\n' > expected
+spool batch buoy --bytes 11 | spool decode | cmp - expected
