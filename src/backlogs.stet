@@ -34,13 +34,13 @@ pub fn Backlog.held(self) -> List<Reading> {
 // Whether each id up to `last_id` is exactly one of held, acknowledged and lost.
 pub fn Backlog.accounts_for(self, last_id: Int) -> Bool {
   held = @segments.flat_map(segment => Spans.of_readings(@held_in(segment)).list)
-  var next_id = 1
+  var counted = 0
   for span in (held + @acknowledged.list + @lost.list).sorted_by(span => span.first) {
-    if span.first != next_id { return false }
-    next_id = span.last + 1
+    if span.first - 1 != counted { return false }
+    counted = span.last
   }
 
-  next_id == last_id + 1
+  counted == last_id
 }
 
 pub fn Backlog.usage(self, segment: Segment) -> Usage {
