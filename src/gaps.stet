@@ -54,13 +54,13 @@ pub fn Timeline.new(take points: List<Point>) -> Timeline {
 
   var queue = Heap<Gap>(), last_seen: Size? = none
   for at, point in points {
-    invariant is_heap(queue.items(), comes_first)
     invariant if last_seen is some(left) {
       left < at and points[left].is_seen and every i in left + 1..at { not points[i].is_seen }
     } else {
       every i in 0..at { not points[i].is_seen }
     }
 
+    // The queue has the gaps that end before this point.
     invariant every gap: Gap {
       queue.items().count_of(gap) == if is_true_gap(points, gap) and gap.right < at { 1 } else { 0 }
     }

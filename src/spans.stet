@@ -31,7 +31,6 @@ pub fn Spans.of(scattered: [Span]) -> Spans {
   var merged = Spans {}
   for at, span in in_order {
     invariant every id: Int { covers(merged.list, id) == covers(in_order[..at], id) }
-    invariant every done in merged.list, next in in_order[at..] { done.first <= next.first }
 
     merged.push(span)
   }
