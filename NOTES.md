@@ -24,3 +24,25 @@ SPEC.md is a short brief. These are the places where it could be read another wa
 4. A batch has the newest reading first, then the flagged extremes, then ordinary readings.
 5. Each ordinary reading comes from the widest remaining gap, and the earlier gap wins a tie.
 6. The shore gets each reading exactly as it was taken. Damage is reported, and never passed on.
+
+## Other rules
+- The shore has seen what it has acknowledged, and what's earlier in the same batch. Making a batch
+  changes nothing, so a reading that isn't acknowledged is chosen again.
+- The first gap begins at the time of the first reading ever added, even if that was lost.
+- A gap with no reading to send is passed over. Within a gap, the reading nearest its middle goes,
+  and the earlier of two as near. Extremes go oldest first.
+- A batch ends at the first reading that doesn't fit, even if a smaller one would.
+- One bad line refuses a whole `add`, and one bad range a whole `ack`. A reading that's larger than
+  the capacity is bad, and so is an id that was never added.
+- A payload is every byte after the first space, up to the line feed. Empty lines are skipped.
+- A receipt has to end with a newline, since a number that's cut short would name another reading.
+- Any held reading may be acknowledged: the spool doesn't track what was sent. Acknowledging one
+  again does nothing. Nor does acknowledging a lost one, which stays lost and doesn't count as seen.
+- A segment is compacted when more than half of its bytes have left the spool, or sooner if the
+  room is needed.
+- The capacity covers the segments, once a command has finished. The disk also needs room for the
+  logs (about 20 bytes for each separate range, and up to twice that before they're merged), the
+  manifest, one `add`'s input and one more segment. Loss records are kept for good.
+- A full disk is a failure, and never a reason to lose a reading.
+- A command that's killed or exits with 3 may have been saved. It's safe to run again: if an `add`
+  was saved, its times are no longer new, so the repeat is refused.
