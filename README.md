@@ -57,7 +57,8 @@ reads no segment while there's room. Once there isn't, it reads them all, as `ba
   Parsing the receipt, and keeping all this in files, are only tested.
 - Readings are chosen for loss only while the held ones exceed the capacity, and then until they
   fit. The newest is never chosen, and no extreme is unless all the other ordinary ones are. That a
-  reading's counted size is its size on disk is only tested.
+  reading's counted size is its size on disk, and that one too large to fit by itself is refused,
+  are only tested.
 
 ## What's tested, or checked at run time
 - Batches, and whole histories of adds, contacts and receipts, are compared with a slow model. That
