@@ -231,15 +231,18 @@ test "a segment with the wrong readings in it is noticed" with scenarios {
 }
 
 // Between them, these append to and rewrite a log, drop readings, and compact in several rounds.
-table Run       | arguments: Str | input: Str {
-  add_with_room | "add s"        | "100 abc\n"
-  add_when_full | "add s"        | "101 abc\n110! abc\n120 abc\n130 abc\n140 abc\n150 abc\n"
-  ack_one       | "ack s"        | "2\n"
-  ack_most      | "ack s"        | "1-4,6,8\n"
-  list          | "list s"       | ""
+table Run       | arguments: Str         | input: Str {
+  add_with_room | "add s"                | "100 abc\n"
+  add_when_full | "add s"                | "101 abc\n110! abc\n120 abc\n130 abc\n140 abc\n150 abc\n"
+  ack_one       | "ack s"                | "2\n"
+  ack_most      | "ack s"                | "1-4,6,8\n"
+  ack_edges     | "ack s"                | "2,6,8\n"
+  list          | "list s"               | ""
+  batch         | "batch s --bytes 1000" | ""
 }
 
-const state_commands: List<Text> = ["list s", "losses s"]
+// Only a batch shows the times in the log of acknowledgments, which decide its order.
+const state_commands: List<Text> = ["list s", "losses s", "batch s --bytes 1000"]
 
 fn with_busy_spool(scene: fn()) {
   with_nine_readings(capacity: 100, () => {
@@ -264,8 +267,26 @@ test "two commands at once act as if one ran after the other" with scenarios {
 
 test "whatever fails, a change is made completely or not at all" with scenarios {
   set_time_limit(120s)
-  change = each(Run.add_with_room, Run.add_when_full, Run.ack_one, Run.ack_most)
+  change = each(Run.add_with_room, Run.add_when_full, Run.ack_one, Run.ack_most, Run.ack_edges)
   with_busy_spool(() => check_all_or_nothing(change.arguments, change.input, reads: state_commands))
+}
+
+fn next_ids() -> Text { contact(1000).lines().map(line => line.cut(' ').0).join(" ") }
+
+// This receipt moves an edge of each logged range, and has the log rewritten. If either edge kept
+// its old time, readings 3 to 5 would go in another order.
+test "after an interrupted ack, the next batch fills the old gaps or the new ones" with scenarios {
+  (before, after) = ("9 4 2 5 3 6 8", "9 4 3 5")
+  with_busy_spool(() => {
+    expect next_ids() == before
+    outcome = simulate(() => run_command("ack s", Run.ack_edges.input))
+    power_loss()
+    ids = next_ids()
+    expect ids == after or (ids == before and outcome.exit_code != 0)
+
+    _ = output_of("ack s", Run.ack_edges.input)
+    expect next_ids() == after and size_of_file("00000000.ack") is none
+  })
 }
 
 test "whatever fails, init makes a whole spool or none" with scenarios {
