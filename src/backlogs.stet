@@ -69,7 +69,7 @@ pub fn Backlog.acknowledge(edit self, ranges: Spans) -> Spans {
 // Lists as lost what has to go for the held and incoming readings to fit, and returns that.
 pub fn Backlog.make_room(edit self, incoming: [Reading], capacity: Size) -> Spans {
   // Nothing is lost while there's room, and no earlier loss is forgotten.
-  claim if eviction.size_of((old self).held() + incoming) <= capacity {
+  claim if readings.size_of((old self).held() + incoming) <= capacity {
     every id: Int { not covers(result.list, id) }
   }
 

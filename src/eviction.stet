@@ -1,7 +1,5 @@
 // Chooses the readings that give way when storage is full.
-import ./readings { Reading }
-
-pub spec fn size_of(list: [Reading]) -> Int { list.sum(reading => Int(reading.stored_size())) }
+import ./readings { Reading, size_of }
 
 // `held` is oldest first. The oldest ordinary readings go first, and then the oldest extremes.
 pub fn choose_losses(held: [Reading], capacity: Size) -> List<Reading> {
@@ -9,7 +7,7 @@ pub fn choose_losses(held: [Reading], capacity: Size) -> List<Reading> {
   claim every i in 0..result.size { size_of(held) - size_of(result[..i]) > capacity }
 
   // What's left fits, provided that the newest reading does.
-  claim if held.last() is some(newest) and newest.stored_size() <= capacity {
+  claim if held.last() is some(newest) and size_of([newest]) <= capacity {
     size_of(held) - size_of(result) <= capacity
   }
 

@@ -25,19 +25,56 @@ pub fn Reading.line(self) -> List<u8> {
   concat(["{@id} {@time}{flag}{space}", @payload, "\n"])
 }
 
+spec fn body_of(reading: Reading) -> List<u8> {
+  leb128.encoding(2 * reading.id + Int(reading.is_extreme))
+    + leb128.encoding(reading.time)
+    + reading.payload
+}
+
+pub spec fn record_of(reading: Reading) -> List<u8> {
+  opaque
+
+  claim result.size > 0
+
+  records.framed(body_of(reading))
+}
+
+// The bytes of a segment or a batch that has these readings.
+pub spec fn encoding(list: [Reading]) -> List<u8> {
+  claim result.size == size_of(list) by { sizes_add_up(list) }
+
+  list.flat_map(record_of)
+}
+
+proof fn sizes_add_up(list: [Reading]) {
+  claim list.flat_map(record_of).size == size_of(list)
+
+  if not list.is_empty() { sizes_add_up(list[..list.size - 1]) }
+}
+
+pub spec fn size_of(list: [Reading]) -> Int { list.sum(reading => record_of(reading).size) }
+
 fn Reading.id_and_flag(self) -> u64 {
   u64(@id) * 2 + if @is_extreme { 1 } else { 0 }
 }
 
 // The bytes that the reading takes, in a segment and in a batch alike.
 pub fn Reading.stored_size(self) -> Size {
+  claim result == record_of(self).size
+
   header_size = records.varint_size(@id_and_flag()) + records.varint_size(u64(@time))
   records.framed_size(header_size + @payload.size)
 }
 
-pub fn total_size(list: [Reading]) -> Size { list.sum(reading => Int(reading.stored_size())) }
+pub fn total_size(list: [Reading]) -> Size {
+  claim result == size_of(list)
+
+  list.sum(reading => Int(reading.stored_size()))
+}
 
 pub fn Reading.encode(self) -> List<u8> {
+  claim result == record_of(self)
+
   var body = List<u8>()
   leb128.put(edit body, @id_and_flag())
   leb128.put(edit body, u64(@time))

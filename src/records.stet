@@ -10,9 +10,26 @@ const checksum_size = 4
 // The record that starts at this offset is cut short or damaged.
 pub data BadRecord { offset: Int }
 
+spec fn checksum_of(bytes: [u8]) -> List<u8> {
+  sum = crc.crc32c_of(0, bytes)
+  [u8.wrap(sum), u8.wrap(sum >> 8), u8.wrap(sum >> 16), u8.wrap(sum >> 24)]
+}
+
+// The record that has this body.
+pub spec fn framed(body: [u8]) -> List<u8> {
+  claim result.size == leb128.encoding(body.size).size + body.size + 4
+
+  checked = leb128.encoding(body.size) + body
+  checked + checksum_of(checked)
+}
+
 pub fn varint_size(n: u64) -> Size {
+  claim result == leb128.encoding(Int(n)).size
+
   var size = 1, rest = n
   while rest >= 128 {
+    invariant size - 1 + leb128.encoding(Int(rest)).size == leb128.encoding(Int(n)).size
+
     rest /= 128
     size += 1
   }
@@ -26,6 +43,8 @@ pub fn framed_size(body_size: Size) -> Size {
 }
 
 pub fn frame(body: [u8]) -> List<u8> {
+  claim result == framed(body)
+
   var record = List<u8>()
   record.reserve(framed_size(body.size))
   cursor.put_length_prefixed(edit record, body)
