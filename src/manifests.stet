@@ -68,3 +68,5 @@ pub fn decode(saved: [u8]) -> Manifest? {
   if at < saved.size { return none }
   bytes.try_decode<Manifest>(body)
 }
+
+pub proof fn reads_back(manifest: Manifest) { claim decode(manifest.encode()) == manifest }

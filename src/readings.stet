@@ -83,6 +83,10 @@ pub fn Reading.encode(self) -> List<u8> {
 }
 
 fn decode_body(body: [u8]) -> Reading? {
+  claim every reading: Reading {
+    if body == body_of(reading) { result == reading }
+  }
+
   var at = 0
   id_and_flag = try leb128.read(body, edit at)
   id = try Id.of(id_and_flag / 2)
@@ -90,11 +94,60 @@ fn decode_body(body: [u8]) -> Reading? {
   Reading { id, time, is_extreme: id_and_flag % 2 == 1, payload: copy body[at..] }
 }
 
+fn read_record(bytes: [u8], edit at: Int) -> Reading? {
+  claim every reading: Reading {
+    if appears_at(bytes, record_of(reading), old at) {
+      result == reading and at == old at + record_of(reading).size
+    }
+  }
+
+  decode_body(try records.read_body(bytes, edit at))
+}
+
 // Decodes a segment or a batch. If it fails, `found` has the readings before the bad record.
 pub fn decode_into(bytes: [u8], edit found: List<Reading>) {
-  records.read_each(bytes, body => {
-    reading = decode_body(body) else return false
-    found.push(reading)
-    true
-  })
+  // The readings come back exactly as they were written.
+  claim every written: List<Reading> {
+    if bytes == encoding(written) { succeeds and found == old found + written }
+  }
+
+  // So do those before a cut or any damage.
+  claim every written: List<Reading> {
+    if appears_at(bytes, encoding(written), 0) { (old found + written).is_prefix_of(found) }
+  }
+
+  var at = 0
+  while at < bytes.size {
+    spec count = found.size - old found.size
+
+    invariant count >= 0
+    invariant every written: List<Reading> {
+      if appears_at(bytes, encoding(written), 0) {
+        if count <= written.size {
+          found == old found + written[..count] and at == size_of(written[..count])
+        } else {
+          (old found + written).is_prefix_of(found) and size_of(written) < bytes.size
+        }
+      }
+    }
+
+    prove every written: List<Reading> {
+      if appears_at(bytes, encoding(written), 0) and count < written.size {
+        appears_at(bytes, record_of(written[count]), at)
+      }
+    } by {
+      record_appears(bytes, written, count)
+    }
+
+    offset = at
+    found.push(read_record(bytes, edit at) else fail records.BadRecord { offset })
+  }
+}
+
+proof fn record_appears(bytes: [u8], list: [Reading], index: Int) {
+  require appears_at(bytes, encoding(list), 0), 0 <= index < list.size
+  claim appears_at(bytes, record_of(list[index]), size_of(list[..index]))
+
+  prove encoding(list)
+    == encoding(list[..index]) + record_of(list[index]) + encoding(list[index + 1..])
 }

@@ -54,6 +54,12 @@ pub fn frame(body: [u8]) -> List<u8> {
 
 // Returns the body of the record at `at`, and moves `at` past the record.
 pub fn read_body(bytes: [u8], edit at: Int) -> [u8]? {
+  claim every body: List<u8> {
+    if appears_at(bytes, framed(body), old at) {
+      result is some(found) and found == body and at == old at + framed(body).size
+    }
+  }
+
   start = at
   size = try Size.of(try leb128.read(bytes, edit at))
   body = try bytes.slice(at, at + size)
@@ -61,14 +67,4 @@ pub fn read_body(bytes: [u8], edit at: Int) -> [u8]? {
   if bytes.le32(end) != crc.crc32c(0, bytes[start..end]) { return none }
   at = end + checksum_size
   body
-}
-
-// Passes each record's body to `accept`, which returns false if the body makes no sense.
-pub fn read_each(bytes: [u8], accept: fn([u8]) -> Bool) {
-  var at = 0
-  while at < bytes.size {
-    offset = at
-    body = read_body(bytes, edit at) else fail BadRecord { offset }
-    if not accept(body) { fail BadRecord { offset } }
-  }
 }

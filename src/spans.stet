@@ -19,6 +19,12 @@ pub spec fn covers(list: [Span], id: Int) -> Bool {
   any span in list { span.first <= id <= span.last }
 }
 
+// Each end of the span, with its time, is the same end of a span in `list`.
+pub spec fn has_ends_from(span: Span, list: [Span]) -> Bool {
+  list.any(part => part.first == span.first and part.first_time == span.first_time)
+    and list.any(part => part.last == span.last and part.last_time == span.last_time)
+}
+
 // A set of ids, as the fewest spans that cover it, in order.
 pub type Spans { pub readonly list: List<Span> = [] }
   claim every i in 0..@list.size, j in i + 1..@list.size { @list[i].last + 1 < @list[j].first }
@@ -26,11 +32,13 @@ pub type Spans { pub readonly list: List<Span> = [] }
 // The spans may overlap, and be in any order.
 pub fn Spans.of(scattered: [Span]) -> Spans {
   claim every id: Int { covers(result.list, id) == covers(scattered, id) }
+  claim every span in result.list { has_ends_from(span, scattered) }
 
   in_order = scattered.sorted_by(span => span.first)
   var merged = Spans {}
   for at, span in in_order {
     invariant every id: Int { covers(merged.list, id) == covers(in_order[..at], id) }
+    invariant every done in merged.list { has_ends_from(done, scattered) }
 
     merged.push(span)
   }
@@ -41,6 +49,7 @@ pub fn Spans.of(scattered: [Span]) -> Spans {
 fn Spans.push(edit self, span: Span) {
   proved require every done in @list { done.first <= span.first }
   claim every done in @list { done.first <= span.first }
+  claim every done in @list { has_ends_from(done, old @list + [span]) }
   claim every id: Int {
     covers(@list, id) == (covers(old @list, id) or span.first <= id <= span.last)
   }
@@ -57,6 +66,12 @@ fn Spans.push(edit self, span: Span) {
 pub fn Spans.of_readings(list: [Reading]) -> Spans {
   claim every id: Int {
     covers(result.list, id) == list.any(reading => reading.id == id)
+  }
+
+  // The times are those of the readings at each span's ends.
+  claim every span in result.list {
+    list.any(reading => reading.id == span.first and reading.time == span.first_time)
+      and list.any(reading => reading.id == span.last and reading.time == span.last_time)
   }
 
   Spans.of(list.map(reading => Span.of(reading)))
@@ -83,18 +98,43 @@ pub fn Spans.count(self) -> Int { @list.sum(span => span.last - span.first + 1) 
 // As in "1-5,9,12-20".
 pub fn Spans.ranges_text(self) -> Text { @list.map(span => span.range_text()).join(",") }
 
-pub fn Spans.encode(self) -> List<u8> {
-  @list.flat_map(span => {
-    var body = List<u8>()
-    for n in [span.first, span.last, span.first_time, span.last_time] {
-      leb128.put(edit body, u64(n))
-    }
+spec fn body_of(span: Span) -> List<u8> {
+  leb128.encoding(span.first)
+    + leb128.encoding(span.last)
+    + leb128.encoding(span.first_time)
+    + leb128.encoding(span.last_time)
+}
 
-    records.frame(body)
-  })
+spec fn record_of(span: Span) -> List<u8> {
+  opaque
+
+  claim result.size > 0
+
+  records.framed(body_of(span))
+}
+
+// The bytes of a log that has these entries.
+pub spec fn encoding(list: [Span]) -> List<u8> { list.flat_map(record_of) }
+
+fn Span.encode(self) -> List<u8> {
+  claim result == record_of(self)
+
+  var body = List<u8>()
+  for n in [@first, @last, @first_time, @last_time] { leb128.put(edit body, u64(n)) }
+  records.frame(body)
+}
+
+pub fn Spans.encode(self) -> List<u8> {
+  claim result == encoding(@list)
+
+  @list.flat_map(span => span.encode())
 }
 
 fn decode_body(body: [u8]) -> Span? {
+  claim every span: Span {
+    if body == body_of(span) { result == span }
+  }
+
   var at = 0
   first = try Id.of(try leb128.read(body, edit at))
   last = try Id.of(try leb128.read(body, edit at))
@@ -104,14 +144,43 @@ fn decode_body(body: [u8]) -> Span? {
   Span { first, last, first_time, last_time }
 }
 
+fn read_record(log: [u8], edit at: Int) -> Span? {
+  claim every span: Span {
+    if appears_at(log, record_of(span), old at) {
+      result == span and at == old at + record_of(span).size
+    }
+  }
+
+  decode_body(try records.read_body(log, edit at))
+}
+
 // Decodes a log, which is any number of encodings, one after another.
 pub fn decode(log: [u8]) -> Spans {
-  var found = List<Span>()
-  records.read_each(log, body => {
-    span = decode_body(body) else return false
-    found.push(span)
-    true
-  })
+  // Every entry comes back with its ids and its times, and is then merged.
+  claim every logged: List<Span> {
+    if log == encoding(logged) { succeeds and result == Spans.of(logged) }
+  }
+
+  var found = List<Span>(), at = 0
+  while at < log.size {
+    invariant every logged: List<Span> {
+      if log == encoding(logged) {
+        found.size <= logged.size
+          and found == logged[..found.size]
+          and 0 <= at <= log.size
+          and log[at..] == encoding(logged[found.size..])
+      }
+    }
+
+    prove every logged: List<Span> {
+      if log == encoding(logged) {
+        found.size < logged.size and appears_at(log, record_of(logged[found.size]), at)
+      }
+    }
+
+    offset = at
+    found.push(read_record(log, edit at) else fail records.BadRecord { offset })
+  }
 
   Spans.of(found)
 }
