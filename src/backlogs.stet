@@ -1,46 +1,98 @@
 // What a spool's files hold, once they have been read.
 import ./compaction { Usage }
 import ./eviction
-import ./manifests { Extent }
+import ./manifests { Added, Extent }
 import ./readings { Reading }
-import ./spans { Spans, covers }
+import ./spans { Span, Spans, covers }
 
 // `readings` includes those that have left the spool, until the segment is compacted.
 pub data Segment { extent: Extent, readings: List<Reading> }
 
 pub data Backlog { segments: List<Segment>, acknowledged: Spans, lost: Spans }
 
+pub spec fn stored_in(segments: [Segment]) -> List<Reading> {
+  segments.flat_map(segment => segment.readings)
+}
+
+pub spec fn Backlog.has_left(self, id: Int) -> Bool {
+  covers(@acknowledged.list, id) or covers(@lost.list, id)
+}
+
+pub spec fn Backlog.held_among(self, list: [Reading]) -> List<Reading> {
+  list.filter(reading => not @has_left(reading.id))
+}
+
+// The readings that are still in the spool, in the order in which they're stored.
+pub spec fn Backlog.all_held(self) -> List<Reading> { @held_among(stored_in(@segments)) }
+
+// The held readings are distinct, and are among those that the manifest says were added.
+pub spec fn Backlog.is_consistent(self, added: Added?) -> Bool {
+  readings.can_be_ordered(@all_held()) and every reading in @all_held() {
+    added is some(all)
+      and reading.id <= all.last_id
+      and all.first_time <= reading.time <= all.last_time
+  }
+}
+
+fn Backlog.holds(self, reading: Reading) -> Bool {
+  claim result == not @has_left(reading.id)
+
+  not @acknowledged.has(reading.id) and not @lost.has(reading.id)
+}
+
 // The segment's readings that are still in the spool.
 pub fn Backlog.held_in(self, segment: Segment) -> List<Reading> {
-  claim every reading: Reading {
-    result.has(reading)
-      == (segment.readings.has(reading)
-        and not covers(@acknowledged.list, reading.id)
-        and not covers(@lost.list, reading.id))
-  }
+  claim result == @held_among(segment.readings)
 
-  segment.readings.filter(
-    reading => not @acknowledged.has(reading.id) and not @lost.has(reading.id)
-  )
+  segment.readings.filter(reading => @holds(reading))
 }
 
 // The readings that are still in the spool, oldest first.
 pub fn Backlog.held(self) -> List<Reading> {
+  claim is_permutation(result, @all_held())
+  claim if readings.can_be_ordered(@all_held()) { readings.is_in_order(result) }
+
   var held = @segments.flat_map(segment => @held_in(segment))
+  prove held == @all_held()
   held.sort_by_int(reading => reading.id)
   held
 }
 
-// Whether each id up to `last_id` is exactly one of held, acknowledged and lost.
-pub fn Backlog.accounts_for(self, last_id: Int) -> Bool {
-  held = @segments.flat_map(segment => Spans.of_readings(@held_in(segment)).list)
-  var counted = 0
-  for span in (held + @acknowledged.list + @lost.list).sorted_by(span => span.first) {
-    if span.first - 1 != counted { return false }
-    counted = span.last
+// A span for each held reading. They aren't merged, since that would hide one that's stored twice.
+fn Backlog.held_spans(self) -> List<Span> {
+  claim result == @all_held().map(reading => Span.of(reading))
+
+  var found = List<Span>()
+  for i, segment in @segments {
+    invariant found == @held_among(stored_in(@segments[..i])).map(reading => Span.of(reading))
+
+    spec before = found
+    for j, reading in segment.readings {
+      invariant found == before + @held_among(segment.readings[..j]).map(held => Span.of(held))
+
+      if @holds(reading) { found.push(Span.of(reading)) }
+    }
   }
 
-  counted == last_id
+  found
+}
+
+// Whether each reading that was added is exactly one of held, acknowledged and lost, and their
+// times rise with their ids.
+pub fn Backlog.accounts_for(self, added: Added?) -> Bool {
+  claim if result { @is_consistent(added) }
+  claim if result and added is some(all) {
+    every id in 1..=all.last_id {
+      @has_left(id) or @all_held().any(reading => reading.id == id)
+    }
+  }
+
+  var parts = @held_spans()
+  parts.extend(@acknowledged.list)
+  parts.extend(@lost.list)
+
+  Added { first_time, last_time, last_id } = added else return parts.is_empty()
+  Span { first: 1, last: last_id, first_time, last_time }.is_made_of(parts)
 }
 
 pub fn Backlog.usage(self, segment: Segment) -> Usage {

@@ -10,6 +10,19 @@ pub type Time = Int where 0 <= it
 
 pub data Reading { id: Id, time: Time, is_extreme: Bool = false, payload: List<u8> = [] }
 
+pub spec fn is_earlier(a: Reading, b: Reading) -> Bool { a.id < b.id and a.time < b.time }
+
+pub spec fn is_in_order(list: [Reading]) -> Bool {
+  every i in 0..list.size, j in i + 1..list.size { is_earlier(list[i], list[j]) }
+}
+
+// No reading is there twice, and sorting them by id would sort them by time.
+pub spec fn can_be_ordered(list: [Reading]) -> Bool {
+  every i in 0..list.size, j in i + 1..list.size {
+    is_earlier(list[i], list[j]) or is_earlier(list[j], list[i])
+  }
+}
+
 // Reads "TIME PAYLOAD", or for an extreme, "TIME! PAYLOAD".
 pub fn parse(line: [u8], id: Id) -> Reading? {
   (stamp, rest) = line.cut(' ')

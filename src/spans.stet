@@ -19,6 +19,53 @@ pub spec fn covers(list: [Span], id: Int) -> Bool {
   any span in list { span.first <= id <= span.last }
 }
 
+pub spec fn ends_before(a: Span, b: Span) -> Bool {
+  a.last < b.first and a.last_time < b.first_time
+}
+
+pub spec fn Span.contains(self, part: Span) -> Bool {
+  @first <= part.first
+    and part.last <= @last
+    and @first_time <= part.first_time <= part.last_time <= @last_time
+}
+
+// Whether the parts, in any order, have each of the span's ids once, at times that rise.
+pub fn Span.is_made_of(self, take parts: List<Span>) -> Bool {
+  spec given = old parts
+  claim if result {
+    every id in @first..=@last { covers(given, id) }
+  }
+
+  claim if result {
+    every part in given { @contains(part) }
+  }
+
+  claim if result {
+    every i in 0..given.size, j in i + 1..given.size {
+      ends_before(given[i], given[j]) or ends_before(given[j], given[i])
+    }
+  }
+
+  parts.sort_by(part => part.first)
+  var id = @first - 1, time = @first_time - 1
+  for at, part in parts {
+    invariant id >= @first - 1 and time >= @first_time - 1
+    invariant every counted in @first..=id { covers(parts, counted) }
+    invariant every i in 0..at {
+      @first <= parts[i].first
+        and parts[i].last <= id
+        and @first_time <= parts[i].first_time <= parts[i].last_time <= time
+    }
+
+    invariant every i in 0..at, j in i + 1..at { ends_before(parts[i], parts[j]) }
+
+    if part.first - 1 != id or not time < part.first_time <= part.last_time { return false }
+    (id, time) = (part.last, part.last_time)
+  }
+
+  id == @last and time == @last_time
+}
+
 // Each end of the span, with its time, is the same end of a span in `list`.
 pub spec fn has_ends_from(span: Span, list: [Span]) -> Bool {
   list.any(part => part.first == span.first and part.first_time == span.first_time)

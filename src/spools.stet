@@ -14,7 +14,7 @@ import ./stores { Damaged, Store }
 // The command's own change was committed, and a later one will finish the compaction.
 pub data CompactionFailed { cause: io.Error }
 
-// Every record is intact, but some reading is missing or appears twice.
+// Every record is intact, but some reading is missing, appears twice or has the wrong time.
 pub data Inconsistent {}
 
 fn load_segment(store: Store, extent: Extent) -> Segment {
@@ -33,13 +33,15 @@ fn load_log(store: Store, extent: Extent) -> Spans {
 }
 
 fn load(store: Store) -> Backlog {
+  claim if succeeds { result.is_consistent(store.manifest.added) }
+
   backlog = Backlog {
     segments: store.manifest.segments.map(extent => load_segment(store, extent)),
     acknowledged: load_log(store, store.manifest.acknowledgments),
     lost: load_log(store, store.manifest.losses),
   }
 
-  if not backlog.accounts_for(store.manifest.last_id()) { fail Inconsistent {} }
+  if not backlog.accounts_for(store.manifest.added) { fail Inconsistent {} }
   backlog
 }
 

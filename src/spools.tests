@@ -84,3 +84,43 @@ test "a spool matches the model" (
     expect_files_to_match(history, capacity)
   }
 }
+
+// Makes a spool to which readings were added at the times 10, 20 and 30, and gives it these files.
+// Every record is intact, as it would be after a bug in a writer.
+fn forge(stored: [(readings.Id, readings.Time)], acknowledged: [spans.Span] = []) {
+  stores.create("s", Manifest { capacity: 1000, segment_size: 1000 })
+  var store = stores.open("s", :to_write), next = copy store.manifest
+  next.added = manifests.Added { first_time: 10, last_time: 30, last_id: 3 }
+  segment = next.new_file(:segment)
+  next.segments.push(
+    store.append(segment, stored.flat_map(((id, time)) => Reading { id, time }.encode()))
+  )
+  next.acknowledgments = store.append(next.acknowledgments, Spans.of(acknowledged).encode())
+  store.commit(next)
+}
+
+test "files that account for every reading are accepted, in any order" {
+  forge([(3, 30), (1, 10)], [spans.Span { first: 2, last: 2, first_time: 20, last_time: 20 }])
+  expect read_held("s").map(reading => Int(reading.id)) == [1, 3]
+}
+
+test "a reading that's twice in one segment is noticed" {
+  forge([(1, 10), (2, 20), (3, 30), (2, 20)])
+  expect batch("s", 1000) fails Inconsistent {}
+}
+
+test "a missing reading is noticed" {
+  forge(each([(2, 20), (3, 30)], [(1, 10), (3, 30)], [(1, 10), (2, 20)]))
+  expect batch("s", 1000) fails Inconsistent {}
+}
+
+test "a stored time that's out of order is noticed" {
+  forge(each([(1, 10), (2, 10), (3, 30)], [(1, 9), (2, 20), (3, 30)], [(1, 10), (2, 20), (3, 31)]))
+  expect batch("s", 1000) fails Inconsistent {}
+}
+
+test "a logged time that's out of order is noticed" {
+  (first_time, last_time) = each((0, 0), (20, 30), (21, 19))
+  forge([(1, 10), (3, 30)], [spans.Span { first: 2, last: 2, first_time, last_time }])
+  expect batch("s", 1000) fails Inconsistent {}
+}
