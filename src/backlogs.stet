@@ -103,11 +103,21 @@ pub fn Backlog.usage(self, segment: Segment) -> Usage {
 // Acknowledges the held readings that are in `ranges`, and returns them. Any other id there has
 // left already, so a receipt can safely arrive twice.
 pub fn Backlog.acknowledge(edit self, ranges: Spans) -> Spans {
-  // Only what the shore named is acknowledged, and no earlier acknowledgment is forgotten.
+  // The result has every held reading that the shore named, and no other id.
   claim every id: Int {
-    if covers(result.list, id) { covers(ranges.list, id) }
+    covers(result.list, id)
+      == (covers(ranges.list, id) and (old self).all_held().any(reading => reading.id == id))
   }
 
+  // A lost reading never comes to count as seen, and nothing is acknowledged twice.
+  claim every id: Int {
+    if covers(result.list, id) {
+      not covers(@lost.list, id) and not covers(old @acknowledged.list, id)
+    }
+  }
+
+  // No earlier acknowledgment is forgotten, and nothing else changes.
+  claim @segments == old @segments and @lost == old @lost
   claim every id: Int {
     covers(@acknowledged.list, id)
       == (covers(old @acknowledged.list, id) or covers(result.list, id))
