@@ -2,7 +2,7 @@
 import ./compaction { Usage }
 import ./eviction
 import ./manifests { Added, Extent }
-import ./readings { Reading }
+import ./readings { Reading, size_of }
 import ./spans { Span, Spans, covers }
 
 // `readings` includes those that have left the spool, until the segment is compacted.
@@ -130,16 +130,28 @@ pub fn Backlog.acknowledge(edit self, ranges: Spans) -> Spans {
 
 // Lists as lost what has to go for the held and incoming readings to fit, and returns that.
 pub fn Backlog.make_room(edit self, incoming: [Reading], capacity: Size) -> Spans {
-  // Nothing is lost while there's room, and no earlier loss is forgotten.
-  claim if readings.size_of((old self).held() + incoming) <= capacity {
+  spec pool = (old self).held() + incoming
+  proved require readings.can_be_ordered(@all_held()), readings.is_in_order(incoming)
+  proved require every held in @all_held(), new in incoming { readings.is_earlier(held, new) }
+  proved require every new in incoming { size_of([new]) <= capacity }
+
+  // Nothing is lost while there's room.
+  claim if size_of(pool) <= capacity {
     every id: Int { not covers(result.list, id) }
   }
 
+  // Otherwise readings give way in their order, and only until the rest fit.
+  claim eviction.are_first_to_go(result, pool)
+  claim eviction.are_all_needed(result, pool, capacity)
+  claim if not incoming.is_empty() { size_of(eviction.without(pool, result)) <= capacity }
+
+  // No earlier loss is forgotten, and nothing else changes.
+  claim @segments == old @segments and @acknowledged == old @acknowledged
   claim every id: Int {
     covers(@lost.list, id) == (covers(old @lost.list, id) or covers(result.list, id))
   }
 
-  newly = Spans.of_readings(eviction.choose_losses(@held() + incoming, capacity))
+  newly = eviction.ids_to_lose(@held() + incoming, capacity)
   @lost.add_all(newly)
   newly
 }

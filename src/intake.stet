@@ -10,9 +10,26 @@ pub table Problem | message: Str {
 
 pub data BadLine { line_number: Int, problem: Problem }
 
+// The reading comes after all that were added before, and would fit in an empty spool.
+pub spec fn can_follow(reading: Reading, manifest: Manifest) -> Bool {
+  readings.record_of(reading).size <= manifest.capacity
+    and if manifest.added is some(all) { all.last_id < reading.id and all.last_time < reading.time }
+}
+
 pub fn parse(input: [u8], manifest: Manifest) -> List<Reading> {
+  claim if succeeds {
+    readings.is_in_order(result) and every reading in result { can_follow(reading, manifest) }
+  }
+
   var parsed = List<Reading>(), line_number = 0, last_time = manifest.added?.last_time
   for line in input.split('\n') {
+    invariant every i, reading in parsed {
+      reading.id == manifest.last_id() + i + 1 and can_follow(reading, manifest)
+    }
+
+    invariant readings.is_in_order(parsed)
+    invariant last_time == (parsed.last()?.time else manifest.added?.last_time)
+
     line_number += 1
     if line.is_empty() { continue }
     id = manifest.last_id() + parsed.size + 1
