@@ -28,12 +28,31 @@ spec fn imbalance(points: [Point], gap: Gap, at: Int) -> Int {
   (2 * points[at].time - points[gap.left].time - points[gap.right].time).abs()
 }
 
+// No point in the gap is nearer to its middle, and none that's as near is earlier.
+pub spec fn is_middle(points: [Point], gap: Gap, at: Int) -> Bool {
+  gap.left < at < gap.right < points.size and every i in gap.left + 1..gap.right {
+    imbalance(points, gap, at) < imbalance(points, gap, i)
+      or (imbalance(points, gap, at) == imbalance(points, gap, i)
+        and points[at].time <= points[i].time)
+  }
+}
+
 spec fn width_of(points: [Point], left: Int, right: Int) -> Int {
   points[right].time - points[left].time
 }
 
 spec fn is_true_gap(points: [Point], gap: Gap) -> Bool {
   is_gap(points, gap.left, gap.right) and gap.width == width_of(points, gap.left, gap.right)
+}
+
+// No gap is wider, and none that's as wide is earlier.
+pub spec fn is_widest(points: [Point], gap: Gap) -> Bool {
+  is_true_gap(points, gap) and every left: Size, right: Size {
+    if is_gap(points, left, right) {
+      width_of(points, left, right) < gap.width
+        or (width_of(points, left, right) == gap.width and gap.left <= left)
+    }
+  }
 }
 
 fn comes_first(a: Gap, b: Gap) -> Bool {
@@ -90,10 +109,7 @@ fn enqueue(edit queue: Heap<Gap>, points: [Point], left: Size, right: Size) {
 // The waiting point that's nearest to the middle of the gap, or the earlier of two.
 fn middle_of(points: [Point], gap: Gap) -> Size {
   proved require is_in_order(points) and is_gap(points, gap.left, gap.right)
-  claim gap.left < result < gap.right
-  claim every i in gap.left + 1..gap.right {
-    imbalance(points, gap, result) <= imbalance(points, gap, i)
-  }
+  claim is_middle(points, gap, result)
 
   start = points[gap.left].time
   end = points[gap.right].time
@@ -114,20 +130,10 @@ pub fn Timeline.halve_widest_gap(edit self) -> Choice? {
     @points == was and every left: Size, right: Size { not is_gap(was, left, right) }
   }
 
-  // No gap is wider than the chosen one, and none that's as wide is earlier.
-  claim if result is some(Choice { gap, .. }) {
-    is_true_gap(was, gap) and every left: Size, right: Size {
-      if is_gap(was, left, right) {
-        width_of(was, left, right) < gap.width
-          or (width_of(was, left, right) == gap.width and gap.left <= left)
-      }
-    }
-  }
-
-  // No point in that gap is nearer to its middle, and only the chosen point changes.
+  // It chooses the middle of the widest gap, and only that point changes.
   claim if result is some(Choice { at, gap }) {
-    gap.left < at < gap.right
-      and (every i in gap.left + 1..gap.right { imbalance(was, gap, at) <= imbalance(was, gap, i) })
+    is_widest(was, gap)
+      and is_middle(was, gap, at)
       and @points == was.with_item_at(at, Point { time: was[at].time, is_seen: true })
   }
 
