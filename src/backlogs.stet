@@ -14,6 +14,8 @@ pub spec fn stored_in(segments: [Segment]) -> List<Reading> {
   segments.flat_map(segment => segment.readings)
 }
 
+pub spec fn Backlog.extents(self) -> List<Extent> { @segments.map(segment => segment.extent) }
+
 pub spec fn Backlog.has_left(self, id: Int) -> Bool {
   covers(@acknowledged.list, id) or covers(@lost.list, id)
 }

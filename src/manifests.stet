@@ -46,6 +46,25 @@ pub fn is_data_file(name: Str) -> Bool {
 
 pub fn Manifest.files(self) -> List<Extent> { @segments + [@acknowledgments, @losses] }
 
+// No two segments share a file, and a new file can't be one of them.
+pub spec fn are_well_numbered(segments: [Extent], next_file_number: Int) -> Bool {
+  (every extent in segments { extent.kind is :segment and extent.number < next_file_number })
+    and every i in 0..segments.size, j in i + 1..segments.size {
+      segments[i].number < segments[j].number
+    }
+}
+
+pub spec fn Manifest.is_well_numbered(self) -> Bool {
+  are_well_numbered(@segments, @next_file_number)
+}
+
+pub fn Manifest.check_numbers(self) -> Bool {
+  claim result == @is_well_numbered()
+
+  @segments.all(extent => extent.kind is :segment and extent.number < @next_file_number)
+    and every i in 1..@segments.size { @segments[i - 1].number < @segments[i].number }
+}
+
 pub fn Manifest.new_file(edit self, kind: FileKind) -> Extent {
   @next_file_number += 1
   Extent { kind, number: @next_file_number - 1 }

@@ -18,12 +18,20 @@ pub data CompactionFailed { cause: io.Error }
 pub data Inconsistent {}
 
 fn load_segment(store: Store, extent: Extent) -> Segment {
+  claim if succeeds { result.extent == extent }
+
   var found = List<Reading>()
   readings.decode_into(store.read(extent), edit found) catch records.BadRecord(_) {
     fail Damaged { file_name: extent.file_name() }
   }
 
   Segment { extent, readings: found }
+}
+
+fn load_segments(store: Store, extents: [Extent]) -> List<Segment> {
+  claim if succeeds { result.map(segment => segment.extent) == extents }
+
+  extents.map(extent => load_segment(store, extent))
 }
 
 fn load_log(store: Store, extent: Extent) -> Spans {
@@ -34,9 +42,10 @@ fn load_log(store: Store, extent: Extent) -> Spans {
 
 fn load(store: Store) -> Backlog {
   claim if succeeds { result.is_consistent(store.manifest.added) }
+  claim if succeeds { result.extents() == store.manifest.segments }
 
   backlog = Backlog {
-    segments: store.manifest.segments.map(extent => load_segment(store, extent)),
+    segments: load_segments(store, store.manifest.segments),
     acknowledged: load_log(store, store.manifest.acknowledgments),
     lost: load_log(store, store.manifest.losses),
   }
@@ -54,6 +63,8 @@ fn append_to_log(
   newly: Spans,
   merged: Spans,
 ) -> Extent {
+  claim next.segments == old next.segments and next.next_file_number >= old next.next_file_number
+
   entries = newly.encode()
   grown_size = log.size + entries.size
   if grown_size > next.segment_size {
@@ -67,9 +78,20 @@ fn append_to_log(
 // Writes the readings to the last segment, and to new ones as each fills up, and lists them in
 // `next`. A reading that's larger than a segment gets one to itself.
 fn append_readings(store: Store, edit next: Manifest, list: [Reading]) {
+  proved require next.is_well_numbered()
+  claim if succeeds { next.is_well_numbered() }
+  claim if succeeds {
+    next.segments.size >= old next.segments.size
+      and every i in 0..old next.segments.size - 1 { next.segments[i] == (old next.segments)[i] }
+  }
+
   if list.is_empty() { return }
   var head = next.segments.pop() else next.new_file(:segment), pending = List<u8>()
   for reading in list {
+    invariant manifests.are_well_numbered(next.segments + [head], next.next_file_number)
+    invariant next.segments.size + 1 >= old next.segments.size
+      and every i in 0..old next.segments.size - 1 { next.segments[i] == (old next.segments)[i] }
+
     record = reading.encode()
     used = head.size + pending.size
     if used > 0 and used + record.size > next.segment_size {
@@ -84,8 +106,9 @@ fn append_readings(store: Store, edit next: Manifest, list: [Reading]) {
   next.segments.push(store.append(head, pending))
 }
 
-// `backlog` has to match the store's manifest.
 fn compact(edit store: Store, backlog: Backlog) {
+  proved require backlog.extents() == store.manifest.segments
+
   usages = backlog.segments.map(segment => backlog.usage(segment))
   rounds = compaction.plan(usages, store.manifest.capacity, store.manifest.segment_size)
   planned = Set.of(rounds.join([]))
@@ -115,6 +138,8 @@ fn compact(edit store: Store, backlog: Backlog) {
 }
 
 fn commit_and_compact(edit store: Store, take next: Manifest, backlog: Backlog) {
+  proved require next.is_well_numbered(), backlog.extents() == next.segments
+
   store.commit(next)
   compact(edit store, backlog) catch io.Error(cause) { fail CompactionFailed { cause } }
 }
@@ -132,7 +157,13 @@ pub fn add(folder: Path, input: [u8]) -> Addition {
   incoming = intake.parse(input, store.manifest)
   added = Spans.of_readings(incoming)
   var next = copy store.manifest
-  for reading in incoming { next.note_added(reading) }
+  for reading in incoming {
+    invariant next.segments == store.manifest.segments
+      and next.is_well_numbered()
+      and next.capacity == store.manifest.capacity
+
+    next.note_added(reading)
+  }
 
   // While there's room, there's no need to read any segment.
   if next.used_size() + readings.total_size(incoming) <= next.capacity {
@@ -148,9 +179,8 @@ pub fn add(folder: Path, input: [u8]) -> Addition {
 
   // Of the segments that were loaded, only the last can have grown.
   _ = backlog.segments.pop()
-  for extent in next.segments[backlog.segments.size..] {
-    backlog.segments.push(load_segment(store, extent))
-  }
+  changed = next.segments[backlog.segments.size..]
+  backlog.segments.append(load_segments(store, changed))
 
   commit_and_compact(edit store, next, backlog)
   Addition { added, lost }

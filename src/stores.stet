@@ -11,6 +11,7 @@ pub data Damaged { file_name: Text }
 
 // Holds the folder's lock until it's dropped.
 pub type Store { folder: Path, lock: io.Lock, pub readonly manifest: Manifest }
+  claim @manifest.is_well_numbered()
 
 pub type Access = to_read | to_write
 
@@ -33,6 +34,7 @@ pub fn open(folder: Path, access: Access) -> Store {
 
   saved = io.read("{folder}/{manifest_name}")
   manifest = manifests.decode(saved) else fail Damaged { file_name: manifest_name }
+  if not manifest.check_numbers() { fail Damaged { file_name: manifest_name } }
   store = Store { folder, lock, manifest }
   if access is :to_write { store.remove_unlisted_files() }
   store
@@ -57,6 +59,8 @@ pub fn Store.append(self, extent: Extent, bytes: [u8]) -> Extent {
 }
 
 pub fn Store.commit(edit self, take next: Manifest) {
+  proved require next.is_well_numbered()
+
   io.save("{@folder}/{manifest_name}", next.encode())
   @manifest = next
 }

@@ -46,6 +46,18 @@ test "a damaged manifest is refused, and nothing is removed" {
   expect Fs.files.has(segment_path)
 }
 
+test "a manifest that would have two segments share a file is refused" {
+  var manifest = copy store_with_segment("one").manifest
+  if each(true, false) {
+    manifest.segments.push(manifest.segments[0])
+  } else {
+    manifest.next_file_number = 1
+  }
+
+  io.save("s/manifest", manifest.encode())
+  expect open("s", :to_write) fails Damaged { file_name: "manifest" }
+}
+
 test "a spool is only made in an empty folder" {
   expect open("s", :to_read) fails FolderError.not_a_spool
   _ = store_with_segment("one")
