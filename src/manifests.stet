@@ -70,6 +70,8 @@ pub fn Manifest.new_file(edit self, kind: FileKind) -> Extent {
   Extent { kind, number: @next_file_number - 1 }
 }
 
+pub spec fn size_of(extents: [Extent]) -> Int { extents.sum(extent => extent.size) }
+
 pub fn Manifest.used_size(self) -> Int { @segments.sum(extent => Int(extent.size)) }
 
 pub fn Manifest.last_id(self) -> Int { @added?.last_id else 0 }

@@ -5,6 +5,7 @@ import ./batches { Batch }
 import ./compaction
 import ./intake
 import ./manifests { Extent, Manifest }
+import ./packing
 import ./readings { Reading }
 import ./receipts
 import ./records
@@ -75,37 +76,6 @@ fn append_to_log(
   store.append(log, entries)
 }
 
-// Writes the readings to the last segment, and to new ones as each fills up, and lists them in
-// `next`. A reading that's larger than a segment gets one to itself.
-fn append_readings(store: Store, edit next: Manifest, list: [Reading]) {
-  proved require next.is_well_numbered()
-  claim if succeeds { next.is_well_numbered() }
-  claim if succeeds {
-    next.segments.size >= old next.segments.size
-      and every i in 0..old next.segments.size - 1 { next.segments[i] == (old next.segments)[i] }
-  }
-
-  if list.is_empty() { return }
-  var head = next.segments.pop() else next.new_file(:segment), pending = List<u8>()
-  for reading in list {
-    invariant manifests.are_well_numbered(next.segments + [head], next.next_file_number)
-    invariant next.segments.size + 1 >= old next.segments.size
-      and every i in 0..old next.segments.size - 1 { next.segments[i] == (old next.segments)[i] }
-
-    record = reading.encode()
-    used = head.size + pending.size
-    if used > 0 and used + record.size > next.segment_size {
-      next.segments.push(store.append(head, pending))
-      head = next.new_file(:segment)
-      pending.clear()
-    }
-
-    pending.extend(record)
-  }
-
-  next.segments.push(store.append(head, pending))
-}
-
 fn compact(edit store: Store, backlog: Backlog) {
   proved require backlog.extents() == store.manifest.segments
 
@@ -131,7 +101,7 @@ fn compact(edit store: Store, backlog: Backlog) {
       next.segments.push(fresh)
     }
 
-    append_readings(store, edit next, survivors)
+    packing.append_readings(store, edit next, survivors)
     store.commit(next)
     store.remove_unlisted_files()
   }
@@ -167,7 +137,7 @@ pub fn add(folder: Path, input: [u8]) -> Addition {
 
   // While there's room, there's no need to read any segment.
   if next.used_size() + readings.total_size(incoming) <= next.capacity {
-    append_readings(store, edit next, incoming)
+    packing.append_readings(store, edit next, incoming)
     store.commit(next)
     return Addition { added, lost: Spans.of([]) }
   }
@@ -175,7 +145,7 @@ pub fn add(folder: Path, input: [u8]) -> Addition {
   var backlog = load(store)
   lost = backlog.make_room(incoming, next.capacity)
   next.losses = append_to_log(store, edit next, store.manifest.losses, lost, backlog.lost)
-  append_readings(store, edit next, incoming.filter(reading => not lost.has(reading.id)))
+  packing.append_readings(store, edit next, incoming.filter(reading => not lost.has(reading.id)))
 
   // Of the segments that were loaded, only the last can have grown.
   _ = backlog.segments.pop()

@@ -48,6 +48,12 @@ pub fn Store.read(self, extent: Extent) -> List<u8> {
 
 // Returns the longer extent, which counts only once a manifest that lists it is committed.
 pub fn Store.append(self, extent: Extent, bytes: [u8]) -> Extent {
+  claim if succeeds {
+    result.kind == extent.kind
+      and result.number == extent.number
+      and result.size == extent.size + bytes.size
+  }
+
   if bytes.is_empty() { return extent }
   file_name = extent.file_name()
   var file = io.open_appender("{@folder}/{file_name}")
