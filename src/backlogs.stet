@@ -43,10 +43,23 @@ fn Backlog.holds(self, reading: Reading) -> Bool {
 }
 
 // The segment's readings that are still in the spool.
-pub fn Backlog.held_in(self, segment: Segment) -> List<Reading> {
+fn Backlog.held_in(self, segment: Segment) -> List<Reading> {
   claim result == @held_among(segment.readings)
 
   segment.readings.filter(reading => @holds(reading))
+}
+
+pub fn Backlog.held_in_all(self, segments: [Segment]) -> List<Reading> {
+  claim result == @held_among(stored_in(segments))
+
+  var held = List<Reading>()
+  for at, segment in segments {
+    invariant held == @held_among(stored_in(segments[..at]))
+
+    held.append(@held_in(segment))
+  }
+
+  held
 }
 
 // The readings that are still in the spool, oldest first.
@@ -54,8 +67,7 @@ pub fn Backlog.held(self) -> List<Reading> {
   claim is_permutation(result, @all_held())
   claim if readings.can_be_ordered(@all_held()) { readings.is_in_order(result) }
 
-  var held = @segments.flat_map(segment => @held_in(segment))
-  prove held == @all_held()
+  var held = @held_in_all(@segments)
   held.sort_by_int(reading => reading.id)
   held
 }
@@ -98,6 +110,9 @@ pub fn Backlog.accounts_for(self, added: Added?) -> Bool {
 }
 
 pub fn Backlog.usage(self, segment: Segment) -> Usage {
+  claim result.number == segment.extent.number and result.size == segment.extent.size
+  claim result.held_size == size_of(@held_among(segment.readings))
+
   held_size = readings.total_size(@held_in(segment))
   Usage { number: segment.extent.number, size: segment.extent.size, held_size }
 }

@@ -2,7 +2,7 @@
 import io
 import ./backlogs { Backlog, Segment }
 import ./batches { Batch }
-import ./compaction
+import ./compactor { compact }
 import ./intake
 import ./manifests { Extent, Manifest }
 import ./packing
@@ -74,37 +74,6 @@ fn append_to_log(
   }
 
   store.append(log, entries)
-}
-
-fn compact(edit store: Store, backlog: Backlog) {
-  proved require backlog.extents() == store.manifest.segments
-
-  usages = backlog.segments.map(segment => backlog.usage(segment))
-  rounds = compaction.plan(usages, store.manifest.capacity, store.manifest.segment_size)
-  planned = Set.of(rounds.join([]))
-
-  store.remove_unlisted_files()
-  for round in rounds {
-    retired = Set.of(round)
-    survivors = backlog.segments
-      .filter(segment => retired.has(segment.extent.number))
-      .flat_map(segment => backlog.held_in(segment))
-
-    var next = copy store.manifest
-    next.segments.retain(extent => not retired.has(extent.number))
-
-    // A later round would retire that segment knowing only the readings that it began with.
-    if not survivors.is_empty()
-        and next.segments.last() is some(last)
-        and planned.has(last.number) {
-      fresh = next.new_file(:segment)
-      next.segments.push(fresh)
-    }
-
-    packing.append_readings(store, edit next, survivors)
-    store.commit(next)
-    store.remove_unlisted_files()
-  }
 }
 
 fn commit_and_compact(edit store: Store, take next: Manifest, backlog: Backlog) {
