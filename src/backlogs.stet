@@ -126,6 +126,9 @@ pub fn Backlog.acknowledge(edit self, ranges: Spans) -> Spans {
       == (covers(ranges.list, id) and (old self).all_held().any(reading => reading.id == id))
   }
 
+  // Its times become the edges of the next batch's gaps.
+  claim every span in result.list { spans.has_times_from(span, (old self).all_held()) }
+
   // A lost reading never comes to count as seen, and nothing is acknowledged twice.
   claim every id: Int {
     if covers(result.list, id) {

@@ -72,6 +72,12 @@ pub spec fn has_ends_from(span: Span, list: [Span]) -> Bool {
     and list.any(part => part.last == span.last and part.last_time == span.last_time)
 }
 
+// The span's times are those of the readings at its ends.
+pub spec fn has_times_from(span: Span, list: [Reading]) -> Bool {
+  list.any(reading => reading.id == span.first and reading.time == span.first_time)
+    and list.any(reading => reading.id == span.last and reading.time == span.last_time)
+}
+
 // A set of ids, as the fewest spans that cover it, in order.
 pub type Spans { pub readonly list: List<Span> = [] }
   claim every i in 0..@list.size, j in i + 1..@list.size { @list[i].last + 1 < @list[j].first }
@@ -115,11 +121,7 @@ pub fn Spans.of_readings(list: [Reading]) -> Spans {
     covers(result.list, id) == list.any(reading => reading.id == id)
   }
 
-  // The times are those of the readings at each span's ends.
-  claim every span in result.list {
-    list.any(reading => reading.id == span.first and reading.time == span.first_time)
-      and list.any(reading => reading.id == span.last and reading.time == span.last_time)
-  }
+  claim every span in result.list { has_times_from(span, list) }
 
   Spans.of(list.map(reading => Span.of(reading)))
 }
@@ -128,6 +130,8 @@ pub fn Spans.add_all(edit self, other: Spans) {
   claim every id: Int {
     covers(@list, id) == (covers(old @list, id) or covers(other.list, id))
   }
+
+  claim every span in @list { has_ends_from(span, other.list + old @list) }
 
   self = Spans.of(other.list + @list)
 }

@@ -3,6 +3,7 @@ import io
 import ./backlogs { Backlog, Segment }
 import ./batches { Batch }
 import ./compactor { compact }
+import ./contacts
 import ./intake
 import ./manifests { Extent, Manifest }
 import ./packing
@@ -162,6 +163,19 @@ pub fn read_losses(folder: Path) -> Spans {
 // It changes nothing, so a reading whose transmission failed is simply chosen again.
 pub fn batch(folder: Path, allowance: Size) -> Batch {
   claim if succeeds { result.bytes.size <= allowance }
+
+  // Once a reading has been added, the batch follows the rule for what was loaded from the files.
+  claim if succeeds {
+    any stores.open(_, _) returned store {
+      if store.manifest.added is some(added) {
+        any load(_) returned backlog {
+          contact =
+            contacts.begin(backlog.held(), backlog.acknowledged.list, added.first_time, allowance)
+          contact.is_in_turn(result.chosen) and contact.after(result.chosen).is_over(allowance)
+        }
+      }
+    }
+  }
 
   store = stores.open(folder, :to_read)
   added = store.manifest.added else return Batch.empty(allowance)
