@@ -169,13 +169,21 @@ test "a mostly acknowledged segment has the rest of its readings copied forward"
   })
 }
 
-test "readings aren't copied into a segment that's about to be compacted" with scenarios {
+// After `thinning_receipt`, each segment keeps two readings. The fourth waits for the second round
+// of compaction, and has room for one more.
+fn with_four_segments(scene: fn()) {
   with_tool(() => {
     _ = output_of("init s --capacity 1000 --segment-size 60")
     _ = output_of("add s", List.filled_by(23, i => "{i + 1} abc\n").join(""))
+    scene()
+  })
+}
 
-    // Each segment keeps two readings. The fourth waits for the second round, and has room for one.
-    _ = output_of("ack s", "3-6,9-12,15-18,21-23\n")
+const thinning_receipt = "3-6,9-12,15-18,21-23\n"
+
+test "readings aren't copied into a segment that's about to be compacted" with scenarios {
+  with_four_segments(() => {
+    _ = output_of("ack s", thinning_receipt)
     expect output_of("list s") == [1, 2, 7, 8, 13, 14, 19, 20].map(id => "{id} {id} abc\n").join("")
   })
 }
@@ -269,6 +277,11 @@ test "whatever fails, a change is made completely or not at all" with scenarios 
   set_time_limit(120s)
   change = each(Run.add_with_room, Run.add_when_full, Run.ack_one, Run.ack_most, Run.ack_edges)
   with_busy_spool(() => check_all_or_nothing(change.arguments, change.input, reads: state_commands))
+}
+
+test "whatever fails, two rounds that both copy readings lose none" with scenarios {
+  set_time_limit(120s)
+  with_four_segments(() => check_all_or_nothing("ack s", thinning_receipt, reads: state_commands))
 }
 
 fn next_ids() -> Text { contact(1000).lines().map(line => line.cut(' ').0).join(" ") }
