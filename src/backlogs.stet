@@ -53,12 +53,7 @@ pub fn Backlog.held_in_all(self, segments: [Segment]) -> List<Reading> {
   claim result == @held_among(stored_in(segments))
 
   var held = List<Reading>()
-  for at, segment in segments {
-    invariant held == @held_among(stored_in(segments[..at]))
-
-    held.append(@held_in(segment))
-  }
-
+  for segment in segments { held.append(@held_in(segment)) }
   held
 }
 

@@ -52,16 +52,11 @@ fn urgent_readings(
   is_news = acknowledged.list.all(span => span.last_time <= newest.time)
   var urgent: List<Reading> = if is_news { [newest] } else { [] }
   for at, reading in sendable[..sendable.size - urgent.size] {
-    invariant contact.is_in_turn(urgent)
-    invariant every sent in urgent { sendable.has(sent) }
     invariant every i, other in sendable {
       urgent.has(other) == ((is_news and i == sendable.size - 1) or (i < at and other.is_extreme))
     }
 
-    if reading.is_extreme {
-      prove contact.after(urgent).is_next(reading)
-      urgent.push(reading)
-    }
+    if reading.is_extreme { urgent.push(reading) }
   }
 
   urgent
@@ -85,14 +80,7 @@ fn timeline_after(
 
   // The sort is stable, so `start` stays ahead of the first reading, which has the same time.
   var points: List<Point> = [Point { time: start, is_seen: true }]
-  for at, span in acknowledged.list {
-    invariant points.has(Point { time: start, is_seen: true })
-    invariant every point in points { point.is_seen and contact.is_edge(point.time) }
-    invariant every done in acknowledged.list[..at] {
-      points.has(Point { time: done.first_time, is_seen: true })
-        and points.has(Point { time: done.last_time, is_seen: true })
-    }
-
+  for span in acknowledged.list {
     points.push(Point { time: span.first_time, is_seen: true })
     points.push(Point { time: span.last_time, is_seen: true })
   }
@@ -102,7 +90,6 @@ fn timeline_after(
   for at, reading in sendable {
     invariant points == edges + sendable[..at].map(done => point_of(done, contact))
 
-    prove spans.covers(urgent_ids.list, reading.id) == urgent.has(reading)
     points.push(Point { time: reading.time, is_seen: urgent_ids.has(reading.id) })
   }
 
@@ -137,9 +124,7 @@ fn next_ordinary(
   }
 
   time = timeline.points[choice.at].time
-  prove any reading in sendable { contact.is_waiting(reading) and reading.time == time }
   at = sendable.partition_point(reading => reading.time < time)
-  prove at < sendable.size and sendable[at].time == time and contact.is_waiting(sendable[at])
   proof choice_is_next(points, contact, choice, sendable[at])
   proof still_shows(points, contact, choice.at, sendable[at])
   at

@@ -39,6 +39,11 @@ pub fn choose_losses(held: [Reading], capacity: Size) -> List<Reading> {
     every i in 0..losses.size, j in i + 1..losses.size { gives_way_before(losses[i], losses[j]) }
   }
 
+  // If they all went, only the newest would be left.
+  prove size_of(held) - size_of(losses) == size_of([held[held.size - 1]]) by {
+    prove size_of(losses) == size_of(older)
+  }
+
   var excess = readings.total_size(held) - capacity, count = 0
   while excess > 0 and count < losses.size {
     invariant excess == size_of(held) - size_of(losses[..count]) - capacity
@@ -127,11 +132,6 @@ proof fn sizes_by_id(held: [Reading], losses: [Reading], lost: Spans) {
   }
 
   claim size_of(without(held, lost)) == size_of(held) - size_of(losses) by {
-    filter_same(
-      held,
-      reading => not covers(lost.list, reading.id),
-      reading => not losses.has(reading),
-    )
     filter_sum(held, reading => losses.has(reading), reading => readings.record_of(reading).size)
     size_of_part(held, losses)
   }

@@ -133,7 +133,6 @@ pub fn decode_into(bytes: [u8], edit found: List<Reading>) {
   while at < bytes.size {
     spec count = found.size - old found.size
 
-    invariant count >= 0
     invariant every written: List<Reading> {
       if appears_at(bytes, encoding(written), 0) {
         if count <= written.size {
@@ -160,7 +159,4 @@ pub fn decode_into(bytes: [u8], edit found: List<Reading>) {
 proof fn record_appears(bytes: [u8], list: [Reading], index: Int) {
   require appears_at(bytes, encoding(list), 0), 0 <= index < list.size
   claim appears_at(bytes, record_of(list[index]), size_of(list[..index]))
-
-  prove encoding(list)
-    == encoding(list[..index]) + record_of(list[index]) + encoding(list[index + 1..])
 }

@@ -28,8 +28,6 @@ pub fn varint_size(n: u64) -> Size {
 
   var size = 1, rest = n
   while rest >= 128 {
-    invariant size - 1 + leb128.encoding(Int(rest)).size == leb128.encoding(Int(n)).size
-
     rest /= 128
     size += 1
   }

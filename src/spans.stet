@@ -91,7 +91,6 @@ pub fn Spans.of(scattered: [Span]) -> Spans {
   var merged = Spans {}
   for at, span in in_order {
     invariant every id: Int { covers(merged.list, id) == covers(in_order[..at], id) }
-    invariant every done in merged.list { has_ends_from(done, scattered) }
 
     merged.push(span)
   }

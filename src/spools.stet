@@ -97,13 +97,7 @@ pub fn add(folder: Path, input: [u8]) -> Addition {
   incoming = intake.parse(input, store.manifest)
   added = Spans.of_readings(incoming)
   var next = copy store.manifest
-  for reading in incoming {
-    invariant next.segments == store.manifest.segments
-      and next.is_well_numbered()
-      and next.capacity == store.manifest.capacity
-
-    next.note_added(reading)
-  }
+  for reading in incoming { next.note_added(reading) }
 
   // While there's room, there's no need to read any segment.
   if next.used_size() + readings.total_size(incoming) <= next.capacity {

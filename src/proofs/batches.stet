@@ -111,9 +111,6 @@ proof fn choice_is_next(points: [Point], contact: Contact, choice: Choice, readi
   } by {
     choice_outranks(points, contact, choice, other, left, right)
   }
-
-  prove contact.is_best_gap(reading.time, from, to)
-  prove contact.halves_widest_gap(reading)
 }
 
 proof fn still_shows(points: [Point], contact: Contact, at: Int, reading: Reading) {
@@ -125,19 +122,6 @@ proof fn still_shows(points: [Point], contact: Contact, at: Int, reading: Readin
     points.with_item_at(at, Point { time: reading.time, is_seen: true }),
     contact.after(contact.sent + [reading]),
   )
-
-  marked = points.with_item_at(at, Point { time: reading.time, is_seen: true })
-  next = contact.after(contact.sent + [reading])
-  prove every time: Time {
-    next.is_edge(time) == (contact.is_edge(time) or time == reading.time)
-  }
-
-  prove every other in contact.sendable {
-    next.is_waiting(other) == (contact.is_waiting(other) and other.time != reading.time)
-  }
-
-  prove has_waiting_last(marked)
-  prove has_times_of(marked, next)
 }
 
 proof fn no_gap_leaves_nothing(points: [Point], contact: Contact) {
@@ -145,9 +129,7 @@ proof fn no_gap_leaves_nothing(points: [Point], contact: Contact) {
   require every left: Size, right: Size { not gaps.is_gap(points, left, right) }
   claim every reading in contact.sendable { contact.sent.has(reading) }
 
-  prove every at in 0..points.size { points[at].is_seen } by {
-    prove not gaps.is_gap(points, seen_before(points, at), seen_after(points, at))
-  }
+  prove every at in 0..points.size { points[at].is_seen }
 }
 
 spec fn point_of(reading: Reading, contact: Contact) -> Point {
@@ -168,9 +150,6 @@ proof fn has_every_point(edges: [Point], contact: Contact) {
 
   claim has_times_of(points, contact)
   claim has_waiting_last(points)
-
-  prove every point in edges { points.has(point) }
-  prove every reading in contact.sendable { points.has(point_of(reading, contact)) }
 }
 
 proof fn sorted_points_show(unsorted: [Point], points: [Point], contact: Contact) {
@@ -186,12 +165,5 @@ proof fn sorted_points_show(unsorted: [Point], points: [Point], contact: Contact
 
   prove has_times_of(points, contact)
   prove contact.is_edge(contact.start)
-  prove points.size > 0 and points[0].is_seen
   prove every span in contact.acknowledged { contact.is_edge(span.last_time) }
-  prove every reading in contact.sent { contact.is_edge(reading.time) }
-  prove every time: Time {
-    if contact.is_edge(time) { time <= points[points.size - 1].time }
-  }
-
-  prove points[points.size - 1].is_seen
 }

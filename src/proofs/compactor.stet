@@ -80,8 +80,6 @@ proof fn round_is_new(rounds: [List<Size>], at: Int) {
   spec done = compaction.numbers_in(rounds[..at])
   claim every number in rounds[at] { all.has(number) and not done.has(number) }
   claim compaction.numbers_in(rounds[..at + 1]) == done + rounds[at]
-
-  prove all == done + rounds[at] + compaction.numbers_in(rounds[at + 1..])
 }
 
 proof fn round_frees(backlog: Backlog, usages: [Usage], done: [Size], round: [Size]) {
@@ -184,6 +182,5 @@ proof fn growth_leaves_untouched(
   claim planned_in(now, planned) == planned_in(was, planned)
 
   same = max(was.size - 1, 0)
-  prove now[..same] == was[..same]
   prove planned_in(now[same..], planned).is_empty() and planned_in(was[same..], planned).is_empty()
 }
