@@ -44,27 +44,47 @@ A segment and a batch are both a run of records. Each has a varint for the size 
 body, and a little-endian CRC-32C of both. A reading's body is a varint for twice its id, plus one
 for an extreme, then a varint for its time, and then its payload. Varints are LEB128.
 
-With a week of readings at one a second (24 MB), no command took over 0.4 s or 200 MB. An `add`
+With a week of readings at one a second (24 MB), no command took over 0.6 s or 210 MB. An `add`
 reads no segment while there's room. Once there isn't, it reads them all, as `batch` and `ack` do.
 
 ## What's proved
-- No batch that's handed to the output is larger than its allowance.
-- Each choice on a timeline comes from its widest gap that has a reading waiting, the earlier gap
-  wins a tie, and no reading in that gap is nearer its middle. Building the timeline from the spool,
-  and putting the chosen reading in the batch, are only tested.
-- A segment's reading counts as held unless its id is among the acknowledged or the lost. A receipt
-  acknowledges no id outside its ranges, and merging ranges neither adds an id nor forgets one.
-  Parsing the receipt, and keeping all this in files, are only tested.
-- Readings are chosen for loss only while the held ones exceed the capacity, and then until they
-  fit. The newest is never chosen, and no extreme is unless all the other ordinary ones are. That a
-  reading's counted size is its size on disk, and that one too large to fit by itself is refused,
-  are only tested.
+The proofs are about what a command works out from the files that it has read. None covers the disk.
 
-## What's tested, or checked at run time
+- **A batch's size.** No batch that's handed to the output is larger than its allowance.
+- **A batch's order.** It has the newest reading, unless the shore has seen a later one, then the
+  extremes, oldest first, and then each time the reading nearest the middle of the widest gap. The
+  earlier gap wins a tie, and so does the earlier reading. It ends only when nothing is waiting or
+  the next reading doesn't fit. All of that leaves out readings larger than the whole allowance.
+  It has only held readings, none twice, and isn't empty if any would fit. src/contacts.stet states
+  the rule. Printing or saving the batch is only tested.
+- **Acknowledgments.** A receipt's ranges acknowledge exactly the held readings that they name, with
+  their times, and never a lost one. Merging ranges neither adds an id nor forgets one, and keeps
+  each end's time. Parsing the receipt, and adding to the log or rewriting it, are only tested.
+- **Losses.** Readings are lost only while the held and incoming ones exceed the capacity, and then
+  just until the rest fit. The oldest ordinary ones go first, then the oldest extremes, and never
+  the newest. A reading counts for exactly the bytes of its record, and one that's too large by
+  itself, or no later than the one before, is never accepted. That `add` accepts good lines, logs
+  the losses and stores all the other readings is only tested.
+- **Compaction.** Each manifest that it commits lists segments with every held reading once, going
+  by what was read from them and appended to them. When it has finished, the segments fit the
+  capacity if the held readings do. That they still do when `add` has read its own writes back is
+  only tested. So is the file handling: that an append leaves committed bytes alone, that a commit
+  saves the manifest, and that only unlisted files are removed.
+- **Records.** Readings, logged ranges and the manifest decode to exactly what was encoded, and so
+  do the readings before a cut or any damage. That the damage itself is noticed is only tested, and
+  so are parsing a reading's line and printing it.
+
+## What's checked at run time
+- Every record's checksum is checked when it's read, and so is that no two segments share a file.
+- A command that reads the whole spool checks that each reading ever added is held, acknowledged or
+  lost, that none is held twice, and that the held readings' times rise with their ids. That check
+  is proved to pass no spool that breaks those rules, and the proofs above rely on it. That it
+  passes good spools, and refuses logged times that are out of order, is tested.
+
+## What's tested
 - Batches, and whole histories of adds, contacts and receipts, are compared with a slow model. That
-  covers the order of a batch, compaction and the capacity.
+  covers the code between the proofs, and the size of the files.
 - On a simulated machine, `init`, `add` and `ack` happen completely or not at all through kills,
-  power cuts and disk failures, and two commands at once act as if they took turns.
+  power cuts and disk failures. Any two of `add`, `ack`, `batch` and `list` at once act as if they
+  took turns. Except for `init`, both compare the held readings, the losses and the next batch.
 - A script overflows the built program with a week's readings, and drains it over a link that drops.
-- Every record's checksum is checked when it's read. A command that reads the whole spool also
-  checks that each reading ever added is held, acknowledged or lost.
