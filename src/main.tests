@@ -117,6 +117,20 @@ test "a reading that can't fit any such contact is mentioned" with scenarios {
   })
 }
 
+test "a reading that only fits a contact by itself doesn't stall the backlog" with scenarios {
+  with_nine_readings(() => {
+    // It takes 45 bytes, and each contact has only 40 left after its newest reading.
+    _ = output_of("add s", "100! {"x".repeat(38)}\n")
+    for time in 101..=103 {
+      _ = output_of("add s", "{time} abc\n")
+      expect run_command("batch s --bytes 50 --out batch").exit_code == 0
+      _ = output_of("ack s", output_of("receipt batch"))
+    }
+
+    expect output_of("list s") == "10 100! {"x".repeat(38)}\n"
+  })
+}
+
 test "a batch can't overwrite the spool" with scenarios {
   with_nine_readings(() => {
     expect run_command("batch s --bytes 99 --out s/manifest")
