@@ -182,3 +182,13 @@ pub proof fn wastes_nothing(held: [Reading], acknowledged: Spans, start: Time, a
       }
   }
 }
+
+// A buoy keeps measuring, so every contact may have a new newest reading. The backlog still moves,
+// if any of it would fit beside that one.
+pub proof fn never_stalls(held: [Reading], acknowledged: Spans, start: Time, allowance: Size) {
+  require readings.is_in_order(held), every reading in held { start <= reading.time }
+  require held.last() is some(newest)
+    and acknowledged.list.all(span => span.last_time < newest.time)
+    and any older in held[..held.size - 1] { readings.size_of([newest, older]) <= allowance }
+  claim if compose(held, acknowledged, start, allowance) returns batch { batch.chosen.size >= 2 }
+}
