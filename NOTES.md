@@ -5,8 +5,10 @@ SPEC.md is a short brief. These are the places where it could be read another wa
 
 1. **Is "the newest reading" the newest ever taken, or the newest still held?** It goes first only
    if the shore has seen nothing later. Otherwise it's an ordinary reading, and waits for its gap.
-2. **What if a reading is larger than a contact's whole allowance?** Waiting for it would block
-   every contact, so that contact is planned without it, and says so. The reading stays.
+2. **What if a reading is too large for a contact?** That's one that exceeds the allowance, or what
+   the newest reading leaves of it when that goes first. Waiting for it would block every contact,
+   so the contact is planned without it, and says so. The reading stays, even if it's an extreme or
+   the only one in the widest gap. If it's the newest, the newest that fits goes first instead.
 3. **Which readings give way when storage is full?** The oldest ordinary ones, then the oldest
    extremes, and never the newest. Thinning them evenly would keep a better outline, but would need
    a loss record for nearly every reading.

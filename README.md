@@ -54,9 +54,10 @@ The proofs are about what a command works out from the files that it has read. N
 - **A batch's order.** It has the newest reading, unless the shore has seen a later one, then the
   extremes, oldest first, and then each time the reading nearest the middle of the widest gap. The
   earlier gap wins a tie, and so does the earlier reading. It ends only when nothing is waiting or
-  the next reading doesn't fit. All of that leaves out readings larger than the whole allowance.
-  It has only held readings, none twice, and isn't empty if any would fit. src/contacts.stet states
-  the rule. Printing or saving the batch is only tested.
+  the next reading doesn't fit. All of that leaves out readings that exceed the allowance, or what's
+  left of it once the newest has gone first. It has only held readings, none twice, and isn't empty
+  if any would fit. Nor does a new newest reading go alone if any other would fit beside it.
+  src/contacts.stet states the rule. Printing or saving the batch is only tested.
 - **Acknowledgments.** A receipt's ranges acknowledge exactly the held readings that they name, with
   their times, and never a lost one. Merging ranges neither adds an id nor forgets one, and keeps
   each end's time. Parsing the receipt, and adding to the log or rewriting it, are only tested.

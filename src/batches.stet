@@ -12,7 +12,7 @@ pub type Batch {
   pub readonly bytes: List<u8> = [],
   pub readonly chosen: ProofOnly<List<Reading>> = proof_only([]),
 
-  // How many held readings are each larger than the whole allowance, and so weren't considered.
+  // How many held readings are too large for this contact, and so weren't considered.
   pub readonly oversized_count: Size,
 }
   claim @bytes.size <= @allowance
@@ -32,6 +32,32 @@ fn Batch.add(edit self, reading: Reading) -> Bool {
   true
 }
 
+fn is_news(reading: Reading, acknowledged: Spans) -> Bool {
+  acknowledged.list.all(span => span.last_time <= reading.time)
+}
+
+// Leaves out the readings that wouldn't fit even straight after the newest. Waiting for one of
+// those would stall every contact of this size, since each is likely to have a new newest reading.
+fn sendable_readings(held: [Reading], acknowledged: Spans, allowance: Size) -> List<Reading> {
+  proved require readings.is_in_order(held)
+  claim result
+    == held.filter(reading => contacts.can_go(reading, held, acknowledged.list, allowance))
+
+  newest = held.last_where(reading => reading.stored_size() <= allowance) else return []
+  room = if is_news(newest, acknowledged) { allowance - newest.stored_size() } else { allowance }
+  prove every first in held {
+    contacts.leads(first, held, acknowledged.list, allowance)
+      == (first == newest and is_news(newest, acknowledged))
+  }
+
+  prove every reading in held {
+    contacts.can_go(reading, held, acknowledged.list, allowance)
+      == (reading.id == newest.id or readings.record_of(reading).size <= room)
+  }
+
+  held.filter(reading => reading.id == newest.id or reading.stored_size() <= room)
+}
+
 // The readings that go ahead of the ordinary ones.
 fn urgent_readings(
   sendable: [Reading],
@@ -49,11 +75,11 @@ fn urgent_readings(
   }
 
   newest = sendable.last() else return []
-  is_news = acknowledged.list.all(span => span.last_time <= newest.time)
-  var urgent: List<Reading> = if is_news { [newest] } else { [] }
+  has_news = is_news(newest, acknowledged)
+  var urgent: List<Reading> = if has_news { [newest] } else { [] }
   for at, reading in sendable[..sendable.size - urgent.size] {
     invariant every i, other in sendable {
-      urgent.has(other) == ((is_news and i == sendable.size - 1) or (i < at and other.is_extreme))
+      urgent.has(other) == ((has_news and i == sendable.size - 1) or (i < at and other.is_extreme))
     }
 
     if reading.is_extreme { urgent.push(reading) }
@@ -145,7 +171,7 @@ pub fn compose(held: [Reading], acknowledged: Spans, start: Time, allowance: Siz
   claim contact.is_in_turn(result.chosen)
   claim contact.after(result.chosen).is_over(allowance)
 
-  sendable = held.filter(reading => reading.stored_size() <= allowance)
+  sendable = sendable_readings(held, acknowledged, allowance)
   prove sendable == contact.sendable
   prove readings.is_in_order(sendable)
   var batch = Batch { allowance, oversized_count: held.size - sendable.size }

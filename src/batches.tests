@@ -44,8 +44,16 @@ test "a batch may use its last byte, and no more" {
 
 test "a smaller reading doesn't jump ahead of one that's out of room" {
   var history = nine()
+  history[2].reading.payload = "ten bytes!".bytes
+  expect ids_sent(history, each(24, 30)) == [9, 5] and ids_sent(history, 31) == [9, 5, 3]
+}
+
+test "a reading that can't follow the newest waits for a contact that has no news" {
+  var history = nine()
   history[4].reading.payload = "ten bytes!".bytes
-  expect ids_sent(history, 21) == [9]
+  expect ids_sent(history, each(21, 23)) == [9, 4, 6] and ids_sent(history, 24) == [9, 5]
+  history[8].fate = :acknowledged
+  expect ids_sent(history, 21) == [5]
 }
 
 test "a reading that's larger than the allowance blocks no other" {

@@ -1,6 +1,6 @@
 // The rule for what a contact sends next, in terms of readings and times. It's only for claims, and
 // shares nothing with the code that composes a batch.
-import ./readings { Reading, Time }
+import ./readings { Reading, Time, record_of }
 import ./spans { Span }
 
 // A contact that has sent `sent` so far. `start` is the time of the spool's first reading ever.
@@ -11,9 +11,29 @@ pub spec data Contact {
   sent: List<Reading>,
 }
 
-// A reading that's larger than the whole allowance is left out.
+// It's the newest of the readings that fit the allowance, and the shore has seen nothing later.
+pub spec fn leads(reading: Reading, held: [Reading], acknowledged: [Span], allowance: Int) -> Bool {
+  record_of(reading).size <= allowance
+    and held.all(other => other.time <= reading.time or record_of(other).size > allowance)
+    and acknowledged.all(span => span.last_time <= reading.time)
+}
+
+// It fits the allowance, along with any reading that leads the batch.
+pub spec fn can_go(
+  reading: Reading,
+  held: [Reading],
+  acknowledged: [Span],
+  allowance: Int,
+) -> Bool {
+  record_of(reading).size <= allowance and every first in held {
+    if first.id != reading.id and leads(first, held, acknowledged, allowance) {
+      record_of(first).size + record_of(reading).size <= allowance
+    }
+  }
+}
+
 pub spec fn begin(held: [Reading], acknowledged: [Span], start: Time, allowance: Int) -> Contact {
-  sendable = held.filter(reading => readings.record_of(reading).size <= allowance)
+  sendable = held.filter(reading => can_go(reading, held, acknowledged, allowance))
   Contact { sendable, acknowledged, start, sent: [] }
 }
 
@@ -84,6 +104,6 @@ pub spec fn Contact.is_in_turn(self, sent: [Reading]) -> Bool {
 // Nothing is waiting, or else the next reading doesn't fit.
 pub spec fn Contact.is_over(self, allowance: Int) -> Bool {
   @sendable.all(reading => @sent.has(reading)) or any next in @sendable {
-    @is_next(next) and readings.size_of(@sent) + readings.record_of(next).size > allowance
+    @is_next(next) and readings.size_of(@sent) + record_of(next).size > allowance
   }
 }

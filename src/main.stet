@@ -73,7 +73,7 @@ fn write_batch(folder: Path, allowance: Size, out: Path?) {
   write_within(allowance, batch.bytes, out)
   if batch.oversized_count > 0 {
     count = batch.oversized_count.with_noun("reading", "readings")
-    io.print_error("spool: left out {count} larger than the whole allowance")
+    io.print_error("spool: left out {count} too large for this contact")
   }
 }
 

@@ -113,7 +113,7 @@ test "a batch fits its allowance, and is the same until it's acknowledged" with 
 test "a reading that can't fit any such contact is mentioned" with scenarios {
   with_nine_readings(() => {
     expect run_command("batch s --bytes 9")
-      == CommandResult { stderr: "spool: left out 9 readings larger than the whole allowance\n" }
+      == CommandResult { stderr: "spool: left out 9 readings too large for this contact\n" }
   })
 }
 
@@ -123,7 +123,8 @@ test "a reading that only fits a contact by itself doesn't stall the backlog" wi
     _ = output_of("add s", "100! {"x".repeat(38)}\n")
     for time in 101..=103 {
       _ = output_of("add s", "{time} abc\n")
-      expect run_command("batch s --bytes 50 --out batch").exit_code == 0
+      expect run_command("batch s --bytes 50 --out batch")
+        == CommandResult { stderr: "spool: left out 1 reading too large for this contact\n" }
       _ = output_of("ack s", output_of("receipt batch"))
     }
 

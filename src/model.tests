@@ -24,7 +24,8 @@ pub fn batch(history: [Entry], allowance: Int) -> List<Reading> {
 
   var chosen = List<Reading>()
   while waiting.max_by(reading => reading.time) is some(newest) {
-    next = if seen.all(time => time < newest.time) {
+    is_news = seen.all(time => time < newest.time)
+    next = if is_news {
       newest
     } else {
       waiting.first_where(reading => reading.is_extreme)
@@ -36,6 +37,9 @@ pub fn batch(history: [Entry], allowance: Int) -> List<Reading> {
     chosen.push(next)
     seen.push(next.time)
     waiting.retain(reading => reading.id != next.id)
+    if is_news {
+      waiting.retain(reading => size_of(next) + size_of(reading) <= allowance)
+    }
   }
 
   chosen
