@@ -84,6 +84,16 @@ test "one bad line refuses the whole input" with scenarios {
   })
 }
 
+test "a reading whose line was cut short isn't stored, so it can be sent again" with scenarios {
+  with_tool(() => {
+    _ = output_of("init s --capacity 1000")
+    expect run_command("add s", "10 wave=12.5\n20 wave=1")
+      == refused("line 2: it doesn't end with a newline, so it may be cut short")
+    expect output_of("add s", "10 wave=12.5\n20 wave=13.5\n") == "added 1-2\n"
+    expect output_of("list s") == "1 10 wave=12.5\n2 20 wave=13.5\n"
+  })
+}
+
 test "the wrong folder and a damaged file are reported" with scenarios {
   with_nine_readings(() => {
     expect run_command("list elsewhere") == refused("there's no spool in that folder")
