@@ -17,6 +17,9 @@ SPEC.md is a short brief. These are the places where it could be read another wa
    the clock passes the last stored time. One time far in the future has the same effect.
 6. **What if a file is damaged?** A command that needs it stops and names it. There's no repair,
    since SPEC.md doesn't let a reading leave for that reason.
+7. **May the last line of an `add` lack its newline?** No, the input is refused: its writer may have
+   died, and the shore would get a part of a reading as if it were whole. So every logger has to end
+   its lines.
 
 ## Rules that must always hold
 1. A reading leaves the spool only when it's acknowledged, or listed in a loss record. That holds

@@ -31,9 +31,10 @@ Build it with `stet release -o out/spool`, and put out/ on your PATH.
 | `list`, `losses` or `status FOLDER` | Prints the held readings, the loss records or the totals |
 | `decode [BATCH]`, `receipt [BATCH]` | On shore, prints a batch's readings, or the ranges that acknowledge them |
 
-A missing FILE or BATCH means standard input. The exit code is 1 for refused input, 2 for a wrong
-command line, and 3 for a failing disk or a damaged spool. Given a batch that's cut short, `decode`
-and `receipt` print what arrived whole, and exit with 1. NOTES.md has the finer rules.
+A missing FILE or BATCH means standard input. Each line has to end with a newline. The exit code is
+1 for refused input, 2 for a wrong command line, and 3 for a failing disk or a damaged spool. Given
+a batch that's cut short, `decode` and `receipt` print what arrived whole, and exit with 1. NOTES.md
+has the finer rules.
 
 ## Files
 A spool's folder has segments of readings (`.seg`), a log of acknowledgments (`.ack`), a log of

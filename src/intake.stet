@@ -3,6 +3,7 @@ import ./manifests { Manifest }
 import ./readings { Reading }
 
 pub table Problem | message: Str {
+  cut_short       | "it doesn't end with a newline, so it may be cut short"
   malformed       | "expected TIME or TIME!, and then a space and the payload"
   not_later       | "its time isn't later than the reading before it"
   too_large       | "the reading is larger than the spool's whole capacity"
@@ -19,6 +20,11 @@ pub spec fn can_follow(reading: Reading, manifest: Manifest) -> Bool {
 pub fn parse(input: [u8], manifest: Manifest) -> List<Reading> {
   claim if succeeds {
     readings.is_in_order(result) and every reading in result { can_follow(reading, manifest) }
+  }
+
+  // A pipe looks finished even if its writer died partway through a reading.
+  if not input.is_empty() and not input.ends_with("\n") {
+    fail BadLine { line_number: input.count(byte => byte == '\n') + 1, problem: :cut_short }
   }
 
   var parsed = List<Reading>(), line_number = 0, last_time = manifest.added?.last_time

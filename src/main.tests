@@ -59,7 +59,7 @@ test "readings are numbered, kept and listed" with scenarios {
   with_tool(() => {
     expect output_of("init s --capacity 1000") == "" and output_of("list s") == ""
     expect output_of("add s", "0 calm\n\n5! gale\n") == "added 1-2\n"
-    write_file("more", "7")
+    write_file("more", "7\n")
     expect output_of("add s more") == "added 3\n" and output_of("add s") == ""
     expect output_of("list s") == "1 0 calm\n2 5! gale\n3 7\n"
   })
