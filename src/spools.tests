@@ -85,6 +85,14 @@ test "a spool matches the model" (
   }
 }
 
+test "an add that fills the disk and fails doesn't stop an ack from freeing it" {
+  stores.create("s", Manifest { capacity: 1000, segment_size: 1000 })
+  _ = add("s", "1 abc\n2 abc\n")
+  Fs.free_bytes = 200
+  expect add("s", "3 {"x".repeat(180)}\n") fails io.Error { reason: :full, .. }
+  expect acknowledge("s", "1-2\n").ranges_text() == "1-2"
+}
+
 // Makes a spool to which readings were added at the times 10, 20 and 30, and gives it these files.
 // Every record is intact, as it would be after a bug in a writer.
 fn forge(stored: [(readings.Id, readings.Time)], acknowledged: [spans.Span] = []) {
