@@ -1,7 +1,7 @@
 // These tests run the real main on a simulated machine.
 import server/scenarios {
-  CommandResult, check_all_or_nothing, check_concurrent, power_loss, read_file_bytes, run_command,
-  write_file,
+  CommandResult, check_all_or_nothing, check_concurrent, main_host, power_loss, read_file_bytes,
+  run_command, write_file,
 }
 
 fn with_tool(scene: fn()) { scenarios.run(main, autostart: false, scene) }
@@ -302,6 +302,30 @@ test "whatever fails, a change is made completely or not at all" with scenarios 
   set_time_limit(120s)
   change = each(Run.add_with_room, Run.add_when_full, Run.ack_one, Run.ack_most, Run.ack_edges)
   with_busy_spool(() => check_all_or_nothing(change.arguments, change.input, reads: state_commands))
+}
+
+// The bytes in the spool's folder, other than the manifest and those that it counts.
+fn leftover_size() -> Int {
+  saved = read_file_bytes("s/manifest") else panic("there's a spool")
+  manifest = manifests.decode(saved) else panic("its manifest is whole")
+  var total = 0
+  main_host().edit_disk(
+    disk => for path, contents in disk.files {
+      if path.starts_with("s/") { total += contents.size }
+    }
+  )
+
+  total - saved.size - manifest.files().sum(extent => Int(extent.size))
+}
+
+test "whatever fails, the next writer gets all of the room back" with scenarios {
+  set_time_limit(120s)
+  change = each(Run.add_with_room, Run.add_when_full, Run.ack_one, Run.ack_most, Run.ack_edges)
+  with_busy_spool(() => {
+    _ = simulate(() => run_command(change.arguments, change.input))
+    _ = output_of("ack s")
+    expect leftover_size() == 0
+  })
 }
 
 test "whatever fails, two rounds that both copy readings lose none" with scenarios {
