@@ -50,6 +50,7 @@ SPEC.md is a short brief. These are the places where it could be read another wa
   manifest, one `add`'s input and one more segment. Loss records are kept for good.
 - If a reading is missing, held twice or out of order in time, though every record is intact, a
   command that reads the whole spool exits with 3. It can't name a file, and there's no repair.
-- A full disk is a failure, and never a reason to lose a reading.
+- A full disk is a failure, and never a reason to lose a reading. Each `add` or `ack` first frees
+  whatever an earlier one wrote and didn't commit.
 - A command that's killed or exits with 3 may have been saved. It's safe to run again: if an `add`
   was saved, its times are no longer new, so the repeat is refused.

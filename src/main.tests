@@ -322,7 +322,9 @@ test "whatever fails, the next writer gets all of the room back" with scenarios 
   set_time_limit(120s)
   change = each(Run.add_with_room, Run.add_when_full, Run.ack_one, Run.ack_most, Run.ack_edges)
   with_busy_spool(() => {
-    _ = simulate(() => run_command(change.arguments, change.input))
+    // Freeing room isn't durable, so the power may fail before the next writer, but not after it.
+    _ = simulate(except: [:power_loss], () => run_command(change.arguments, change.input))
+    if each(false, true) { power_loss() }
     _ = output_of("ack s")
     expect leftover_size() == 0
   })

@@ -36,7 +36,11 @@ pub fn open(folder: Path, access: Access) -> Store {
   manifest = manifests.decode(saved) else fail Damaged { file_name: manifest_name }
   if not manifest.check_numbers() { fail Damaged { file_name: manifest_name } }
   store = Store { folder, lock, manifest }
-  if access is :to_write { store.remove_unlisted_files() }
+  if access is :to_write {
+    store.remove_unlisted_files()
+    store.cut_uncommitted_bytes()
+  }
+
   store
 }
 
@@ -78,6 +82,18 @@ pub fn Store.remove_unlisted_files(self) {
     if manifests.is_data_file(name) and not listed.has(name) {
       // If a power cut brings the file back, the next writer removes it again.
       io.remove("{@folder}/{name}", durable: false)
+    }
+  }
+}
+
+// Frees what a change that was never committed added to listed files. On a disk that it filled, an
+// acknowledgment needs that room before it can free any more.
+fn Store.cut_uncommitted_bytes(self) {
+  sizes = Map.of(@manifest.files(), extent => (extent.file_name(), extent.size))
+  for entry in io.list(@folder) {
+    if sizes.get(entry.name) is some(size) and entry.stat.kind is :file and entry.stat.size > size {
+      // If a power cut brings the bytes back, the next writer cuts them again.
+      io.open_to_write("{@folder}/{entry.name}", create: false).resize(size)
     }
   }
 }
