@@ -31,3 +31,7 @@ test "the segments fit afterward if their readings do" (held_sizes: List<HeldSiz
 
   expect size_after <= capacity
 }
+
+test "a long backlog that a contact has thinned is compacted in a few rounds" {
+  expect plan(usages(List.filled(5000, 40)), 500_000, 100).size <= 20
+}
