@@ -35,3 +35,10 @@ test "the segments fit afterward if their readings do" (held_sizes: List<HeldSiz
 test "a long backlog that a contact has thinned is compacted in a few rounds" {
   expect plan(usages(List.filled(5000, 40)), 500_000, 100).size <= 20
 }
+
+test "twice as many segments take only a few more rounds, however little each frees" {
+  waste = each(1..=100)
+  fewer = plan(usages(List.filled(2000, 100 - waste)), 0, 100)
+  more = plan(usages(List.filled(4000, 100 - waste)), 0, 100)
+  expect more.size - fewer.size <= 100 / waste + 1
+}
