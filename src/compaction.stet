@@ -73,8 +73,9 @@ proof fn one_more_frees_its_waste(segments: [Usage], chosen: [Usage], at: Int) {
 }
 
 // Returns the segments' numbers in rounds, each of which is committed by itself. The first frees
-// those with nothing to copy. The others copy no more than a segment's worth each, so compaction
-// needs little spare room on the disk.
+// those with nothing to copy. Each of the others copies up to a segment's worth, plus what earlier
+// rounds have freed. So the disk needs just one spare segment, and the manifest is seldom
+// rewritten.
 pub fn plan(segments: [Usage], capacity: Size, segment_size: Size) -> List<List<Size>> {
   proved require segments.all_distinct(segment => segment.number)
   claim numbers_in(result).all_distinct(number => number)
@@ -83,17 +84,18 @@ pub fn plan(segments: [Usage], capacity: Size, segment_size: Size) -> List<List<
   chosen = choose(segments, capacity)
   spec numbers = numbers_of(chosen)
   by_size = chosen.sorted_by(segment => segment.held_size)
-  var rounds = List<List<Size>>(), room = 0
+  var rounds = List<List<Size>>(), room = 0, freed = 0
   for at, segment in by_size {
     invariant numbers_in(rounds) == numbers_of(by_size[..at])
 
     if rounds.is_empty() or segment.held_size > room {
       rounds.push([])
-      room = if segment.held_size == 0 { 0 } else { segment_size }
+      room = if segment.held_size == 0 { 0 } else { segment_size + freed }
     }
 
     rounds[rounds.size - 1].push(segment.number)
     room -= segment.held_size
+    freed += segment.waste()
   }
 
   prove every number: Size { numbers_in(rounds).has(number) == numbers.has(number) }

@@ -15,14 +15,23 @@ test "without room, the most wasteful go too, until the rest fit" {
 }
 
 test "empty segments are freed before anything is copied" {
-  expect plan(usages([40, 0, 40, 0, 40]), 1000, 100) == [[2, 4], [1, 3], [5]]
+  expect plan(usages([40, 0, 40, 0, 40]), 1000, 100) == [[2, 4], [1, 3, 5]]
+}
+
+test "a round can use the room that earlier ones have freed" {
+  expect plan(usages(List.filled(8, 40)), 1000, 100) == [[1, 2], [3, 4, 5, 6, 7], [8]]
 }
 
 test "the segments fit afterward if their readings do" (held_sizes: List<HeldSize>, spare: u8) {
   capacity = held_sizes.sum(size => Int(size)) + spare
   rounds = plan(usages(held_sizes), capacity, 100)
+
+  // A round's copies are written before its segments are removed.
+  var on_disk = 100 * held_sizes.size
   for round in rounds {
-    expect round.sum(number => Int(held_sizes[number - 1])) <= 100
+    on_disk += round.sum(number => Int(held_sizes[number - 1]))
+    expect on_disk <= 100 * (held_sizes.size + 1)
+    on_disk -= 100 * round.size
   }
 
   size_after = usages(held_sizes).sum(segment => {

@@ -335,6 +335,17 @@ test "whatever fails, two rounds that both copy readings lose none" with scenari
   with_four_segments(() => check_all_or_nothing("ack s", thinning_receipt, reads: state_commands))
 }
 
+// A failed sync loses whole blocks of 4,096 bytes, and these readings cross them.
+test "whatever fails, a round that fills several large segments loses nothing" with scenarios {
+  set_time_limit(120s)
+  with_tool(() => {
+    _ = output_of("init s --capacity 100000 --segment-size 6500")
+    _ = output_of("add s", List.filled_by(22, i => "{i} {"x".repeat(2100)}\n").join(""))
+    receipt = "1-2,4-5,7-8,10-11,13-14,16-17,19-20\n"
+    check_all_or_nothing("ack s", receipt, reads: ["list s"])
+  })
+}
+
 fn next_ids() -> Text { contact(1000).lines().map(line => line.cut(' ').0).join(" ") }
 
 // This receipt moves an edge of each logged range, and has the log rewritten. If either edge kept

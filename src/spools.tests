@@ -93,6 +93,14 @@ test "an add that fills the disk and fails doesn't stop an ack from freeing it" 
   expect acknowledge("s", "1-2\n").ranges_text() == "1-2"
 }
 
+test "compaction needs room on the disk for just one more segment" {
+  stores.create("s", Manifest { capacity: 200_000, segment_size: 10_000 })
+  _ = add("s", List.filled_by(60, i => "{i} {"x".repeat(3000)}\n").join(""))
+  Fs.free_bytes = 10_500  // The odd 500 are for the log and the manifest.
+  _ = acknowledge("s", List.filled_by(20, i => "{3 * i + 1}-{3 * i + 2}\n").join(""))
+  expect read_status("s").ends_with("used 60160 of 200000 bytes in 7 segments\n")
+}
+
 // Makes a spool to which readings were added at the times 10, 20 and 30, and gives it these files.
 // Every record is intact, as it would be after a bug in a writer.
 fn forge(stored: [(readings.Id, readings.Time)], acknowledged: [spans.Span] = []) {
