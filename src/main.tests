@@ -1,7 +1,7 @@
 // These tests run the real main on a simulated machine.
 import server/scenarios {
   CommandResult, check_all_or_nothing, check_concurrent, main_host, power_loss, read_file_bytes,
-  run_command, write_file,
+  remove_file, run_command, write_file,
 }
 
 fn with_tool(scene: fn()) { scenarios.run(main, autostart: false, scene) }
@@ -103,6 +103,18 @@ test "the wrong folder and a damaged file are reported" with scenarios {
     write_file("s/00000002.seg", "x".repeat(40))
     expect run_command("list s")
       == CommandResult { exit_code: 3, stderr: "spool: the spool's file 00000002.seg is damaged\n" }
+  })
+}
+
+test "a spool that has lost its manifest doesn't blame the input" with scenarios {
+  with_nine_readings(() => {
+    remove_file("s/manifest")
+    expect run_command("add s", "100 abc\n")
+      == CommandResult { exit_code: 3, stderr: "spool: s/manifest: no such file or folder\n" }
+
+    write_file("other/notes", "")
+    expect run_command(each("add other", "add other/notes"), "100 abc\n")
+      == refused("there's no spool in that folder")
   })
 }
 
