@@ -28,6 +28,11 @@ fn with_nine_readings(capacity: Int = 1000, scene: fn()) {
 
 fn size_of_file(name: Str) -> Size? { read_file_bytes("s/{name}")?.size }
 
+fn saved_manifest() -> Manifest {
+  saved = read_file_bytes("s/manifest") else panic("there's a spool")
+  manifests.decode(saved) else panic("its manifest is whole")
+}
+
 test "decode prints a batch, or as much of it as arrived" with scenarios {
   batch = Reading { id: 9, time: 90, payload: "calm".bytes }.encode()
     + Reading { id: 4, time: 40, is_extreme: true, payload: "gale".bytes }.encode()
@@ -296,6 +301,16 @@ fn with_busy_spool(scene: fn()) {
   })
 }
 
+test "whichever file is missing, the spool is damaged and the file is named" with scenarios {
+  with_busy_spool(() => {
+    _ = output_of("add s", Run.add_when_full.input)
+    name = each(saved_manifest().files().map(extent => extent.file_name()) + ["manifest"])
+    remove_file("s/{name}")
+    expect run_command(each("status s", "batch s --bytes 99", "ack s"))
+      == CommandResult { exit_code: 3, stderr: "spool: s/{name}: no such file or folder\n" }
+  })
+}
+
 test "two commands at once act as if one ran after the other" with scenarios {
   set_time_limit(120s)
   (first, second) = (each(Run.all), each(Run.all))
@@ -318,8 +333,7 @@ test "whatever fails, a change is made completely or not at all" with scenarios 
 
 // The bytes in the spool's folder, other than the manifest and those that it counts.
 fn leftover_size() -> Int {
-  saved = read_file_bytes("s/manifest") else panic("there's a spool")
-  manifest = manifests.decode(saved) else panic("its manifest is whole")
+  manifest = saved_manifest()
   var total = 0
   main_host().edit_disk(
     disk => for path, contents in disk.files {
@@ -327,7 +341,7 @@ fn leftover_size() -> Int {
     }
   )
 
-  total - saved.size - manifest.files().sum(extent => Int(extent.size))
+  total - manifest.encode().size - manifest.files().sum(extent => Int(extent.size))
 }
 
 test "whatever fails, the next writer gets all of the room back" with scenarios {
