@@ -24,8 +24,18 @@ pub fn create(folder: Path, manifest: Manifest) {
   io.save("{folder}/{manifest_name}", manifest.encode())
 }
 
+// A spool that has lost its manifest is still a spool, and may have readings to save.
+fn has_spool(folder: Path) -> Bool {
+  if io.exists("{folder}/{manifest_name}") { return true }
+  names = io.list_names(folder) catch io.Error { reason: :missing | :not_folder, .. } {
+    return false
+  }
+
+  names.any(name => manifests.is_data_file(name))
+}
+
 pub fn open(folder: Path, access: Access) -> Store {
-  if not io.exists("{folder}/{manifest_name}") { fail FolderError.not_a_spool }
+  if not has_spool(folder) { fail FolderError.not_a_spool }
   lock = io.lock("{folder}/", shared: access is :to_read)
 
   // The last writer may have been killed before its manifest was durable. If a batch were made from
