@@ -123,6 +123,9 @@ pub fn Backlog.acknowledge(edit self, ranges: Spans) -> Spans {
 
   // Its times become the edges of the next batch's gaps.
   claim every span in result.list { spans.has_times_from(span, (old self).all_held()) }
+  claim every span in @acknowledged.list {
+    spans.has_ends_from(span, result.list + old @acknowledged.list)
+  }
 
   // A lost reading never comes to count as seen, and nothing is acknowledged twice.
   claim every id: Int {
@@ -159,6 +162,10 @@ pub fn Backlog.make_room(edit self, incoming: [Reading], capacity: Size) -> Span
   claim eviction.are_first_to_go(result, pool)
   claim eviction.are_all_needed(result, pool, capacity)
   claim if not incoming.is_empty() { size_of(eviction.without(pool, result)) <= capacity }
+
+  // A loss record says when its readings were taken.
+  claim every span in result.list { spans.has_times_from(span, pool) }
+  claim every span in @lost.list { spans.has_ends_from(span, result.list + old @lost.list) }
 
   // No earlier loss is forgotten, and nothing else changes.
   claim @segments == old @segments and @acknowledged == old @acknowledged

@@ -99,6 +99,7 @@ pub fn ids_to_lose(held: [Reading], capacity: Size) -> Spans {
     every id: Int { not covers(result.list, id) }
   }
 
+  claim every span in result.list { spans.has_times_from(span, held) }
   claim are_first_to_go(result, held)
   claim are_all_needed(result, held, capacity)
   claim if held.is_empty() or size_of([held[held.size - 1]]) <= capacity {

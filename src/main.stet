@@ -65,6 +65,12 @@ fn print_receipt(received: [Reading]) {
 }
 
 fn write_batch(folder: Path, allowance: Size, out: Path?) {
+  // All that's sent goes through one check against this allowance.
+  claim write_within.calls.size <= 1
+  claim before write_within(limit, _, _) { limit == allowance }
+  claim never uses Stdout except [write_within]
+  claim never uses files except [files.read, spools.batch, write_within]
+
   if out is some(path) and io.is_within(path, folder) {
     fail Refusal { message: "--out can't be in the spool's folder" }
   }
