@@ -32,14 +32,15 @@ Build it with `stet release -o out/spool`, and put out/ on your PATH.
 | `decode [BATCH]`, `receipt [BATCH]` | On shore, prints a batch's readings, or the ranges that acknowledge them |
 
 A missing FILE or BATCH means standard input. Each line has to end with a newline. The exit code is
-1 for refused input, 2 for a wrong command line, and 3 for a failing disk or a damaged spool. Given
-a batch that's cut short, `decode` and `receipt` print what arrived whole, and exit with 1. NOTES.md
-has the finer rules.
+1 for refused input, 2 for a wrong command line, and 3 for a damaged spool, or any file that can't
+be read or written. Given a batch that's cut short, `decode` and `receipt` print what arrived whole,
+and exit with 1. NOTES.md has the finer rules.
 
 ## Files
 A spool's folder has segments of readings (`.seg`), a log of acknowledgments (`.ack`), a log of
 losses (`.loss`) and a `manifest`, which says how much of each file counts. A change syncs its
-bytes, replaces the manifest, and only then removes the files that it has retired.
+bytes, replaces the manifest, and only then removes the files that it has retired. Keep it on a file
+system with a journal: on FAT or exFAT, a power cut can lose the manifest as it's replaced.
 
 A segment and a batch are both a run of records. Each has a varint for the size of its body, the
 body, and a little-endian CRC-32C of both. A reading's body is a varint for twice its id, plus one
@@ -64,14 +65,16 @@ The proofs are about what a command works out from the files that it has read. N
   each end's time. Parsing the receipt, and adding to the log or rewriting it, are only tested.
 - **Losses.** Readings are lost only while the held and incoming ones exceed the capacity, and then
   just until the rest fit. The oldest ordinary ones go first, then the oldest extremes, and never
-  the newest. A reading counts for exactly the bytes of its record, and one that's too large by
-  itself, or no later than the one before, is never accepted. That `add` accepts good lines, logs
-  the losses and stores all the other readings is only tested.
+  the newest. Each lost range has the times of the readings at its ends. A reading counts for
+  exactly the bytes of its record, and one that's too large by itself, or no later than the one
+  before, is never accepted. That `add` accepts good lines, refuses a cut one, logs the losses and
+  stores all the other readings is only tested.
 - **Compaction.** Each manifest that it commits lists segments with every held reading once, going
   by what was read from them and appended to them. When it has finished, the segments fit the
   capacity if the held readings do. That they still do when `add` has read its own writes back is
   only tested. So is the file handling: that an append leaves committed bytes alone, that a commit
-  saves the manifest, and that only unlisted files are removed.
+  saves the manifest, that a reading is in a saved log before it's dropped, and that only unlisted
+  files and uncommitted bytes are removed. So are the number of rounds and the room that they need.
 - **Records.** Readings, logged ranges and the manifest decode to exactly what was encoded, and so
   do the readings before a cut or any damage. That the damage itself is noticed is only tested, and
   so are parsing a reading's line and printing it.
@@ -89,4 +92,5 @@ The proofs are about what a command works out from the files that it has read. N
 - On a simulated machine, `init`, `add` and `ack` happen completely or not at all through kills,
   power cuts and disk failures. Any two of `add`, `ack`, `batch` and `list` at once act as if they
   took turns. Except for `init`, both compare the held readings, the losses and the next batch.
+  The next writer frees all the room that an interrupted `add` or `ack` took.
 - A script overflows the built program with a week's readings, and drains it over a link that drops.
