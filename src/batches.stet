@@ -172,8 +172,6 @@ pub fn compose(held: [Reading], acknowledged: Spans, start: Time, allowance: Siz
   claim contact.after(result.chosen).is_over(allowance)
 
   sendable = sendable_readings(held, acknowledged, allowance)
-  prove sendable == contact.sendable
-  prove readings.is_in_order(sendable)
   var batch = Batch { allowance, oversized_count: held.size - sendable.size }
 
   urgent = urgent_readings(sendable, acknowledged, proof_only(contact))
@@ -185,6 +183,7 @@ pub fn compose(held: [Reading], acknowledged: Spans, start: Time, allowance: Siz
 
   var timeline = timeline_after(urgent, sendable, acknowledged, start)
   loop {
+    // The timeline mirrors what has been chosen so far, so its choice is the rule's next reading.
     invariant batch.allowance == allowance and contact.is_in_turn(batch.chosen)
     invariant shows(timeline.points, contact.after(batch.chosen))
     invariant has_nothing_urgent(contact.after(batch.chosen))

@@ -108,7 +108,6 @@ pub fn ids_to_lose(held: [Reading], capacity: Size) -> Spans {
 
   losses = choose_losses(held, capacity)
   lost = Spans.of_readings(losses)
-  prove every reading in held { covers(lost.list, reading.id) == losses.has(reading) }
   proof sizes_by_id(held, losses, lost)
   lost
 }

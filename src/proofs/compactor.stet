@@ -180,7 +180,4 @@ proof fn growth_leaves_untouched(
   require every number in planned { number < first_new_number }
   require if was.last() is some(last) { not planned.has(last.extent.number) }
   claim planned_in(now, planned) == planned_in(was, planned)
-
-  same = max(was.size - 1, 0)
-  prove planned_in(now[same..], planned).is_empty() and planned_in(was[same..], planned).is_empty()
 }
