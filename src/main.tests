@@ -190,6 +190,16 @@ test "one bad range refuses the whole receipt" with scenarios {
   })
 }
 
+test "a receipt with a flipped bit is refused" with scenarios {
+  with_nine_readings(() => {
+    before = output_of("list s")
+    expect contact(30) == "9 90 abc\n5 50 abc\n3 30 abc\n"
+    outcome = run_command("ack s", output_of("receipt batch").replace("5,9", "5-9"))
+    expect outcome.exit_code == 1 and outcome.stderr.contains("check")
+    expect output_of("list s") == before
+  })
+}
+
 test "the log of acknowledgments starts afresh once its ranges have merged" with scenarios {
   with_nine_readings(() => {
     _ = output_of("ack s", "1,5,7,9\n")
