@@ -200,6 +200,27 @@ test "a receipt with a flipped bit is refused" with scenarios {
   })
 }
 
+test "whichever byte of a receipt changes, it releases only what the shore named" (
+  arrivals: u16,
+  flipped_bits: u8,
+) with scenarios {
+  set_time_limit(120s)
+  ids = List.filled_by(9, i => i + 1)
+  arrived = ids.filter(id => (arrivals >> (id - 1)) % 2 == 1)
+  with_nine_readings(() => {
+    receipt = output_of("receipt", arrived.flat_map(id => Reading { id, time: id }.encode()))
+    for at in 0..receipt.size {
+      var garbled = copy receipt.bytes
+      garbled[at] ^= flipped_bits
+      _ = run_command("ack s", garbled)
+    }
+
+    _ = output_of("ack s", receipt)
+    unnamed = ids.filter(id => not arrived.has(id))
+    expect output_of("list s") == unnamed.map(id => "{id} {id}0 abc\n").join("")
+  })
+}
+
 test "the log of acknowledgments starts afresh once its ranges have merged" with scenarios {
   with_nine_readings(() => {
     _ = output_of("ack s", "1,5,7,9\n")
