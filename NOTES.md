@@ -26,9 +26,6 @@ SPEC.md is a short brief. These are the places where it could be read another wa
 8. **What if a reading is lost after it's sent, and then acknowledged?** It stays lost and doesn't
    count as seen, so the losses and its gap look larger than they are. Counting it needs its time,
    which a loss record doesn't keep and a receipt doesn't carry.
-9. **Can a receipt be trusted?** It has no checksum and names no spool, and the spool doesn't track
-   what was sent. So a garbled digit, or another buoy's receipt, releases readings that the shore
-   never got. Either the link has to rule those out, or receipts need a format that does.
 10. **Should the capacity cover the whole folder?** It covers the segments alone, and no room is
     reserved. If the disk fills first, `ack` fails too, since it writes before it frees anything.
 11. **Should a full spool drop more than it must?** It doesn't, so each `add` then reads the whole
@@ -43,6 +40,8 @@ SPEC.md is a short brief. These are the places where it could be read another wa
 4. A batch has the newest reading first, then the flagged extremes, then ordinary readings.
 5. Each ordinary reading comes from the widest remaining gap, and the earlier gap wins a tie.
 6. The shore gets each reading exactly as it was taken. Damage is reported, and never passed on.
+7. Without `--unchecked`, changing any one byte of a receipt never releases a reading that the shore
+   didn't name.
 
 ## Other rules
 - The shore has seen what it has acknowledged, and what's earlier in the same batch. Making a batch

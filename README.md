@@ -27,14 +27,20 @@ Build it with `stet release -o out/spool`, and put out/ on your PATH.
 | `init FOLDER --capacity BYTES` | Makes a spool. `--segment-size BYTES` is 65,536 by default |
 | `add FOLDER [FILE]` | Adds lines of `TIME PAYLOAD`, or `TIME! PAYLOAD` for an extreme, and prints their ids and any losses. Times are whole numbers that rise, in any unit |
 | `batch FOLDER --bytes BYTES` | Writes the batch for a contact, to standard output or `--out FILE` |
-| `ack FOLDER [FILE]` | Logs lines of acknowledged ids such as `1-5,9`, and compacts the segments |
+| `ack FOLDER [FILE]` | Logs receipts such as `3,5,9*8db5373a`, and compacts the segments. With `--unchecked` it also takes bare ranges, such as `1-5,9` |
 | `list`, `losses` or `status FOLDER` | Prints the held readings, the loss records or the totals |
-| `decode [BATCH]`, `receipt [BATCH]` | On shore, prints a batch's readings, or the ranges that acknowledge them |
+| `decode [BATCH]`, `receipt [BATCH]` | On shore, prints a batch's readings, or the receipt that acknowledges them |
 
 A missing FILE or BATCH means standard input. Each line has to end with a newline. The exit code is
 1 for refused input, 2 for a wrong command line, and 3 for a damaged spool, or any file that can't
 be read or written. Given a batch that's cut short, `decode` and `receipt` print what arrived whole,
 and exit with 1. NOTES.md has the finer rules.
+
+## Receipts
+A receipt is the ranges, a `*`, and the CRC-32C of the ranges' text as eight lowercase hex digits.
+For no readings it's `*00000000`. `ack` takes several at once, and refuses them all if any check is
+missing or wrong. `--unchecked` excuses only a missing one. A receipt doesn't name its spool, so
+getting it to the right buoy is the link's job.
 
 ## Files
 A spool's folder has segments of readings (`.seg`), a log of acknowledgments (`.ack`), a log of

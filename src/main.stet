@@ -12,15 +12,15 @@ import ./stores
 
 // Spools a buoy's readings, and sends a backlog outline first.
 type Command =
-  | init(folder: cli.File, Limits)          // make an empty spool
+  | init(folder: cli.File, Limits)  // make an empty spool
   | add(folder: cli.File, file: cli.File?)  // add lines of "TIME PAYLOAD" or "TIME! PAYLOAD"
-  | batch(folder: cli.File, Contact)        // write the batch for a contact
-  | ack(folder: cli.File, file: cli.File?)  // log acknowledged ranges, such as 1-5,9
-  | list(folder: cli.File)                  // print the readings that are held
-  | losses(folder: cli.File)                // print the ranges that were lost to full storage
-  | status(folder: cli.File)                // check every file, and print the totals
-  | decode(batch: cli.File?)                // on shore, print the readings in a batch
-  | receipt(batch: cli.File?)               // on shore, print the ranges that acknowledge a batch
+  | batch(folder: cli.File, Contact)  // write the batch for a contact
+  | ack(folder: cli.File, file: cli.File?, Trust)  // log receipts, such as 3,5,9*8db5373a
+  | list(folder: cli.File)  // print the readings that are held
+  | losses(folder: cli.File)  // print the ranges that were lost to full storage
+  | status(folder: cli.File)  // check every file, and print the totals
+  | decode(batch: cli.File?)  // on shore, print the readings in a batch
+  | receipt(batch: cli.File?)  // on shore, print the receipt for a batch
 
 data Limits {
   capacity: ByteLimit,               // the most that the readings may take
@@ -32,7 +32,12 @@ data Contact {
   out: cli.File?,  // where to write the batch, in place of standard output
 }
 
+data Trust {
+  unchecked: Bool,  // also take bare ranges, such as 1-5,9
+}
+
 Command is cli.Cli
+Trust is cli.Cli
 Contact is cli.Cli { bytes as "--bytes BYTES", out as "-o --out FILE" }
 
 Limits is cli.Cli {
@@ -61,7 +66,7 @@ fn print_losses(lost: Spans) {
 }
 
 fn print_receipt(received: [Reading]) {
-  io.write_stdout("{Spans.of_readings(received).ranges_text()}\n")
+  io.write_stdout(receipts.line(Spans.of_readings(received).ranges_text()))
 }
 
 fn write_batch(folder: Path, allowance: Size, out: Path?) {
@@ -110,8 +115,10 @@ fn run(command: Command) {
       print_ranges("lost", addition.lost)
     }
     :batch(folder, contact) => write_batch(folder.path(), contact.bytes, contact.out?.path())
-    :ack(folder, file) =>
-      print_ranges("acknowledged", spools.acknowledge(folder.path(), read_input(file)))
+    :ack(folder, file, trust) => {
+      released = spools.acknowledge(folder.path(), read_input(file), trust.unchecked)
+      print_ranges("acknowledged", released)
+    }
     :list(folder) => print_readings(spools.read_held(folder.path()))
     :losses(folder) => print_losses(spools.read_losses(folder.path()))
     :status(folder) => io.write_stdout(spools.read_status(folder.path()))
@@ -130,6 +137,8 @@ fn main() -> u8 {
     return match failure {
       Refusal(refusal) => report(1, refusal.message)
       intake.BadLine(bad) => report(1, "line {bad.line_number}: {bad.problem.message}")
+      receipts.BadReceipt(:missing_check) => report(1, "a receipt has no check")
+      receipts.BadReceipt(:wrong_check) => report(1, "a receipt doesn't match its check")
       receipts.BadReceipt(:cut_short) =>
         report(1, "the ranges don't end with a newline, so they may be cut short")
       receipts.BadReceipt(:malformed(text)) =>

@@ -54,9 +54,9 @@ test "a receipt has the ranges of just the readings that arrived whole" with sce
   ids: List<readings.Id> = [9, 2, 4, 3, 7]
   batch = ids.flat_map(id => Reading { id, time: id }.encode())
   with_tool(() => {
-    expect run_command("receipt", batch) == CommandResult { stdout: "2-4,7,9\n" }
+    expect run_command("receipt", batch) == CommandResult { stdout: receipts.line("2-4,7,9") }
     cut = run_command("receipt", batch[..batch.size - 1])
-    expect cut.exit_code == 1 and cut.stdout == "2-4,9\n"
+    expect cut.exit_code == 1 and cut.stdout == receipts.line("2-4,9")
   })
 }
 
@@ -171,10 +171,10 @@ test "the next contact fills the gaps that the acknowledgments leave" with scena
     expect contact(30) == "9 90 abc\n5 50 abc\n3 30 abc\n"
 
     // Reading 5 never arrived, which leaves the widest gap from 30 to 90.
-    expect output_of("ack s", "3,9\n") == "acknowledged 3,9\n"
+    expect output_of("ack s", receipts.line("3,9")) == "acknowledged 3,9\n"
     expect contact(20) == "6 60 abc\n4 40 abc\n"
-    expect output_of("ack s", "3,9\n") == ""
-    expect output_of("ack s", "1-8\n") == "acknowledged 1-2,4-8\n"
+    expect output_of("ack s", receipts.line("3,9")) == ""
+    expect output_of("ack s", receipts.line("1-8")) == "acknowledged 1-2,4-8\n"
     expect contact(100) == "" and output_of("add s", "95 abc\n") == "added 10\n"
   })
 }
@@ -182,11 +182,22 @@ test "the next contact fills the gaps that the acknowledgments leave" with scena
 test "one bad range refuses the whole receipt" with scenarios {
   with_nine_readings(() => {
     before = output_of("list s")
-    expect run_command("ack s", "1,8-10\n") == refused("reading 10 was never added")
-    expect run_command("ack s", "1,5-2\n") == refused("\"5-2\" isn't a range such as 7 or 7-12")
-    expect run_command("ack s", "1,2")
+    expect run_command("ack s", receipts.line("1,8-10")) == refused("reading 10 was never added")
+    expect run_command("ack s", receipts.line("1,5-2"))
+      == refused("\"5-2\" isn't a range such as 7 or 7-12")
+    expect run_command("ack s --unchecked", "1,2")
       == refused("the ranges don't end with a newline, so they may be cut short")
     expect output_of("list s") == before
+  })
+}
+
+test "bare ranges need --unchecked, which still refuses a wrong check" with scenarios {
+  with_nine_readings(() => {
+    mixed = "3,5,9*8db5373a\n1-2\n"
+    expect run_command("ack s", mixed) == refused("a receipt has no check")
+    expect run_command("ack s --unchecked", "1-2\n3,5-9*8db5373a\n")
+      == refused("a receipt doesn't match its check")
+    expect output_of("ack s --unchecked", mixed) == "acknowledged 1-3,5,9\n"
   })
 }
 
@@ -223,9 +234,9 @@ test "whichever byte of a receipt changes, it releases only what the shore named
 
 test "the log of acknowledgments starts afresh once its ranges have merged" with scenarios {
   with_nine_readings(() => {
-    _ = output_of("ack s", "1,5,7,9\n")
+    _ = output_of("ack s", receipts.line("1,5,7,9"))
     expect size_of_file("00000000.ack") == 36
-    _ = output_of("ack s", "6,8\n")
+    _ = output_of("ack s", receipts.line("6,8"))
     expect size_of_file("00000000.ack") is none and size_of_file("00000004.ack") == 18
     expect output_of("list s") == "2 20 abc\n3 30 abc\n4 40 abc\n"
   })
@@ -233,9 +244,9 @@ test "the log of acknowledgments starts afresh once its ranges have merged" with
 
 test "a mostly acknowledged segment has the rest of its readings copied forward" with scenarios {
   with_nine_readings(() => {
-    _ = output_of("ack s", "1,3\n")
+    _ = output_of("ack s", receipts.line("1,3"))
     expect size_of_file("00000001.seg") == 40
-    _ = output_of("ack s", "4\n")
+    _ = output_of("ack s", receipts.line("4"))
     expect size_of_file("00000001.seg") is none
     expect output_of("decode s/00000003.seg") == "9 90 abc\n2 20 abc\n"
     expect output_of("list s").lines().map(line => line[..1]) == ["2", "5", "6", "7", "8", "9"]
@@ -252,7 +263,7 @@ fn with_four_segments(scene: fn()) {
   })
 }
 
-const thinning_receipt = "3-6,9-12,15-18,21-23\n"
+const thinning_receipt = receipts.line("3-6,9-12,15-18,21-23")
 
 test "readings aren't copied into a segment that's about to be compacted" with scenarios {
   with_four_segments(() => {
@@ -269,14 +280,14 @@ test "a full spool drops its oldest ordinary readings, and records them" with sc
     expect output_of("list s").lines().size == 10 and size_of_file("00000001.seg") is none
 
     // An acknowledgment that comes too late leaves the record as it is.
-    expect output_of("ack s", "2-3\n") == "acknowledged 3\n"
+    expect output_of("ack s", receipts.line("2-3")) == "acknowledged 3\n"
     expect output_of("losses s") == "1-2 from 10 to 20\n"
   })
 }
 
 test "the room that acknowledged readings take is used before anything is lost" with scenarios {
   with_nine_readings(capacity: 90, () => {
-    _ = output_of("ack s", "2,6\n")
+    _ = output_of("ack s", receipts.line("2,6"))
     expect output_of("add s", "100 abc\n110 abc\n") == "added 10-11\n"
     expect output_of("list s").lines().size == 9
   })
@@ -295,7 +306,7 @@ test "an input can be larger than the spool, but a reading can't" with scenarios
 test "the status accounts for every reading" with scenarios {
   with_nine_readings(capacity: 90, () => {
     _ = output_of("add s", "100 abc\n")
-    _ = output_of("ack s", "5,8\n")
+    _ = output_of("ack s", receipts.line("5,8"))
     expect output_of("status s")
       == "added 10\nacknowledged 2\nlost 1\nheld 7 in 70 bytes\nused 90 of 90 bytes in 3 segments\n"
   })
@@ -315,9 +326,9 @@ test "a segment with the wrong readings in it is noticed" with scenarios {
 table Run       | arguments: Str         | input: Str {
   add_with_room | "add s"                | "100 abc\n"
   add_when_full | "add s"                | "101 abc\n110! abc\n120 abc\n130 abc\n140 abc\n150 abc\n"
-  ack_one       | "ack s"                | "2\n"
-  ack_most      | "ack s"                | "1-4,6,8\n"
-  ack_edges     | "ack s"                | "2,6,8\n"
+  ack_one       | "ack s"                | receipts.line("2")
+  ack_most      | "ack s"                | receipts.line("1-4,6,8")
+  ack_edges     | "ack s"                | receipts.line("2,6,8")
   list          | "list s"               | ""
   batch         | "batch s --bytes 1000" | ""
 }
@@ -327,7 +338,7 @@ const state_commands: List<Text> = ["list s", "losses s", "batch s --bytes 1000"
 
 fn with_busy_spool(scene: fn()) {
   with_nine_readings(capacity: 100, () => {
-    _ = output_of("ack s", "1,7\n")
+    _ = output_of("ack s", receipts.line("1,7"))
     scene()
   })
 }
@@ -398,7 +409,7 @@ test "whatever fails, a round that fills several large segments loses nothing" w
   with_tool(() => {
     _ = output_of("init s --capacity 100000 --segment-size 6500")
     _ = output_of("add s", List.filled_by(22, i => "{i} {"x".repeat(2100)}\n").join(""))
-    receipt = "1-2,4-5,7-8,10-11,13-14,16-17,19-20\n"
+    receipt = receipts.line("1-2,4-5,7-8,10-11,13-14,16-17,19-20")
     check_all_or_nothing("ack s", receipt, reads: ["list s"])
   })
 }

@@ -121,9 +121,9 @@ pub fn add(folder: Path, input: [u8]) -> Addition {
 }
 
 // Logs a receipt's ranges, or none of them, and returns the readings that this releases.
-pub fn acknowledge(folder: Path, receipt: [u8]) -> Spans {
+pub fn acknowledge(folder: Path, receipt: [u8], allows_unchecked: Bool = false) -> Spans {
   var store = stores.open(folder, :to_write)
-  ranges = receipts.parse(receipt, store.manifest.last_id())
+  ranges = receipts.parse(receipt, store.manifest.last_id(), allows_unchecked)
   var backlog = load(store), next = copy store.manifest
   newly = backlog.acknowledge(ranges)
   next.acknowledgments =

@@ -23,7 +23,7 @@ fn add_to_both(edit history: List<Entry>, incoming: [Reading], capacity: Int) {
 }
 
 fn acknowledge_in_both(edit history: List<Entry>, ids: [Int]) {
-  _ = acknowledge("s", ids.map(id => "{id}\n").join(""))
+  _ = acknowledge("s", ids.map(id => receipts.line("{id}")).join(""))
   model.acknowledge(edit history, ids)
 }
 
@@ -90,14 +90,14 @@ test "an add that fills the disk and fails doesn't stop an ack from freeing it" 
   _ = add("s", "1 abc\n2 abc\n")
   Fs.free_bytes = 200
   expect add("s", "3 {"x".repeat(180)}\n") fails io.Error { reason: :full, .. }
-  expect acknowledge("s", "1-2\n").ranges_text() == "1-2"
+  expect acknowledge("s", receipts.line("1-2")).ranges_text() == "1-2"
 }
 
 test "compaction needs room on the disk for just one more segment" {
   stores.create("s", Manifest { capacity: 200_000, segment_size: 10_000 })
   _ = add("s", List.filled_by(60, i => "{i} {"x".repeat(3000)}\n").join(""))
   Fs.free_bytes = 10_500  // The odd 500 are for the log and the manifest.
-  _ = acknowledge("s", List.filled_by(20, i => "{3 * i + 1}-{3 * i + 2}\n").join(""))
+  _ = acknowledge("s", List.filled_by(20, i => receipts.line("{3 * i + 1}-{3 * i + 2}")).join(""))
   expect read_status("s").ends_with("used 60160 of 200000 bytes in 7 segments\n")
 }
 
