@@ -1,4 +1,5 @@
 // These tests run the real main on a simulated machine.
+import file_details
 import server/scenarios {
   CommandResult, check_all_or_nothing, check_concurrent, main_host, power_loss, read_file_bytes,
   remove_file, run_command, write_file,
@@ -163,6 +164,34 @@ test "a batch can't overwrite the spool" with scenarios {
   with_nine_readings(() => {
     expect run_command("batch s --bytes 99 --out s/manifest")
       == refused("--out can't be in the spool's folder")
+  })
+}
+
+fn link(at: Path, target: Path) {
+  main_host().run_function(() => file_details.make_symlink(target, at) catch e { panic("{e}") })
+}
+
+test "a batch can't go through a link to a new file in the spool's folder" with scenarios {
+  with_nine_readings(() => {
+    write_file("other/notes", "")
+    link("direct", "s/new")
+    link("chained", "direct")
+    link("absolute", "/here/s/new")
+    link("other/relative", "../s/new")
+    link("alias", "s")
+    link("aliased", "alias/new")
+    out = each("direct", "chained", "absolute", "other/relative", "aliased", "alias/new")
+    expect run_command("batch {each("s", "alias")} --bytes 99 --out {out}")
+      == refused("--out can't be in the spool's folder")
+    expect size_of_file("new") is none
+  })
+}
+
+test "a batch can go through a link to a new file elsewhere" with scenarios {
+  with_nine_readings(() => {
+    link("outbox", "sent")
+    _ = output_of("batch s --bytes 20 --out outbox")
+    expect output_of("decode sent") == "9 90 abc\n5 50 abc\n"
   })
 }
 
