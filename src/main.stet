@@ -1,5 +1,6 @@
 // The command line. It reads the input and prints the results, and leaves the rest to the modules.
 import cli
+import file_details
 import io
 import system
 import ./intake
@@ -69,6 +70,15 @@ fn print_receipt(received: [Reading]) {
   io.write_stdout(receipts.line(Spans.of_readings(received).ranges_text()))
 }
 
+// A save follows a link to a file that doesn't exist yet, and `is_within` doesn't.
+fn leads_into(out: Path, folder: Path) -> Bool {
+  if io.is_within(out, folder) { return true }
+
+  // It's denied if no save would follow the link, such as one to /dev/stdout.
+  target = file_details.resolve_link(out) catch io.Error { reason: :denied, .. } { return false }
+  io.is_within(target, folder)
+}
+
 fn write_batch(folder: Path, allowance: Size, out: Path?) {
   // All that's sent goes through one check against this allowance.
   claim write_within.calls.size <= 1
@@ -76,7 +86,7 @@ fn write_batch(folder: Path, allowance: Size, out: Path?) {
   claim never uses Stdout except [write_within]
   claim never uses files except [files.read, spools.batch, write_within]
 
-  if out is some(path) and io.is_within(path, folder) {
+  if out is some(path) and leads_into(path, folder) {
     fail Refusal { message: "--out can't be in the spool's folder" }
   }
 

@@ -26,3 +26,10 @@ expect "$(spool batch buoy --bytes 11 | spool decode)" "5 50 calm"
 printf '100 \000\377\r\n' | spool add buoy > /dev/null
 printf '11 100 \000\377\r\n' > expected
 spool batch buoy --bytes 11 | spool decode | cmp - expected
+
+# --out may be a link, but not one into the spool's folder.
+ln -s /dev/stdout outward
+spool batch buoy --bytes 11 --out outward | spool decode | cmp - expected
+ln -s buoy/new inward
+expect "$(spool batch buoy --bytes 11 --out inward 2> err || echo $?)" 1
+[ ! -e buoy/new ]
