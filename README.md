@@ -25,7 +25,7 @@ Build it with `stet release -o out/spool`, and put out/ on your PATH.
 | Command | What it does |
 |-|-|
 | `init FOLDER --capacity BYTES` | Makes a spool. `--segment-size BYTES` is 65,536 by default |
-| `add FOLDER [FILE]` | Adds lines of `TIME PAYLOAD`, or `TIME! PAYLOAD` for an extreme, and prints their ids and any losses. Times are whole numbers that rise, in any unit |
+| `add FOLDER [FILE]` | Adds lines of `TIME PAYLOAD`, or `TIME! PAYLOAD` for an extreme, and prints their ids and any losses. Times are whole numbers that rise, in any unit. With `--max-step N`, a time that's more than N after the one before refuses the whole input |
 | `batch FOLDER --bytes BYTES` | Writes the batch for a contact, to standard output or `--out FILE` |
 | `ack FOLDER [FILE]` | Logs receipts such as `3,5,9*8db5373a`, and compacts the segments. With `--unchecked` it also takes bare ranges, such as `1-5,9` |
 | `list`, `losses` or `status FOLDER` | Prints the held readings, the loss records or the totals |
@@ -35,6 +35,10 @@ A missing FILE or BATCH means standard input. Each line has to end with a newlin
 1 for refused input, 2 for a wrong command line, and 3 for a damaged spool, or any file that can't
 be read or written. Given a batch that's cut short, `decode` and `receipt` print what arrived whole,
 and exit with 1. NOTES.md has the finer rules.
+
+One time far in the future blocks every true reading after it, so give `add` a `--max-step` that's
+longer than any real pause. A spool which has already taken such a time must be drained and
+replaced.
 
 ## Receipts
 A receipt is the ranges, a `*`, and the CRC-32C of the ranges' text as eight lowercase hex digits.

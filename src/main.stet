@@ -14,7 +14,7 @@ import ./stores
 // Spools a buoy's readings, and sends a backlog outline first.
 type Command =
   | init(folder: cli.File, Limits)  // make an empty spool
-  | add(folder: cli.File, file: cli.File?)  // add lines of "TIME PAYLOAD" or "TIME! PAYLOAD"
+  | add(folder: cli.File, file: cli.File?, Pace)  // add "TIME PAYLOAD" or "TIME! PAYLOAD" lines
   | batch(folder: cli.File, Contact)  // write the batch for a contact
   | ack(folder: cli.File, file: cli.File?, Trust)  // log receipts, such as 3,5,9*8db5373a
   | list(folder: cli.File)  // print the readings that are held
@@ -28,6 +28,10 @@ data Limits {
   segment_size: ByteLimit = 65_536,  // the size at which a new file is begun
 }
 
+data Pace {
+  max_step: intake.MaxStep?,  // refuse a time that's more than N after the one before
+}
+
 data Contact {
   bytes: Size,     // the contact's allowance
   out: cli.File?,  // where to write the batch, in place of standard output
@@ -39,6 +43,7 @@ data Trust {
 
 Command is cli.Cli
 Trust is cli.Cli
+Pace is cli.Cli { max_step as "--max-step N" }
 Contact is cli.Cli { bytes as "--bytes BYTES", out as "-o --out FILE" }
 
 Limits is cli.Cli {
@@ -119,8 +124,8 @@ fn run(command: Command) {
   match command {
     :init(folder, Limits { capacity, segment_size }) =>
       stores.create(folder.path(), Manifest { capacity, segment_size })
-    :add(folder, file) => {
-      addition = spools.add(folder.path(), read_input(file))
+    :add(folder, file, pace) => {
+      addition = spools.add(folder.path(), read_input(file), pace.max_step)
       print_ranges("added", addition.added)
       print_ranges("lost", addition.lost)
     }

@@ -90,6 +90,25 @@ test "one bad line refuses the whole input" with scenarios {
   })
 }
 
+test "--max-step refuses the whole input if a time jumps ahead" with scenarios {
+  with_tool(() => {
+    too_late = "its time is more than --max-step after the reading before it"
+    _ = output_of("init s --capacity 1000")
+    expect run_command("add s --max-step 10", "110 calm\n\n121 glitch\n")
+      == refused("line 3: {too_late}")
+    expect output_of("add s --max-step 10", "110 calm\n120 calm\n130 calm\n") == "added 1-3\n"
+
+    // The last reading still counts once it has left.
+    _ = output_of("ack s", receipts.line("1-3"))
+    expect run_command("add s --max-step 10", "141 glitch\n") == refused("line 1: {too_late}")
+    expect output_of("add s --max-step 10", "140 calm\n") == "added 4\n"
+
+    expect run_command("add s --max-step {each("0", "-1", "x")}").exit_code == 2
+    expect output_of("add s", "9000 calm\n") == "added 5\n"
+    expect output_of("add s --max-step {Int.max_value()}", "{Int.max_value()}\n") == "added 6\n"
+  })
+}
+
 test "a reading whose line was cut short isn't stored, so it can be sent again" with scenarios {
   with_tool(() => {
     _ = output_of("init s --capacity 1000")

@@ -88,13 +88,13 @@ fn commit_and_compact(edit store: Store, take next: Manifest, backlog: Backlog) 
 pub data Addition { added: Spans, lost: Spans }
 
 // Adds every line of the input, or none.
-pub fn add(folder: Path, input: [u8]) -> Addition {
+pub fn add(folder: Path, input: [u8], max_step: intake.MaxStep? = none) -> Addition {
   var store = stores.open(folder, :to_write)
 
   // An earlier add was interrupted. Even if this is its retry, and is refused, that has to finish.
   if store.manifest.used_size() > store.manifest.capacity { compact(edit store, load(store)) }
 
-  incoming = intake.parse(input, store.manifest)
+  incoming = intake.parse(input, store.manifest, max_step)
   added = Spans.of_readings(incoming)
   var next = copy store.manifest
   for reading in incoming { next.note_added(reading) }
