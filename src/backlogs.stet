@@ -8,7 +8,8 @@ import ./spans { Span, Spans, covers }
 // `readings` includes those that have left the spool, until the segment is compacted.
 pub data Segment { extent: Extent, readings: List<Reading> }
 
-pub data Backlog { segments: List<Segment>, acknowledged: Spans, lost: Spans }
+// `lost` gave way to full storage. `damaged` were destroyed on the disk, and have no times.
+pub data Backlog { segments: List<Segment>, acknowledged: Spans, lost: Spans, damaged: Spans }
 
 pub spec fn stored_in(segments: [Segment]) -> List<Reading> {
   segments.flat_map(segment => segment.readings)
@@ -17,7 +18,7 @@ pub spec fn stored_in(segments: [Segment]) -> List<Reading> {
 pub spec fn Backlog.extents(self) -> List<Extent> { @segments.map(segment => segment.extent) }
 
 pub spec fn Backlog.has_left(self, id: Int) -> Bool {
-  covers(@acknowledged.list, id) or covers(@lost.list, id)
+  covers(@acknowledged.list, id) or covers(@lost.list, id) or covers(@damaged.list, id)
 }
 
 pub spec fn Backlog.held_among(self, list: [Reading]) -> List<Reading> {
@@ -39,7 +40,7 @@ pub spec fn Backlog.is_consistent(self, added: Added?) -> Bool {
 fn Backlog.holds(self, reading: Reading) -> Bool {
   claim result == not @has_left(reading.id)
 
-  not @acknowledged.has(reading.id) and not @lost.has(reading.id)
+  not @acknowledged.has(reading.id) and not @lost.has(reading.id) and not @damaged.has(reading.id)
 }
 
 // The segment's readings that are still in the spool.
@@ -86,13 +87,23 @@ fn Backlog.held_spans(self) -> List<Span> {
   found
 }
 
-// Whether each reading that was added is exactly one of held, acknowledged and lost, and their
-// times rise with their ids.
-pub fn Backlog.accounts_for(self, added: Added?) -> Bool {
-  claim if result { @is_consistent(added) }
-  claim if result and added is some(all) {
-    every id in 1..=all.last_id {
-      @has_left(id) or @all_held().any(reading => reading.id == id)
+pub spec fn Backlog.is_held(self, id: Int) -> Bool { @all_held().any(reading => reading.id == id) }
+
+// The readings that were added, and are neither held, acknowledged nor lost. It's none if a reading
+// is two of those, or their times don't rise with their ids.
+fn Backlog.missing(self, added: Added?) -> Spans? {
+  claim if result is not none { @is_consistent(added) }
+  claim if result is not none {
+    every id: Int {
+      not (covers(@acknowledged.list, id) and covers(@lost.list, id))
+    }
+  }
+
+  claim if result is some(ids) {
+    every id: Int {
+      covers(ids.list, id)
+        == (1 <= id <= (added?.last_id else 0)
+          and not (@is_held(id) or covers(@acknowledged.list, id) or covers(@lost.list, id)))
     }
   }
 
@@ -100,8 +111,29 @@ pub fn Backlog.accounts_for(self, added: Added?) -> Bool {
   parts.extend(@acknowledged.list)
   parts.extend(@lost.list)
 
-  Added { first_time, last_time, last_id } = added else return parts.is_empty()
-  Span { first: 1, last: last_id, first_time, last_time }.is_made_of(parts)
+  Added { first_time, last_time, last_id } = added else {
+    return if parts.is_empty() { Spans.of([]) } else { none }
+  }
+
+  Span { first: 1, last: last_id, first_time, last_time }.left_out_by(parts)
+}
+
+// Each reading that was added is exactly one of held, acknowledged, lost and damaged.
+pub spec fn Backlog.has_one_fate_each(self, added: Added?) -> Bool {
+  every id in 1..=(added?.last_id else 0) {
+    Int(@is_held(id))
+        + Int(covers(@acknowledged.list, id))
+        + Int(covers(@lost.list, id))
+        + Int(covers(@damaged.list, id))
+      == 1
+  }
+}
+
+// Whether every reading is accounted for once, and the known times rise with their ids.
+pub fn Backlog.accounts_for(self, added: Added?) -> Bool {
+  claim if result { @is_consistent(added) and @has_one_fate_each(added) }
+
+  @missing(added) == @damaged
 }
 
 pub fn Backlog.usage(self, segment: Segment) -> Usage {
@@ -127,15 +159,17 @@ pub fn Backlog.acknowledge(edit self, ranges: Spans) -> Spans {
     spans.has_ends_from(span, result.list + old @acknowledged.list)
   }
 
-  // A lost reading never comes to count as seen, and nothing is acknowledged twice.
+  // A lost or damaged reading never comes to count as seen, and nothing is acknowledged twice.
   claim every id: Int {
     if covers(result.list, id) {
-      not covers(@lost.list, id) and not covers(old @acknowledged.list, id)
+      not covers(@lost.list, id)
+        and not covers(@damaged.list, id)
+        and not covers(old @acknowledged.list, id)
     }
   }
 
   // No earlier acknowledgment is forgotten, and nothing else changes.
-  claim @segments == old @segments and @lost == old @lost
+  claim @segments == old @segments and @lost == old @lost and @damaged == old @damaged
   claim every id: Int {
     covers(@acknowledged.list, id)
       == (covers(old @acknowledged.list, id) or covers(result.list, id))
@@ -168,7 +202,9 @@ pub fn Backlog.make_room(edit self, incoming: [Reading], capacity: Size) -> Span
   claim every span in @lost.list { spans.has_ends_from(span, result.list + old @lost.list) }
 
   // No earlier loss is forgotten, and nothing else changes.
-  claim @segments == old @segments and @acknowledged == old @acknowledged
+  claim @segments == old @segments
+    and @acknowledged == old @acknowledged
+    and @damaged == old @damaged
   claim every id: Int {
     covers(@lost.list, id) == (covers(old @lost.list, id) or covers(result.list, id))
   }

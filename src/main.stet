@@ -13,15 +13,15 @@ import ./stores
 
 // Spools a buoy's readings, and sends a backlog outline first.
 type Command =
-  | init(folder: cli.File, Limits)  // make an empty spool
-  | add(folder: cli.File, file: cli.File?, Pace)  // add "TIME PAYLOAD" or "TIME! PAYLOAD" lines
-  | batch(folder: cli.File, Contact)  // write the batch for a contact
+  | init(folder: cli.File, Limits)                 // make an empty spool
+  | add(folder: cli.File, file: cli.File?, Pace)   // add "TIME PAYLOAD" or "TIME! PAYLOAD" lines
+  | batch(folder: cli.File, Contact)               // write the batch for a contact
   | ack(folder: cli.File, file: cli.File?, Trust)  // log receipts, such as 3,5,9*8db5373a
-  | list(folder: cli.File)  // print the readings that are held
-  | losses(folder: cli.File)  // print the ranges that were lost to full storage
-  | status(folder: cli.File)  // check every file, and print the totals
-  | decode(batch: cli.File?)  // on shore, print the readings in a batch
-  | receipt(batch: cli.File?)  // on shore, print the receipt for a batch
+  | list(folder: cli.File)                         // print the readings that are held
+  | losses(folder: cli.File)                       // print the ranges that were lost or damaged
+  | status(folder: cli.File)                       // check every file, and print the totals
+  | decode(batch: cli.File?)                       // on shore, print the readings in a batch
+  | receipt(batch: cli.File?)                      // on shore, print the receipt for a batch
 
 data Limits {
   capacity: ByteLimit,               // the most that the readings may take
@@ -61,14 +61,6 @@ fn print_readings(list: [Reading]) {
 
 fn print_ranges(label: Str, ids: Spans) {
   if not ids.list.is_empty() { io.write_stdout("{label} {ids.ranges_text()}\n") }
-}
-
-fn print_losses(lost: Spans) {
-  io.with_stdout(
-    add => for span in lost.list {
-      add("{span.range_text()} from {span.first_time} to {span.last_time}\n")
-    }
-  )
 }
 
 fn print_receipt(received: [Reading]) {
@@ -135,7 +127,7 @@ fn run(command: Command) {
       print_ranges("acknowledged", released)
     }
     :list(folder) => print_readings(spools.read_held(folder.path()))
-    :losses(folder) => print_losses(spools.read_losses(folder.path()))
+    :losses(folder) => io.write_stdout(spools.read_losses(folder.path()))
     :status(folder) => io.write_stdout(spools.read_status(folder.path()))
     :decode(batch) => receive(read_input(batch), print_readings)
     :receipt(batch) => receive(read_input(batch), print_receipt)

@@ -394,7 +394,8 @@ fn with_busy_spool(scene: fn()) {
 test "whichever file is missing, the spool is damaged and the file is named" with scenarios {
   with_busy_spool(() => {
     _ = output_of("add s", Run.add_when_full.input)
-    name = each(saved_manifest().files().map(extent => extent.file_name()) + ["manifest"])
+    written = saved_manifest().files().filter(extent => extent.size > 0)
+    name = each(written.map(extent => extent.file_name()) + ["manifest"])
     remove_file("s/{name}")
     expect run_command(each("status s", "batch s --bytes 99", "ack s"))
       == CommandResult { exit_code: 3, stderr: "spool: s/{name}: no such file or folder\n" }

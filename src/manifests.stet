@@ -10,6 +10,7 @@ pub table FileKind | extension: Str {
   segment          | "seg"
   acknowledgments  | "ack"
   losses           | "loss"
+  damage           | "dmg"
 }
 
 // The committed start of a file. Bytes past `size` are left from a change that never took effect.
@@ -30,6 +31,9 @@ pub data Manifest {
 
   // A number that has been committed is never used again.
   next_file_number: Size = 1,
+
+  // The log of readings whose records were destroyed, and their times with them.
+  damage: Extent = Extent { kind: :damage, number: 0 },
 }
 
 Manifest is Bytes { is_saved = true }
@@ -44,7 +48,7 @@ pub fn is_data_file(name: Str) -> Bool {
     and FileKind.all.any(kind => kind.extension == extension)
 }
 
-pub fn Manifest.files(self) -> List<Extent> { @segments + [@acknowledgments, @losses] }
+pub fn Manifest.files(self) -> List<Extent> { @segments + [@acknowledgments, @losses, @damage] }
 
 // No two segments share a file, and a new file can't be one of them.
 pub spec fn are_well_numbered(segments: [Extent], next_file_number: Int) -> Bool {

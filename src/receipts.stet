@@ -48,5 +48,5 @@ fn parse_range(text: [u8]) -> Span? {
   first = try Id.of(try start.parse_digits(10))
   last = try Id.of(try (end else start).parse_digits(10))
   if last < first { return none }
-  Span { first, last, first_time: 0, last_time: 0 }
+  Span.untimed(first, last)
 }

@@ -10,6 +10,13 @@ pub fn Span.of(reading: Reading) -> Span {
   Span { first: reading.id, last: reading.id, first_time: reading.time, last_time: reading.time }
 }
 
+// For ids whose times aren't known. It's only good for looking up ids.
+pub fn Span.untimed(first: Id, last: Id) -> Span {
+  require first <= last
+
+  Span { first, last, first_time: 0, last_time: 0 }
+}
+
 // As in "7" or "7-12".
 pub fn Span.range_text(self) -> Text {
   if @first == @last { "{@first}" } else { "{@first}-{@last}" }
@@ -29,28 +36,34 @@ pub spec fn Span.contains(self, part: Span) -> Bool {
     and @first_time <= part.first_time <= part.last_time <= @last_time
 }
 
-// Whether the parts, in any order, have each of the span's ids once, at times that rise.
-pub fn Span.is_made_of(self, take parts: List<Span>) -> Bool {
+// The span's ids that no part has. It's none unless the parts, in any order, lie within the span
+// and apart from each other, at times that rise.
+pub fn Span.left_out_by(self, take parts: List<Span>) -> Spans? {
   spec given = old parts
-  claim if result {
-    every id in @first..=@last { covers(given, id) }
+  claim if result is some(gaps) {
+    every id: Int {
+      covers(gaps.list, id) == (@first <= id <= @last and not covers(given, id))
+    }
   }
 
-  claim if result {
+  claim if result is not none {
     every part in given { @contains(part) }
   }
 
-  claim if result {
+  claim if result is not none {
     every i in 0..given.size, j in i + 1..given.size {
       ends_before(given[i], given[j]) or ends_before(given[j], given[i])
     }
   }
 
   parts.sort_by(part => part.first)
-  var id = @first - 1, time = @first_time - 1
+  var id = @first - 1, time = @first_time - 1, gaps = List<Span>()
   for at, part in parts {
     invariant id >= @first - 1 and time >= @first_time - 1
-    invariant every counted in @first..=id { covers(parts, counted) }
+    invariant every other: Int {
+      covers(gaps, other) == (@first <= other <= id and not covers(parts[..at], other))
+    }
+
     invariant every i in 0..at {
       @first <= parts[i].first
         and parts[i].last <= id
@@ -59,11 +72,18 @@ pub fn Span.is_made_of(self, take parts: List<Span>) -> Bool {
 
     invariant every i in 0..at, j in i + 1..at { ends_before(parts[i], parts[j]) }
 
-    if part.first - 1 != id or not time < part.first_time <= part.last_time { return false }
+    if part.first <= id or not time < part.first_time <= part.last_time { return none }
+    if id + 1 < part.first { gaps.push(Span.untimed(id + 1, part.first - 1)) }
     (id, time) = (part.last, part.last_time)
   }
 
-  id == @last and time == @last_time
+  if id < @last and time < @last_time {
+    gaps.push(Span.untimed(id + 1, @last))
+  } else if id != @last or time != @last_time {
+    return none
+  }
+
+  Spans.of(gaps)
 }
 
 // Each end of the span, with its time, is the same end of a span in `list`.

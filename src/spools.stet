@@ -7,7 +7,7 @@ import ./contacts
 import ./intake
 import ./manifests { Extent, Manifest }
 import ./packing
-import ./readings { Reading }
+import ./readings { Id, Reading }
 import ./receipts
 import ./records
 import ./spans { Spans }
@@ -50,6 +50,7 @@ fn load(store: Store) -> Backlog {
     segments: load_segments(store, store.manifest.segments),
     acknowledged: load_log(store, store.manifest.acknowledgments),
     lost: load_log(store, store.manifest.losses),
+    damaged: load_log(store, store.manifest.damage),
   }
 
   if not backlog.accounts_for(store.manifest.added) { fail Inconsistent {} }
@@ -142,16 +143,26 @@ pub fn read_status(folder: Path) -> Text {
   """
     added {store.manifest.last_id()}
     acknowledged {backlog.acknowledged.count()}
-    lost {backlog.lost.count()}
+    lost {backlog.lost.count() + backlog.damaged.count()}
     held {held.size} in {readings.total_size(held)} bytes
     used {store.manifest.used_size()} of {store.manifest.capacity} bytes in {segment_count}
 
     """
 }
 
-pub fn read_losses(folder: Path) -> Spans {
+// A line for each range that was lost to full storage or damaged, in order of id.
+pub fn read_losses(folder: Path) -> Text {
   store = stores.open(folder, :to_read)
-  load_log(store, store.manifest.losses)
+  var lines = List<(Id, Text)>()
+  for span in load_log(store, store.manifest.losses).list {
+    lines.push((span.first, "{span.range_text()} from {span.first_time} to {span.last_time}\n"))
+  }
+
+  for span in load_log(store, store.manifest.damage).list {
+    lines.push((span.first, "{span.range_text()} damaged\n"))
+  }
+
+  lines.sorted().map(((_, line)) => line).join("")
 }
 
 // It changes nothing, so a reading whose transmission failed is simply chosen again.

@@ -1,3 +1,4 @@
+import codec
 import system { FakeDisk }
 import ./model { Entry }
 
@@ -103,7 +104,12 @@ test "compaction needs room on the disk for just one more segment" {
 
 // Makes a spool to which readings were added at the times 10, 20 and 30, and gives it these files.
 // Every record is intact, as it would be after a bug in a writer.
-fn forge(stored: [(readings.Id, readings.Time)], acknowledged: [spans.Span] = []) {
+fn forge(
+  stored: [(readings.Id, readings.Time)],
+  acknowledged: [spans.Span] = [],
+  lost: [spans.Span] = [],
+  damaged: [readings.Id] = [],
+) {
   stores.create("s", Manifest { capacity: 1000, segment_size: 1000 })
   var store = stores.open("s", :to_write), next = copy store.manifest
   next.added = manifests.Added { first_time: 10, last_time: 30, last_id: 3 }
@@ -112,6 +118,9 @@ fn forge(stored: [(readings.Id, readings.Time)], acknowledged: [spans.Span] = []
     store.append(segment, stored.flat_map(((id, time)) => Reading { id, time }.encode()))
   )
   next.acknowledgments = store.append(next.acknowledgments, Spans.of(acknowledged).encode())
+  next.losses = store.append(next.losses, Spans.of(lost).encode())
+  destroyed = Spans.of(damaged.map(id => spans.Span.untimed(id, id)))
+  next.damage = store.append(next.damage, destroyed.encode())
   store.commit(next)
 }
 
@@ -139,4 +148,44 @@ test "a logged time that's out of order is noticed" {
   (first_time, last_time) = each((0, 0), (20, 30), (21, 19))
   forge([(1, 10), (3, 30)], [spans.Span { first: 2, last: 2, first_time, last_time }])
   expect batch("s", 1000) fails Inconsistent {}
+}
+
+const second_reading = spans.Span { first: 2, last: 2, first_time: 20, last_time: 20 }
+
+test "damaged readings count as lost, but are listed apart and without times" {
+  forge([], lost: [second_reading], damaged: [1, 3])
+  expect acknowledge("s", receipts.line("1-3")).count() == 0
+  expect read_losses("s") == "1 damaged\n2 from 20 to 20\n3 damaged\n"
+  expect read_status("s").starts_with("added 3\nacknowledged 0\nlost 3\nheld 0 ")
+}
+
+test "a damaged reading that's also acknowledged, or was never added, is noticed" {
+  forge([(1, 10), (3, 30)], [second_reading], damaged: [each(2, 4)])
+  expect batch("s", 1000) fails Inconsistent {}
+}
+
+// These files were written before there was a log of damage.
+const first_format: List<(Text, Text)> = [
+  ("00000000.ack", "0403031e1e8c9a035a"),
+  ("00000000.loss", "0401010a0a2d2b800c"),
+  (
+    "00000001.seg",
+    "0504146162635782c32e05061e616263681dc217050828616263d5c0c6b8050a32616263d7eea368",
+  ),
+  (
+    "manifest",
+    "4787b95ac35dee81579591a5d6a5e4e983503b766bfcfac0b95a000983e058138f93d70a183205a103503b766bfcfac025b10118280218281a00000183503b766bfcfac0e4e90009007bda3f",
+  ),
+]
+
+fn write_first_format() {
+  for (name, hex) in first_format {
+    Fs.files["s/{name}"] = codec.from_hex(hex) else panic("it's hex")
+  }
+}
+
+test "a spool in the first format still opens" {
+  write_first_format()
+  expect read_held("s").map(reading => Int(reading.id)) == [2, 4, 5]
+  expect read_losses("s") == "1 from 10 to 10\n"
 }
