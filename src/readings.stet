@@ -117,6 +117,19 @@ fn read_record(bytes: [u8], edit at: Int) -> Reading? {
   decode_body(try records.read_body(bytes, edit at))
 }
 
+// The reading whose record begins at `at`, if one does, and where that record ends.
+pub fn record_at(bytes: [u8], at: Int) -> (Reading, Int)? {
+  // Noise often looks like the size of a huge record, and a checksum for each would take quadratic
+  // time. But noise soon has a line feed, and no payload does.
+  body = try records.peek_body(bytes, at)
+  max_header_size = 2 * leb128.max_size
+  if body.size > max_header_size and body[max_header_size..].find('\n') is not none { return none }
+
+  var end = at
+  reading = try read_record(bytes, edit end)
+  (reading, end)
+}
+
 // Decodes a segment or a batch. If it fails, `found` has the readings before the bad record.
 pub fn decode_into(bytes: [u8], edit found: List<Reading>) {
   // The readings come back exactly as they were written.

@@ -50,6 +50,13 @@ pub fn frame(body: [u8]) -> List<u8> {
   record
 }
 
+// What the body would be if a record began at `at`. Its checksum isn't looked at.
+pub fn peek_body(bytes: [u8], at: Int) -> [u8]? {
+  var start = at
+  size = try Size.of(try leb128.read(bytes, edit start))
+  bytes.slice(start, start + size)
+}
+
 // Returns the body of the record at `at`, and moves `at` past the record.
 pub fn read_body(bytes: [u8], edit at: Int) -> [u8]? {
   claim every body: List<u8> {
