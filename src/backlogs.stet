@@ -5,8 +5,9 @@ import ./manifests { Added, Extent }
 import ./readings { Reading, size_of }
 import ./spans { Span, Spans, covers }
 
-// `readings` includes those that have left the spool, until the segment is compacted.
-pub data Segment { extent: Extent, readings: List<Reading> }
+// `readings` includes those that have left the spool, until the segment is compacted. If it's
+// damaged, they're just the ones that could be saved, and its file has to go.
+pub data Segment { extent: Extent, readings: List<Reading>, is_damaged: Bool = false }
 
 // `lost` gave way to full storage. `damaged` were destroyed on the disk, and have no times.
 pub data Backlog { segments: List<Segment>, acknowledged: Spans, lost: Spans, damaged: Spans }
@@ -37,7 +38,7 @@ pub spec fn Backlog.is_consistent(self, added: Added?) -> Bool {
   }
 }
 
-fn Backlog.holds(self, reading: Reading) -> Bool {
+pub fn Backlog.holds(self, reading: Reading) -> Bool {
   claim result == not @has_left(reading.id)
 
   not @acknowledged.has(reading.id) and not @lost.has(reading.id) and not @damaged.has(reading.id)

@@ -1,6 +1,8 @@
 // Works out which readings are intact in segments that may be damaged.
-import ./manifests { Extent }
+import ./backlogs { Backlog, Segment }
+import ./manifests { Added, Extent }
 import ./readings { Reading }
+import ./spans { Span }
 
 // The records in a segment whose checksums are right. Those that an unbroken run joins to its start
 // or its end are `anchored`. The rest are `stranded`, and could be part of a damaged payload.
@@ -29,4 +31,96 @@ pub fn scan(extent: Extent, bytes: [u8]) -> Remains {
   stranded = copy found[first..last]
   found.remove_range(first, last)
   Remains { extent, anchored: found, stranded, is_whole: breaks.is_empty() }
+}
+
+fn could_be_among(reading: Reading, added: Added) -> Bool {
+  reading.id <= added.last_id
+    and added.first_time <= reading.time <= added.last_time
+    and (reading.id == 1) == (reading.time == added.first_time)
+    and (reading.id == added.last_id) == (reading.time == added.last_time)
+}
+
+// Whether the reading's id and time fall in the same gap between the spans, which are in order.
+fn fits_between(reading: Reading, known: [Span]) -> Bool {
+  at = known.partition_point(span => span.last < reading.id)
+  if known.get(at - 1) is some(before) and reading.time <= before.last_time { return false }
+  after = known.get(at) else return true
+  reading.id < after.first and reading.time < after.first_time
+}
+
+// Leaves out both of any two readings that differ but share an id, or whose times are out of order.
+fn undisputed(take list: List<Reading>) -> List<Reading> {
+  list.sort_by_int(reading => reading.id)
+  list.dedup()
+
+  var is_disputed = List.filled(list.size, false), latest: Int? = none, earliest: Int? = none
+  for i, reading in list {
+    if latest is some(time) and reading.time <= time {
+      is_disputed[i] = true
+    } else {
+      latest = reading.time
+    }
+  }
+
+  for i, reading in reverse list {
+    if earliest is some(time) and time <= reading.time {
+      is_disputed[i] = true
+    } else {
+      earliest = reading.time
+    }
+  }
+
+  var agreed = List<Reading>()
+  for i, reading in list {
+    shares_id = list.get(i - 1)?.id == reading.id or list.get(i + 1)?.id == reading.id
+    if not is_disputed[i] and not shares_id { agreed.push(reading) }
+  }
+
+  agreed
+}
+
+// A right checksum doesn't show that the spool wrote a record there. So each has to agree with the
+// manifest, the logs and the other records, except that anchored ones overrule stranded ones.
+fn believed(remains: [Remains], logs: Backlog, added: Added?) -> Map<readings.Id, Reading> {
+  var by_id = Map<readings.Id, Reading>(), known = logs.acknowledged.list + logs.lost.list
+  all = added else return by_id
+  anchored = remains.flat_map(segment => segment.anchored)
+  stranded = remains.flat_map(segment => segment.stranded)
+  for found in [anchored, stranded] {
+    known.sort_by_int(span => span.first)
+    possible = found.filter(
+      reading => logs.holds(reading)
+        and could_be_among(reading, all)
+        and fits_between(reading, known)
+    )
+
+    for reading in undisputed(possible) {
+      known.push(Span.of(reading))
+      by_id[reading.id] = reading
+    }
+  }
+
+  by_id
+}
+
+// The segments, with one record for each held reading that's intact. `logs` has what has left.
+pub fn sift(remains: [Remains], logs: Backlog, added: Added?) -> List<Segment> {
+  var unplaced = believed(remains, logs, added), segments = List<Segment>()
+  for Remains { extent, anchored, stranded, is_whole } in remains {
+    var segment = Segment { extent, readings: [], is_damaged: not is_whole }
+    for reading in anchored + stranded {
+      if unplaced.get(reading.id) == reading {
+        _ = unplaced.swap_remove(reading.id)
+      } else if logs.holds(reading) {
+        segment.is_damaged = true
+        continue
+      }
+
+      segment.readings.push(reading)
+    }
+
+    segments.push(segment)
+  }
+
+  segments
 }

@@ -1,3 +1,5 @@
+import ./spans { Spans }
+
 fn taken(id: readings.Id, payload: [u8] = "abc") -> Reading {
   Reading { id, time: id * 10, payload }
 }
@@ -53,4 +55,55 @@ test "a record in a payload is hidden, and stranded once its carrier is damaged"
   bytes[each(0, 1, carrier.stored_size() - 1)] ^= 1
   expect scan(extent, bytes)
     == Remains { extent, anchored: [taken(2)], stranded: [taken(7)], is_whole: false }
+}
+
+type Few = Int where 1 <= it <= 9
+
+test "a reading is undisputed just if it agrees with every other" (
+  samples: List<(Few, Few?, Bool)>,
+) {
+  list = samples.map(((id, time, is_extreme)) => Reading { id, time: time else id, is_extreme })
+  var agreed = list.filter(a => list.all(b => a == b or (a.id - b.id) * (a.time - b.time) > 0))
+  agreed.sort_by(reading => reading.id)
+  agreed.dedup()
+  expect undisputed(list) == agreed
+}
+
+// Sifts a segment of a spool to which readings 1 to 9 were added. 4 is acknowledged, and 8 is lost.
+fn sifted(anchored: [Reading], stranded: [Reading] = []) -> Segment {
+  logs = Backlog {
+    segments: [],
+    acknowledged: Spans.of_readings([taken(4)]),
+    lost: Spans.of_readings([taken(8)]),
+    damaged: Spans.of([]),
+  }
+
+  remains = Remains { extent: extent_of([]), anchored, stranded, is_whole: stranded.is_empty() }
+  sift([remains], logs, Added { first_time: 10, last_time: 90, last_id: 9 })[0]
+}
+
+test "a sound segment keeps its readings, in any order" {
+  stored = [taken(9), taken(4), taken(1), taken(5)]
+  expect sifted(stored).readings == stored and not sifted(stored).is_damaged
+}
+
+test "a record that's there twice is kept once" {
+  segment = sifted([taken(2), taken(3), taken(2)])
+  expect segment.readings == [taken(2), taken(3)] and segment.is_damaged
+}
+
+test "a record that contradicts the manifest or a log is dropped" {
+  (id, time) =
+    each((10, 85), (1, 11), (2, 10), (9, 89), (9, 91), (3, 40), (5, 40), (7, 80), (5, 99))
+  segment = sifted([Reading { id, time }, taken(6)])
+  expect segment.readings == [taken(6)] and segment.is_damaged
+}
+
+test "a stranded record is kept, unless it contradicts an anchored one" {
+  impostor = each(taken(6, "other"), Reading { id: 5, time: 60 }, Reading { id: 7, time: 55 })
+  expect sifted([taken(6)], stranded: [impostor, taken(2)]).readings == [taken(6), taken(2)]
+}
+
+test "of two stranded records that contradict each other, neither is kept" {
+  expect sifted([], stranded: [taken(6, "other"), taken(6), taken(7)]).readings == [taken(7)]
 }
