@@ -28,6 +28,7 @@ Build it with `stet release -o out/spool`, and put out/ on your PATH.
 | `add FOLDER [FILE]` | Adds lines of `TIME PAYLOAD`, or `TIME! PAYLOAD` for an extreme, and prints their ids and any losses. Times are whole numbers that rise, in any unit. With `--max-step N`, a time that's more than N after the one before refuses the whole input |
 | `batch FOLDER --bytes BYTES` | Writes the batch for a contact, to standard output or `--out FILE` |
 | `ack FOLDER [FILE]` | Logs receipts such as `3,5,9*8db5373a`, and compacts the segments. With `--unchecked` it also takes bare ranges, such as `1-5,9` |
+| `repair FOLDER` | Saves what's intact in damaged segments, and prints the other held readings, as in `damaged 4,6-7` |
 | `list`, `losses` or `status FOLDER` | Prints the held readings, the loss records or the totals |
 | `decode [BATCH]`, `receipt [BATCH]` | On shore, prints a batch's readings, or the receipt that acknowledges them |
 
@@ -46,11 +47,31 @@ For no readings it's `*00000000`. `ack` takes several at once, and refuses them 
 missing or wrong. `--unchecked` excuses only a missing one. A receipt doesn't name its spool, so
 getting it to the right buoy is the link's job.
 
+## Repair
+Have the buoy's script run `repair` after an exit 3. No other command repairs anything. It deals
+with segments that are changed, cut short or missing, and leaves a sound spool as it is. If it's
+interrupted, run it again. A damaged manifest or log, or a segment that's there but can't be read,
+makes it exit with 3 and give up nothing. `status` counts damaged readings as lost, and `losses`
+lists them without times, as in `6-7 damaged`.
+
+**What counts as a record.** After damage, `repair` tries each later byte up to the segment's
+committed size, and carries on from the first that begins a record with a right checksum. It keeps a
+record unless its id or time contradicts the manifest, a log or a different record. Two records that
+contradict each other are both given up, unless just one of them has an unbroken run of records to
+its segment's start or end. That one stays.
+
+**The limit** is that other bytes can have a right checksum too: noise, about once in four billion
+tries, another spool's records, or a payload that itself holds a record, once the record around it
+is damaged. Such bytes pass for a reading if they have a destroyed reading's id and a time that
+fits, and can cost the intact readings that they contradict. So encode any payload that carries
+records, say as base64.
+
 ## Files
 A spool's folder has segments of readings (`.seg`), a log of acknowledgments (`.ack`), a log of
-losses (`.loss`) and a `manifest`, which says how much of each file counts. A change syncs its
-bytes, replaces the manifest, and only then removes the files that it has retired. Keep it on a file
-system with a journal: on FAT or exFAT, a power cut can lose the manifest as it's replaced.
+losses (`.loss`), a log of damaged readings (`.dmg`) and a `manifest`, which says how much of each
+file counts. A change syncs its bytes, replaces the manifest, and only then removes the files that
+it has retired. Keep it on a file system with a journal: on FAT or exFAT, a power cut can lose the
+manifest as it's replaced.
 
 A segment and a batch are both a run of records. Each has a varint for the size of its body, the
 body, and a little-endian CRC-32C of both. A reading's body is a varint for twice its id, plus one

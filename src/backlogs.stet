@@ -142,7 +142,12 @@ pub fn Backlog.usage(self, segment: Segment) -> Usage {
   claim result.held_size == size_of(@held_among(segment.readings))
 
   held_size = readings.total_size(@held_in(segment))
-  Usage { number: segment.extent.number, size: segment.extent.size, held_size }
+  Usage {
+    number: segment.extent.number,
+    size: segment.extent.size,
+    held_size,
+    is_damaged: segment.is_damaged,
+  }
 }
 
 // Acknowledges the held readings that are in `ranges`, and returns them. Any other id there has
@@ -213,4 +218,19 @@ pub fn Backlog.make_room(edit self, incoming: [Reading], capacity: Size) -> Span
   newly = eviction.ids_to_lose(@held() + incoming, capacity)
   @lost.add_all(newly)
   newly
+}
+
+// Lists as damaged the readings that should be held but are in no segment, and returns them. It's
+// none if that wouldn't account for every reading.
+pub fn Backlog.give_up_missing(edit self, added: Added?) -> Spans? {
+  var destroyed = List<Span>()
+  for span in (try @missing(added)).list {
+    for id in span.first..=span.last {
+      if not @damaged.has(id) { destroyed.push(Span.untimed(id, id)) }
+    }
+  }
+
+  newly = Spans.of(destroyed)
+  @damaged.add_all(newly)
+  if @accounts_for(added) { newly } else { none }
 }

@@ -2,11 +2,12 @@
 // and then removes its file.
 
 // A segment's size, and how much of that is readings that are still held.
-pub data Usage { number: Size, size: Size, held_size: Size }
+pub data Usage { number: Size, size: Size, held_size: Size, is_damaged: Bool = false }
 
 fn Usage.waste(self) -> Int { @size - @held_size }
 
-fn Usage.is_mostly_waste(self) -> Bool { @waste() > @held_size }
+// Whether it's compacted even when there's room to spare.
+fn Usage.is_due(self) -> Bool { @is_damaged or @waste() > @held_size }
 
 // What the segments take once those with these numbers have been compacted.
 pub spec fn size_after(segments: [Usage], numbers: [Size]) -> Int {
@@ -17,14 +18,17 @@ pub spec fn size_after(segments: [Usage], numbers: [Size]) -> Int {
   })
 }
 
-// Every segment that's mostly waste is compacted, and none that has no waste. The segments then fit
-// the capacity if the held readings do.
+// Every segment that's damaged or mostly waste is compacted, and no sound one that has no waste.
+// The segments then fit the capacity if the held readings do.
 pub spec fn frees_enough(numbers: [Size], segments: [Usage], capacity: Int) -> Bool {
   (every segment in segments {
-    if 2 * segment.held_size < segment.size { numbers.has(segment.number) }
+    if segment.is_damaged or 2 * segment.held_size < segment.size { numbers.has(segment.number) }
   })
     and (every number in numbers {
-      segments.any(segment => segment.number == number and segment.held_size < segment.size)
+      segments.any(
+        segment => segment.number == number
+          and (segment.is_damaged or segment.held_size < segment.size)
+      )
     })
     and if segments.sum(segment => segment.held_size) <= capacity {
       size_after(segments, numbers) <= capacity
@@ -35,7 +39,7 @@ pub spec fn numbers_in(rounds: [List<Size>]) -> List<Size> { rounds.flat_map(rou
 
 spec fn numbers_of(segments: [Usage]) -> List<Size> { segments.map(segment => segment.number) }
 
-// The segments that are mostly waste, and as many more as it takes to fit within the capacity.
+// The segments that are due, and as many more as it takes to fit within the capacity.
 fn choose(segments: [Usage], capacity: Size) -> List<Usage> {
   proved require segments.all_distinct(segment => segment.number)
   claim result.all_distinct(segment => segment.number)
@@ -46,16 +50,19 @@ fn choose(segments: [Usage], capacity: Size) -> List<Usage> {
   prove by_waste.all_distinct(segment => segment.number)
   for at, segment in by_waste {
     invariant chosen.all_distinct(done => done.number)
-    invariant every done in chosen { by_waste[..at].has(done) and done.held_size < done.size }
+    invariant every done in chosen {
+      by_waste[..at].has(done) and (done.is_damaged or done.held_size < done.size)
+    }
+
     invariant every done in by_waste[..at] {
-      if done.is_mostly_waste() { chosen.has(done) }
+      if done.is_due() { chosen.has(done) }
     }
 
     invariant total == size_after(by_waste, numbers_of(chosen))
     invariant total <= capacity
       or total <= by_waste[..at].sum(done => done.held_size) + by_waste[at..].sum(left => left.size)
 
-    if segment.is_mostly_waste() or (total > capacity and segment.waste() > 0) {
+    if segment.is_due() or (total > capacity and segment.waste() > 0) {
       proof one_more_frees_its_waste(by_waste, chosen, at)
       chosen.push(segment)
       total -= segment.waste()

@@ -9,6 +9,12 @@ test "with room to spare, only segments that are more than half waste are compac
   expect plan(usages([50, 49, 100]), 1000, 100) == [[2]]
 }
 
+test "a damaged segment is compacted, however little of it is waste" {
+  var segments = usages([100, each(90, 100)])
+  segments[1].is_damaged = true
+  expect plan(segments, 1000, 100) == [[2]]
+}
+
 test "without room, the most wasteful go too, until the rest fit" {
   expect plan(usages([90, 70, 80, 100]), 370, 100) == [[2]]
   expect plan(usages([90, 70, 80, 100]), 369, 100) == [[2], [3]]

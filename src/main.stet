@@ -17,6 +17,7 @@ type Command =
   | add(folder: cli.File, file: cli.File?, Pace)   // add "TIME PAYLOAD" or "TIME! PAYLOAD" lines
   | batch(folder: cli.File, Contact)               // write the batch for a contact
   | ack(folder: cli.File, file: cli.File?, Trust)  // log receipts, such as 3,5,9*8db5373a
+  | repair(folder: cli.File)                       // save what's intact in damaged segments
   | list(folder: cli.File)                         // print the readings that are held
   | losses(folder: cli.File)                       // print the ranges that were lost or damaged
   | status(folder: cli.File)                       // check every file, and print the totals
@@ -126,6 +127,7 @@ fn run(command: Command) {
       released = spools.acknowledge(folder.path(), read_input(file), trust.unchecked)
       print_ranges("acknowledged", released)
     }
+    :repair(folder) => print_ranges("damaged", spools.repair(folder.path()))
     :list(folder) => print_readings(spools.read_held(folder.path()))
     :losses(folder) => io.write_stdout(spools.read_losses(folder.path()))
     :status(folder) => io.write_stdout(spools.read_status(folder.path()))

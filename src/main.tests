@@ -370,6 +370,90 @@ test "a segment with the wrong readings in it is noticed" with scenarios {
   })
 }
 
+fn flip_bit(name: Str, at: Int) {
+  var bytes = read_file_bytes("s/{name}") else panic("it was written")
+  bytes[at] ^= 1
+  write_file("s/{name}", bytes)
+}
+
+fn all_files() -> Map<Text, List<u8>> { main_host().edit_disk(disk => copy disk.files) }
+
+test "a buoy survives a clock glitch, a garbled receipt and two bad segments" with scenarios {
+  with_tool(() => {
+    _ = output_of("init s --capacity 1000 --segment-size 1")
+    lines = List.filled_by(9, i => "1{i + 1}0 calm\n").join("")
+    expect output_of("add s --max-step 10", lines) == "added 1-9\n"
+    glitch = run_command("add s --max-step 10", "200 calm\n211 glitch\n")
+    expect glitch.exit_code == 1 and glitch.stdout == "" and glitch.stderr.contains("line 2")
+    expect run_command("ack s", "3,5-9*8db5373a\n") == refused("a receipt doesn't match its check")
+    expect output_of("ack s", "3,5,9*8db5373a\n") == "acknowledged 3,5,9\n"
+
+    write_file("s/00000006.seg", "xxxxxxxxxxxx")
+    write_file("s/00000007.seg", "")
+    expect output_of("repair s") == "damaged 6-7\n" and output_of("losses s") == "6-7 damaged\n"
+    expect output_of("ack s --unchecked", "1-9\n") == "acknowledged 1-2,4,8\n"
+  })
+}
+
+test "after a repair, every command works again" with scenarios {
+  with_nine_readings(capacity: 90, () => {
+    flip_bit("00000001.seg", 0)
+    write_file("s/00000002.seg", all_files()["s/00000002.seg"][..35])
+    remove_file("s/00000003.seg")
+    for command in ["batch s --bytes 99", "ack s", "list s", "status s"] {
+      expect run_command(command).exit_code == 3
+    }
+
+    expect run_command("add s", "100 abc\n").exit_code == 3
+    expect output_of("repair s") == "damaged 1,8-9\n" and output_of("repair s") == ""
+    expect output_of("status s")
+      == "added 9\nacknowledged 0\nlost 3\nheld 6 in 60 bytes\nused 60 of 90 bytes in 2 segments\n"
+
+    // If 9 counted as seen, 7 wouldn't go first.
+    expect output_of("ack s", receipts.line("1,8-9")) == ""
+    expect contact(20) == "7 70 abc\n4 40 abc\n"
+    expect output_of("add s", "91 abc\n92 abc\n93 abc\n94 abc\n") == "added 10-13\nlost 2\n"
+    expect output_of("losses s") == "1 damaged\n2 from 20 to 20\n8-9 damaged\n"
+  })
+}
+
+test "a later repair prints just the new damage, and its ranges join the old" with scenarios {
+  with_nine_readings(() => {
+    remove_file("s/00000003.seg")
+    expect output_of("repair s") == "damaged 9\n"
+    flip_bit("00000002.seg", 39)
+    expect output_of("repair s") == "damaged 8\n" and output_of("losses s") == "8-9 damaged\n"
+  })
+}
+
+test "damage to a reading that has left costs nothing" with scenarios {
+  with_busy_spool(() => {
+    before = output_of("list s")
+    flip_bit("00000001.seg", 5)
+    expect output_of("repair s") == "" and output_of("losses s") == ""
+    expect output_of("list s") == before
+  })
+}
+
+test "a segment that was overwritten by another is repaired" with scenarios {
+  (from, to, destroyed) = each((1, 2, "5-8"), (2, 1, "1-4"), (1, 3, "9"), (3, 1, "1-4"))
+  with_nine_readings(() => {
+    write_file("s/0000000{to}.seg", all_files()["s/0000000{from}.seg"])
+    expect output_of("repair s") == "damaged {destroyed}\n"
+    _ = output_of("status s")
+  })
+}
+
+test "repair leaves a sound spool as it is, even what was never committed" with scenarios {
+  with_busy_spool(() => {
+    _ = output_of("init empty --capacity 1")
+    write_file("s/00000009.seg", "abandoned")
+    before = all_files()
+    expect output_of(each("repair s", "repair empty")) == "" and all_files() == before
+    expect run_command("repair elsewhere") == refused("there's no spool in that folder")
+  })
+}
+
 // Between them, these append to and rewrite a log, drop readings, and compact in several rounds.
 table Run       | arguments: Str         | input: Str {
   add_with_room | "add s"                | "100 abc\n"

@@ -10,6 +10,7 @@ import ./packing
 import ./readings { Id, Reading }
 import ./receipts
 import ./records
+import ./salvage
 import ./spans { Spans }
 import ./stores { Damaged, Store }
 
@@ -42,17 +43,22 @@ fn load_log(store: Store, extent: Extent) -> Spans {
   }
 }
 
-fn load(store: Store) -> Backlog {
-  claim if succeeds { result.is_consistent(store.manifest.added) }
-  claim if succeeds { result.extents() == store.manifest.segments }
-
-  backlog = Backlog {
-    segments: load_segments(store, store.manifest.segments),
+// A backlog that has no segments yet.
+fn load_logs(store: Store) -> Backlog {
+  Backlog {
+    segments: [],
     acknowledged: load_log(store, store.manifest.acknowledgments),
     lost: load_log(store, store.manifest.losses),
     damaged: load_log(store, store.manifest.damage),
   }
+}
 
+fn load(store: Store) -> Backlog {
+  claim if succeeds { result.is_consistent(store.manifest.added) }
+  claim if succeeds { result.extents() == store.manifest.segments }
+
+  segments = load_segments(store, store.manifest.segments)
+  backlog = Backlog { ..load_logs(store), segments }
   if not backlog.accounts_for(store.manifest.added) { fail Inconsistent {} }
   backlog
 }
@@ -129,6 +135,24 @@ pub fn acknowledge(folder: Path, receipt: [u8], allows_unchecked: Bool = false) 
   newly = backlog.acknowledge(ranges)
   next.acknowledgments =
     append_to_log(store, edit next, store.manifest.acknowledgments, newly, backlog.acknowledged)
+  commit_and_compact(edit store, next, backlog)
+  newly
+}
+
+// Logs the held readings that have no intact record, and returns them. Compaction then moves the
+// others out of the damaged segments. If that's interrupted, the next repair finishes it.
+pub fn repair(folder: Path) -> Spans {
+  var store = stores.open(folder, :to_repair), backlog = load_logs(store)
+  remains = store.read_remains().map(((extent, bytes)) => salvage.scan(extent, bytes))
+  backlog.segments = salvage.sift(remains, backlog, store.manifest.added)
+  newly = backlog.give_up_missing(store.manifest.added) else fail Inconsistent {}
+  if newly.list.is_empty() and not backlog.segments.any(segment => segment.is_damaged) {
+    return newly
+  }
+
+  store.free_leftovers()
+  var next = copy store.manifest
+  next.damage = append_to_log(store, edit next, store.manifest.damage, newly, backlog.damaged)
   commit_and_compact(edit store, next, backlog)
   newly
 }

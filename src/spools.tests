@@ -189,3 +189,11 @@ test "a spool in the first format still opens" {
   expect read_held("s").map(reading => Int(reading.id)) == [2, 4, 5]
   expect read_losses("s") == "1 from 10 to 10\n"
 }
+
+test "a spool in the first format can be repaired" {
+  write_first_format()
+  Fs.files["s/00000001.seg"][0] ^= 1
+  expect repair("s").ranges_text() == "2"
+  expect read_held("s").map(reading => Int(reading.id)) == [4, 5]
+  expect read_losses("s") == "1 from 10 to 10\n2 damaged\n"
+}

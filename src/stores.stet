@@ -1,5 +1,6 @@
 // The spool's folder. A change syncs its bytes past the committed ends of files, then replaces the
 // manifest, and only then removes files. So a crash leaves the old spool or the new one.
+import file_details
 import io
 import system
 import ./manifests { Extent, Manifest }
@@ -13,7 +14,8 @@ pub data Damaged { file_name: Text }
 pub type Store { folder: Path, lock: io.Lock, pub readonly manifest: Manifest }
   claim @manifest.is_well_numbered()
 
-pub type Access = to_read | to_write
+// A repair is a writer that changes nothing until it has found something to mend.
+pub type Access = to_read | to_write | to_repair
 
 pub fn create(folder: Path, manifest: Manifest) {
   io.make_folders(folder)
@@ -46,11 +48,7 @@ pub fn open(folder: Path, access: Access) -> Store {
   manifest = manifests.decode(saved) else fail Damaged { file_name: manifest_name }
   if not manifest.check_numbers() { fail Damaged { file_name: manifest_name } }
   store = Store { folder, lock, manifest }
-  if access is :to_write {
-    store.remove_unlisted_files()
-    store.cut_uncommitted_bytes()
-  }
-
+  if access is :to_write { store.free_leftovers() }
   store
 }
 
@@ -58,6 +56,21 @@ pub fn Store.read(self, extent: Extent) -> List<u8> {
   if extent.size == 0 { return [] }
   file_name = extent.file_name()
   io.open("{@folder}/{file_name}").read_exact(0, extent.size) else fail Damaged { file_name }
+}
+
+// As much of each segment as its file still has. Only a file whose very name has gone counts as
+// empty, since one that can't be read today may be whole tomorrow.
+pub fn Store.read_remains(self) -> List<(Extent, List<u8>)> {
+  names = Set.of(io.list_names(@folder))
+  @manifest.segments.map(extent => {
+    var bytes = List<u8>()
+    if names.has(extent.file_name()) {
+      file = file_details.open_regular_file("{@folder}/{extent.file_name()}")
+      file.read_with(max_bytes: extent.size, chunk => bytes.extend(chunk))
+    }
+
+    (extent, bytes)
+  })
 }
 
 // Returns the longer extent, which counts only once a manifest that lists it is committed.
@@ -83,6 +96,11 @@ pub fn Store.commit(edit self, take next: Manifest) {
 
   io.save("{@folder}/{manifest_name}", next.encode())
   @manifest = next
+}
+
+pub fn Store.free_leftovers(self) {
+  @remove_unlisted_files()
+  @cut_uncommitted_bytes()
 }
 
 // Frees the files that a commit has retired, and those of a change that was never committed.
