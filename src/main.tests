@@ -581,3 +581,98 @@ test "an id that has been sent never goes to another reading" with scenarios {
     expect output_of("list s").ends_with(" 110 second\n")
   })
 }
+
+// It has all three logs. Readings 6, 9 and 11 are destroyed, and the rest take two rounds to move.
+fn with_damaged_spool(scene: fn()) {
+  with_nine_readings(capacity: 130, () => {
+    _ = output_of("add s", "91 abc\n92 abc\n93 abc\n94 abc\n95 abc\n")
+    _ = output_of("ack s", receipts.line("3"))
+    remove_file("s/00000004.seg")
+    _ = output_of("repair s")
+    expect output_of("losses s") == losses_before_repair
+    flip_bit("00000002.seg", 10)
+    flip_bit("00000003.seg", 5)
+    flip_bit("00000003.seg", 29)
+    scene()
+  })
+}
+
+const losses_before_repair = "1 from 10 to 10\n2 damaged\n13-14 damaged\n"
+
+const losses_after_repair =
+  "1 from 10 to 10\n2 damaged\n6 damaged\n9 damaged\n11 damaged\n13-14 damaged\n"
+
+const held_after_repair = "4 40 abc\n5 50 abc\n7 70 abc\n8 80 abc\n10 91 abc\n12 93 abc\n"
+
+fn expect_repair_to_stop_at(name: Str) {
+  before = all_files()
+  outcome = run_command("repair s")
+  expect outcome.exit_code == 3 and outcome.stdout == "" and outcome.stderr.contains(name)
+  expect all_files() == before
+}
+
+test "a damaged manifest or log stops a repair, which changes nothing" with scenarios {
+  name = each("manifest", "00000000.ack", "00000000.loss", "00000000.dmg")
+  with_damaged_spool(() => {
+    match each(0..3) {
+      0 => flip_bit(name, 2)
+      1 => write_file("s/{name}", "")
+      else => remove_file("s/{name}")
+    }
+
+    expect_repair_to_stop_at(name)
+  })
+}
+
+test "an unreadable segment stops a repair, which changes nothing" with scenarios {
+  with_damaged_spool(() => {
+    if each(true, false) {
+      main_host().edit_disk(disk => { disk.denied = ["s/00000003.seg"] })
+    } else {
+      remove_file("s/00000003.seg")
+      if each(true, false) {
+        link("s/00000003.seg", "unmounted")
+      } else {
+        write_file("s/00000003.seg/inner", "")
+      }
+    }
+
+    expect_repair_to_stop_at("00000003.seg")
+  })
+}
+
+test "whatever fails, a repair keeps just the intact readings" with scenarios {
+  set_time_limit(120s)
+  with_damaged_spool(() => {
+    outcome = simulate(() => run_command("repair s"))
+    if each(false, true) { power_loss() }
+    (listed, losses) = (run_command("list s"), output_of("losses s"))
+    if outcome.exit_code == 0 or listed.exit_code == 0 {
+      expect listed.stdout == held_after_repair and losses == losses_after_repair
+    } else {
+      expect listed.exit_code == 3 and listed.stdout == ""
+    }
+
+    is_logged = losses == losses_after_repair
+    expect is_logged or losses == losses_before_repair
+    expect output_of("repair s") == if is_logged { "" } else { "damaged 6,9,11\n" }
+    power_loss()
+    expect output_of("list s") == held_after_repair and output_of("losses s") == losses_after_repair
+  })
+}
+
+test "a repair and another command at once act as if one ran after the other" with scenarios {
+  set_time_limit(120s)
+  (other, input) = each(
+    ("repair s", ""),
+    ("add s", "100 abc\n"),
+    ("ack s", "3,5,9*8db5373a\n"),
+    ("batch s --bytes 1000", ""),
+  )
+
+  with_damaged_spool(() => if each(true, false) {
+    check_concurrent("repair s", other, reads: state_commands, second_input: input)
+  } else {
+    check_concurrent(other, "repair s", reads: state_commands, first_input: input)
+  })
+}

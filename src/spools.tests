@@ -102,6 +102,22 @@ test "compaction needs room on the disk for just one more segment" {
   expect read_status("s").ends_with("used 60160 of 200000 bytes in 7 segments\n")
 }
 
+test "a repair of every segment needs room on the disk for just one more" {
+  stores.create("s", Manifest { capacity: 200_000, segment_size: 10_000 })
+  _ = add("s", List.filled_by(60, i => "{i} {"x".repeat(3000)}\n").join(""))
+  for number in 1..=20 { Fs.files["s/{number.zero_pad(8)}.seg"][0] ^= 1 }
+  Fs.free_bytes = 10_500
+  expect repair("s").count() == 20 and read_held("s").size == 40
+}
+
+test "a repair doesn't take a record that was never committed" {
+  stores.create("s", Manifest { capacity: 1000, segment_size: 1000 })
+  _ = add("s", "1 abc\n2 abc\n")
+  Fs.files["s/00000001.seg"][15] ^= 1
+  Fs.files["s/00000001.seg"].extend(Reading { id: 2, time: 2, payload: "abandoned".bytes }.encode())
+  expect repair("s").ranges_text() == "2"
+}
+
 // Makes a spool to which readings were added at the times 10, 20 and 30, and gives it these files.
 // Every record is intact, as it would be after a bug in a writer.
 fn forge(
