@@ -1,7 +1,7 @@
 // SPEC.md's rules, worked out slowly from the whole history, and with none of the program's logic.
 import ./readings { Reading }
 
-pub type Fate = held | acknowledged | lost
+pub type Fate = held | acknowledged | lost | damaged
 pub data Entry { reading: Reading, fate: Fate = :held }
 
 fn size_of(reading: Reading) -> Int { reading.encode().size }
@@ -61,5 +61,12 @@ pub fn add(edit history: List<Entry>, incoming: [Reading], capacity: Int) {
 pub fn acknowledge(edit history: List<Entry>, ids: [Int]) {
   for edit entry in history {
     if entry.fate is :held and ids.has(entry.reading.id) { entry.fate = :acknowledged }
+  }
+}
+
+// The records of these readings were destroyed, and the spool was repaired.
+pub fn repair(edit history: List<Entry>, ids: [Int]) {
+  for edit entry in history {
+    if entry.fate is :held and ids.has(entry.reading.id) { entry.fate = :damaged }
   }
 }

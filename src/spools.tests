@@ -14,6 +14,10 @@ type Step =
   | contact(allowance: u8, arrivals: u16)
   // A range that may be repeated, or name readings that have been lost.
   | late_receipt(from_end: Few, length: Few)
+  // Each of these harms a segment, and then the spool is repaired.
+  | repair(harms: List<(Few, Harm)>)
+
+type Harm = overwrite(at: u8, with_bytes: List<u8>) | flip(at: u8, bits: u8) | cut(at: u8) | remove
 
 fn add_to_both(edit history: List<Entry>, incoming: [Reading], capacity: Int) {
   lost_before = model.with_fate(history, :lost).size
@@ -26,6 +30,45 @@ fn add_to_both(edit history: List<Entry>, incoming: [Reading], capacity: Int) {
 fn acknowledge_in_both(edit history: List<Entry>, ids: [Int]) {
   _ = acknowledge("s", ids.map(id => receipts.line("{id}")).join(""))
   model.acknowledge(edit history, ids)
+}
+
+fn inflict(harm: Harm, path: Str) {
+  var bytes = copy (Fs.files.get(path) else return)
+  if bytes.is_empty() { return }
+  size = bytes.size
+  match harm {
+    :overwrite(at, noise) => for i, byte in noise { bytes[(at + i) % size] = byte }
+    :flip(at, bits) => bytes[at % size] ^= bits
+    :cut(at) => bytes.truncate(at % size)
+    :remove => {
+      _ = Fs.files.swap_remove(path)
+      return
+    }
+  }
+
+  Fs.files[path] = bytes
+}
+
+fn repair_both(edit history: List<Entry>, harms: [(Few, Harm)]) {
+  sound = copy Fs.files
+  paths = sound.keys().filter(path => path.ends_with(".seg"))
+  if paths.is_empty() { return }
+  for (choice, harm) in harms { inflict(harm, paths[choice % paths.size]) }
+
+  var destroyed = List<Int>()
+  for path in paths {
+    var stored = List<Reading>(), at = 0
+    readings.decode_into(sound[path], edit stored)
+    for reading in stored {
+      record = reading.encode()
+      if Fs.files.get(path)?.slice(at, at + record.size) != record { destroyed.push(reading.id) }
+      at += record.size
+    }
+  }
+
+  given_up = model.with_fate(history, :held).filter(reading => destroyed.has(reading.id))
+  expect repair("s").ranges_text() == Spans.of_readings(given_up).ranges_text()
+  model.repair(edit history, destroyed)
 }
 
 fn take_step(edit history: List<Entry>, step: Step, capacity: Int) {
@@ -55,6 +98,7 @@ fn take_step(edit history: List<Entry>, step: Step, capacity: Int) {
       ids = List.filled_by(length, i => history.size + 1 - from_end - i)
       acknowledge_in_both(edit history, ids.filter(id => id >= 1))
     }
+    :repair(harms) => repair_both(edit history, harms)
   }
 }
 
@@ -64,6 +108,8 @@ fn expect_files_to_match(history: [Entry], capacity: Int) {
   expect backlog.held() == model.with_fate(history, :held)
   expect backlog.acknowledged == Spans.of_readings(model.with_fate(history, :acknowledged))
   expect backlog.lost == Spans.of_readings(model.with_fate(history, :lost))
+  expect backlog.damaged.ranges_text()
+    == Spans.of_readings(model.with_fate(history, :damaged)).ranges_text()
 
   segment_files = io.list("s").filter(entry => entry.name.ends_with(".seg"))
   expect segment_files.sum(entry => Int(entry.stat.size)) <= capacity
