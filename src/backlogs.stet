@@ -223,14 +223,27 @@ pub fn Backlog.make_room(edit self, incoming: [Reading], capacity: Size) -> Span
 // Lists as damaged the readings that should be held but are in no segment, and returns them. It's
 // none if that wouldn't account for every reading.
 pub fn Backlog.give_up_missing(edit self, added: Added?) -> Spans? {
-  var destroyed = List<Span>()
-  for span in (try @missing(added)).list {
-    for id in span.first..=span.last {
-      if not @damaged.has(id) { destroyed.push(Span.untimed(id, id)) }
+  claim if result is not none { @is_consistent(added) and @has_one_fate_each(added) }
+
+  // It gives up just the readings that hadn't left, and that no segment has.
+  claim if result is some(ids) {
+    every id: Int {
+      covers(ids.list, id)
+        == (1 <= id <= (added?.last_id else 0)
+          and not (old self).has_left(id)
+          and not (old self).is_held(id))
     }
   }
 
-  newly = Spans.of(destroyed)
+  // No earlier damage is forgotten, and nothing else changes.
+  claim @segments == old @segments and @acknowledged == old @acknowledged and @lost == old @lost
+  claim if result is some(ids) {
+    every id: Int {
+      covers(@damaged.list, id) == (covers(old @damaged.list, id) or covers(ids.list, id))
+    }
+  }
+
+  newly = (try @missing(added)).without(@damaged)
   @damaged.add_all(newly)
   if @accounts_for(added) { newly } else { none }
 }

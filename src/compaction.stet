@@ -3,6 +3,7 @@
 
 // A segment's size, and how much of that is readings that are still held.
 pub data Usage { number: Size, size: Size, held_size: Size, is_damaged: Bool = false }
+  where held_size <= size
 
 fn Usage.waste(self) -> Int { @size - @held_size }
 

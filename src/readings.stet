@@ -117,14 +117,28 @@ fn read_record(bytes: [u8], edit at: Int) -> Reading? {
   decode_body(try records.read_body(bytes, edit at))
 }
 
+pub spec fn is_intact_at(bytes: [u8], reading: Reading, at: Int) -> Bool {
+  appears_at(bytes, record_of(reading), at) and not reading.payload.has('\n')
+}
+
+// Noise often looks like the size of a huge record, and a checksum for each would take quadratic
+// time. But noise soon has a line feed, and no payload does.
+fn is_noise(body: [u8]) -> Bool {
+  claim every reading: Reading {
+    if result and body == body_of(reading) { reading.payload.has('\n') }
+  }
+
+  max_header_size = 2 * leb128.max_size
+  body.size > max_header_size and body[max_header_size..].find('\n') is not none
+}
+
 // The reading whose record begins at `at`, if one does, and where that record ends.
 pub fn record_at(bytes: [u8], at: Int) -> (Reading, Int)? {
-  // Noise often looks like the size of a huge record, and a checksum for each would take quadratic
-  // time. But noise soon has a line feed, and no payload does.
-  body = try records.peek_body(bytes, at)
-  max_header_size = 2 * leb128.max_size
-  if body.size > max_header_size and body[max_header_size..].find('\n') is not none { return none }
+  claim every reading: Reading {
+    if is_intact_at(bytes, reading, at) { result is some((found, _)) and found == reading }
+  }
 
+  if is_noise(try records.peek_body(bytes, at)) { return none }
   var end = at
   reading = try read_record(bytes, edit end)
   (reading, end)

@@ -52,6 +52,10 @@ pub fn frame(body: [u8]) -> List<u8> {
 
 // What the body would be if a record began at `at`. Its checksum isn't looked at.
 pub fn peek_body(bytes: [u8], at: Int) -> [u8]? {
+  claim every body: List<u8> {
+    if appears_at(bytes, framed(body), at) { result is some(found) and found == body }
+  }
+
   var start = at
   size = try Size.of(try leb128.read(bytes, edit start))
   bytes.slice(start, start + size)

@@ -13,11 +13,34 @@ pub data Remains {
   is_whole: Bool,
 }
 
+// An earlier record with a right checksum reaches past this offset.
+spec fn is_inside_a_record(bytes: [u8], offset: Int) -> Bool {
+  any start in 0..offset {
+    readings.record_at(bytes, start) is some((_, end)) and offset < end
+  }
+}
+
 // A damaged record's size can't be trusted, so the next record is looked for at every later byte.
 pub fn scan(extent: Extent, bytes: [u8]) -> Remains {
+  claim result.extent == extent
+
+  // Whatever surrounds it, an intact record is found.
+  claim every reading: Reading, offset: Int {
+    if offset < extent.size and readings.is_intact_at(bytes, reading, offset) {
+      (result.anchored + result.stranded).has(reading) or is_inside_a_record(bytes, offset)
+    }
+  }
+
   // The breaks are positions in `found`.
   var found = List<Reading>(), breaks = List<Size>(), at = 0
   while at < extent.size {
+    invariant at >= 0
+    invariant every reading: Reading, offset: Int {
+      if offset < at and readings.is_intact_at(bytes, reading, offset) {
+        found.has(reading) or is_inside_a_record(bytes, offset)
+      }
+    }
+
     if readings.record_at(bytes, at) is some((reading, end)) {
       found.push(reading)
       at = end
@@ -105,6 +128,8 @@ fn believed(remains: [Remains], logs: Backlog, added: Added?) -> Map<readings.Id
 
 // The segments, with one record for each held reading that's intact. `logs` has what has left.
 pub fn sift(remains: [Remains], logs: Backlog, added: Added?) -> List<Segment> {
+  claim result.map(segment => segment.extent) == remains.map(segment => segment.extent)
+
   var unplaced = believed(remains, logs, added), segments = List<Segment>()
   for Remains { extent, anchored, stranded, is_whole } in remains {
     var segment = Segment { extent, readings: [], is_damaged: not is_whole }

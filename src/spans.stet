@@ -162,6 +162,31 @@ pub fn Spans.has(self, id: Id) -> Bool {
   at < @list.size and @list[at].first <= id
 }
 
+// The ids that aren't in `other`, with no times.
+pub fn Spans.without(self, other: Spans) -> Spans {
+  claim every id: Int {
+    covers(result.list, id) == (covers(@list, id) and not covers(other.list, id))
+  }
+
+  var rest = List<Span>()
+  for at, span in @list {
+    invariant every id: Int {
+      covers(rest, id) == (covers(@list[..at], id) and not covers(other.list, id))
+    }
+
+    for next in span.first..span.last + 1 {
+      invariant every id: Int {
+        covers(rest, id)
+          == ((covers(@list[..at], id) or span.first <= id < next) and not covers(other.list, id))
+      }
+
+      if not other.has(next) { rest.push(Span.untimed(next, next)) }
+    }
+  }
+
+  Spans.of(rest)
+}
+
 // The number of ids.
 pub fn Spans.count(self) -> Int { @list.sum(span => span.last - span.first + 1) }
 

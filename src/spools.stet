@@ -144,6 +144,7 @@ pub fn acknowledge(folder: Path, receipt: [u8], allows_unchecked: Bool = false) 
 pub fn repair(folder: Path) -> Spans {
   var store = stores.open(folder, :to_repair), backlog = load_logs(store)
   remains = store.read_remains().map(((extent, bytes)) => salvage.scan(extent, bytes))
+  prove remains.map(segment => segment.extent) == store.manifest.segments
   backlog.segments = salvage.sift(remains, backlog, store.manifest.added)
   newly = backlog.give_up_missing(store.manifest.added) else fail Inconsistent {}
   if newly.list.is_empty() and not backlog.segments.any(segment => segment.is_damaged) {

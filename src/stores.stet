@@ -61,6 +61,8 @@ pub fn Store.read(self, extent: Extent) -> List<u8> {
 // As much of each segment as its file still has. Only a file whose very name has gone counts as
 // empty, since one that can't be read today may be whole tomorrow.
 pub fn Store.read_remains(self) -> List<(Extent, List<u8>)> {
+  claim if succeeds { result.map(((extent, _)) => extent) == @manifest.segments }
+
   names = Set.of(io.list_names(@folder))
   @manifest.segments.map(extent => {
     var bytes = List<u8>()
