@@ -71,32 +71,35 @@ fn fits_between(reading: Reading, known: [Span]) -> Bool {
   reading.id < after.first and reading.time < after.first_time
 }
 
+spec fn agree(a: Reading, b: Reading) -> Bool {
+  a == b or readings.is_earlier(a, b) or readings.is_earlier(b, a)
+}
+
 // Leaves out both of any two readings that differ but share an id, or whose times are out of order.
 fn undisputed(take list: List<Reading>) -> List<Reading> {
-  list.sort_by_int(reading => reading.id)
-  list.dedup()
-
-  var is_disputed = List.filled(list.size, false), latest: Int? = none, earliest: Int? = none
-  for i, reading in list {
-    if latest is some(time) and reading.time <= time {
-      is_disputed[i] = true
-    } else {
-      latest = reading.time
-    }
+  spec given = old list
+  claim every reading: Reading {
+    result.has(reading) == (given.has(reading) and given.all(other => agree(reading, other)))
   }
 
-  for i, reading in reverse list {
-    if earliest is some(time) and time <= reading.time {
-      is_disputed[i] = true
-    } else {
-      earliest = reading.time
+  // In this order, two readings disagree just if their times don't rise.
+  list.sort_by(reading => (reading.id, -reading.time))
+  var agreed = List<Reading>(), latest = -1
+  for at, next in list {
+    invariant readings.is_in_order(agreed)
+    invariant list[..at].all(done => done.time <= latest)
+    invariant latest == -1 or list[..at].any(done => done.time == latest)
+    invariant every reading: Reading {
+      agreed.has(reading)
+        == (list[..at].has(reading) and list[..at].all(other => agree(reading, other)))
     }
-  }
 
-  var agreed = List<Reading>()
-  for i, reading in list {
-    shares_id = list.get(i - 1)?.id == reading.id or list.get(i + 1)?.id == reading.id
-    if not is_disputed[i] and not shares_id { agreed.push(reading) }
+    if next.time > latest {
+      agreed.push(next)
+      latest = next.time
+    } else if agreed.last() != next {
+      agreed.truncate(agreed.partition_point(reading => reading.time < next.time))
+    }
   }
 
   agreed
@@ -129,6 +132,9 @@ fn believed(remains: [Remains], logs: Backlog, added: Added?) -> Map<readings.Id
 // The segments, with one record for each held reading that's intact. `logs` has what has left.
 pub fn sift(remains: [Remains], logs: Backlog, added: Added?) -> List<Segment> {
   claim result.map(segment => segment.extent) == remains.map(segment => segment.extent)
+  claim every i, segment in result {
+    every reading in segment.readings { (remains[i].anchored + remains[i].stranded).has(reading) }
+  }
 
   var unplaced = believed(remains, logs, added), segments = List<Segment>()
   for Remains { extent, anchored, stranded, is_whole } in remains {
