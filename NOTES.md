@@ -1,7 +1,9 @@
 # Notes
 
 ## Open questions
-None.
+1. **What if a payload holds a record of its own?** Once the record around it is damaged, the bytes
+   can't settle which is real, and rule 8 holds only within the limit that README.md gives. Ruling
+   that out would take a new format for segments.
 
 ## Rules that must always hold
 1. A reading leaves the spool only when it's acknowledged, or listed in a loss record. That holds
@@ -57,7 +59,10 @@ None.
 - If a reading is missing, held twice or out of order in time, though every record is intact, a
   command that reads the whole spool exits with 3. It can't name a file.
 - A command that needs a damaged file stops and names it. Only `repair` repairs anything, and only
-  segments. It lists the held readings that have no intact record as damaged.
+  segments. It lists the held readings that have no intact record as damaged, and keeps one copy of
+  a record that's there twice. If the logs contradict each other, it exits with 3.
+- `repair` prints only what it has newly given up. It logs that before it replaces any segment, so
+  after an interrupted one, the next may print nothing. `losses` has them all.
 - A full disk is a failure, and never a reason to lose a reading. Each `add` or `ack` first frees
   whatever an earlier one wrote and didn't commit.
 - A command that's killed or exits with 3 may have been saved. It's safe to run again: if an `add`

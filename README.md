@@ -63,22 +63,25 @@ its segment's start or end. That one stays.
 **The limit** is that other bytes can have a right checksum too: noise, about once in four billion
 tries, another spool's records, or a payload that itself holds a record, once the record around it
 is damaged. Such bytes pass for a reading if they have a destroyed reading's id and a time that
-fits, and can cost the intact readings that they contradict. So encode any payload that carries
-records, say as base64.
+fits, and can cost the intact readings that they contradict or overlap. So encode any payload that
+carries records, say as base64.
 
 ## Files
 A spool's folder has segments of readings (`.seg`), a log of acknowledgments (`.ack`), a log of
 losses (`.loss`), a log of damaged readings (`.dmg`) and a `manifest`, which says how much of each
 file counts. A change syncs its bytes, replaces the manifest, and only then removes the files that
 it has retired. Keep it on a file system with a journal: on FAT or exFAT, a power cut can lose the
-manifest as it's replaced.
+manifest as it's replaced. A spool from a version without `repair` still opens, but once this version
+has changed it, that one calls its manifest damaged.
 
 A segment and a batch are both a run of records. Each has a varint for the size of its body, the
 body, and a little-endian CRC-32C of both. A reading's body is a varint for twice its id, plus one
 for an extreme, then a varint for its time, and then its payload. Varints are LEB128.
 
-With a week of readings at one a second (24 MB), no command took over 0.6 s or 210 MB. An `add`
-reads no segment while there's room. Once there isn't, it reads them all, as `batch` and `ack` do.
+With a week of readings at one a second (24 MB), a `repair` of every segment took 2.2 s and 270 MB,
+and no other command over 1 s or 210 MB. An `add` reads no segment while there's room. Once there
+isn't, it reads them all, as `batch` and `ack` do. Searching a damaged payload that isn't ASCII takes
+time that grows with the square of its size, and was 4 s for one of 2 MB.
 
 ## What's proved
 The proofs are about what a command works out from the files that it has read. None covers the disk.
@@ -92,8 +95,18 @@ The proofs are about what a command works out from the files that it has read. N
   if any would fit. Nor does a new newest reading go alone if any other would fit beside it.
   src/contacts.stet states the rule. Printing or saving the batch is only tested.
 - **Acknowledgments.** A receipt's ranges acknowledge exactly the held readings that they name, with
-  their times, and never a lost one. Merging ranges neither adds an id nor forgets one, and keeps
-  each end's time. Parsing the receipt, and adding to the log or rewriting it, are only tested.
+  their times, and never a lost or damaged one. Merging ranges neither adds an id nor forgets one,
+  and keeps each end's time. Checking and parsing the receipt, and adding to the log or rewriting
+  it, are only tested.
+- **Steps in time.** Given a limit, no reading is accepted that's further than that after the one
+  before. That `--max-step` sets the limit, and that smaller steps are accepted, is only tested.
+- **Repair.** The search of a segment finds every intact record, unless it begins inside earlier
+  bytes that pass for a record too. Only readings that were found are kept. Among the records that
+  reach a segment's start or end, and again among the rest, a dispute drops just those that
+  contradict another. The readings given up are exactly those that hadn't left and weren't kept.
+  That an altered record isn't found is only tested. So are comparing records with the manifest and
+  the logs, and those two kinds with each other, keeping all that pass, logging the others and
+  replacing the damaged segments.
 - **Losses.** Readings are lost only while the held and incoming ones exceed the capacity, and then
   just until the rest fit. The oldest ordinary ones go first, then the oldest extremes, and never
   the newest. Each lost range has the times of the readings at its ends. A reading counts for
@@ -112,16 +125,21 @@ The proofs are about what a command works out from the files that it has read. N
 
 ## What's checked at run time
 - Every record's checksum is checked when it's read, and so is that no two segments share a file.
-- A command that reads the whole spool checks that each reading ever added is held, acknowledged or
-  lost, that none is held twice, and that the held readings' times rise with their ids. That check
-  is proved to pass no spool that breaks those rules, and the proofs above rely on it. That it
-  passes good spools, and refuses logged times that are out of order, is tested.
+- A command that reads the whole spool checks that each reading ever added is exactly one of held,
+  acknowledged, lost or damaged, that none is held twice, and that the held readings' times rise
+  with their ids. `repair` checks its result that way before it writes. The check is proved to pass
+  no spool that breaks those rules, and the proofs above rely on it. That it passes good spools, and
+  refuses logged times that are out of order, is tested.
 
 ## What's tested
-- Batches, and whole histories of adds, contacts and receipts, are compared with a slow model. That
-  covers the code between the proofs, and the size of the files.
+- Batches, and whole histories of adds, contacts, receipts, damage and repairs, are compared with a
+  slow model. That covers the code between the proofs, and the size of the files.
+- Sample receipts have each byte changed to every other value, and never name another reading.
 - On a simulated machine, `init`, `add` and `ack` happen completely or not at all through kills,
   power cuts and disk failures. Any two of `add`, `ack`, `batch` and `list` at once act as if they
   took turns. Except for `init`, both compare the held readings, the losses and the next batch.
   The next writer frees all the room that an interrupted `add` or `ack` took.
+- Through the same faults, `repair` keeps just the intact readings, and the next one finishes its
+  work. It takes turns with `add`, `ack`, `batch` and another `repair`.
 - A script overflows the built program with a week's readings, and drains it over a link that drops.
+  Another damages and repairs a week's readings.
