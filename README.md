@@ -80,8 +80,8 @@ for an extreme, then a varint for its time, and then its payload. Varints are LE
 
 With a week of readings at one a second (24 MB), a `repair` of every segment took 2.2 s and 270 MB,
 and no other command over 1 s or 210 MB. An `add` reads no segment while there's room. Once there
-isn't, it reads them all, as `batch` and `ack` do. Searching a damaged payload that isn't ASCII takes
-time that grows with the square of its size, and was 4 s for one of 2 MB.
+isn't, it reads them all, as `batch` and `ack` do. Searching a damaged payload that isn't ASCII
+takes time that grows with the square of its size, and was 4 s for one of 2 MB.
 
 ## What's proved
 The proofs are about what a command works out from the files that it has read. None covers the disk.
@@ -101,12 +101,11 @@ The proofs are about what a command works out from the files that it has read. N
 - **Steps in time.** Given a limit, no reading is accepted that's further than that after the one
   before. That `--max-step` sets the limit, and that smaller steps are accepted, is only tested.
 - **Repair.** The search of a segment finds every intact record, unless it begins inside earlier
-  bytes that pass for a record too. Only readings that were found are kept. Among the records that
-  reach a segment's start or end, and again among the rest, a dispute drops just those that
-  contradict another. The readings given up are exactly those that hadn't left and weren't kept.
-  That an altered record isn't found is only tested. So are comparing records with the manifest and
-  the logs, and those two kinds with each other, keeping all that pass, logging the others and
-  replacing the damaged segments.
+  bytes that pass for a record too. When records are compared with each other, just those that
+  contradict another are dropped. Only readings that were found are kept, and the ones given up are
+  exactly those that hadn't left and weren't kept. That altered bytes don't pass for a record is
+  only tested. So are the checks against the manifest and the logs, which record overrules which,
+  keeping all that pass, logging the others and replacing the damaged segments.
 - **Losses.** Readings are lost only while the held and incoming ones exceed the capacity, and then
   just until the rest fit. The oldest ordinary ones go first, then the oldest extremes, and never
   the newest. Each lost range has the times of the readings at its ends. A reading counts for

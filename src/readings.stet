@@ -135,7 +135,9 @@ fn is_noise(body: [u8]) -> Bool {
 // The reading whose record begins at `at`, if one does, and where that record ends.
 pub fn record_at(bytes: [u8], at: Int) -> (Reading, Int)? {
   claim every reading: Reading {
-    if is_intact_at(bytes, reading, at) { result is some((found, _)) and found == reading }
+    if is_intact_at(bytes, reading, at) {
+      result is some((found, end)) and found == reading and end == at + record_of(reading).size
+    }
   }
 
   if is_noise(try records.peek_body(bytes, at)) { return none }

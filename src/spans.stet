@@ -170,10 +170,6 @@ pub fn Spans.without(self, other: Spans) -> Spans {
 
   var rest = List<Span>()
   for at, span in @list {
-    invariant every id: Int {
-      covers(rest, id) == (covers(@list[..at], id) and not covers(other.list, id))
-    }
-
     for next in span.first..span.last + 1 {
       invariant every id: Int {
         covers(rest, id)

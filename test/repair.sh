@@ -11,7 +11,7 @@ awk 'BEGIN { for (i = 0; i < 604800; i++) printf "%d wave=%022d\n", 1799280000 +
 
 expect_the_rest() {
   spool losses "$1" > losses
-  awk 'NR == FNR { n = split($1, ends, "-"); for (id = ends[1]; id <= ends[n]; id++) lost[id]; next }
+  awk 'NR == FNR { n = split($1, end, "-"); for (id = end[1]; id <= end[n]; id++) lost[id]; next }
     !(FNR in lost) { print FNR, $0 }' losses week > expected
   spool list "$1" | cmp - expected
   spool status "$1" | grep -qx "lost $2"
