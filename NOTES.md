@@ -1,9 +1,7 @@
 # Notes
 
 ## Open questions
-1. **What if a payload holds a record of its own?** Once the record around it is damaged, the bytes
-   can't settle which is real, and rule 8 holds only within the limit that README.md gives. Ruling
-   that out would take a new format for segments.
+None.
 
 ## Rules that must always hold
 1. A reading leaves the spool only when it's acknowledged, or listed in a loss record. That holds
@@ -17,8 +15,12 @@
 7. Without `--unchecked`, changing any one byte of a receipt never releases a reading that the shore
    didn't name.
 8. `repair` never gives up an intact reading or keeps an altered one, even through a kill or a power
-   cut. README.md says what counts as intact.
+   cut. README.md says what counts as intact, and gives the limit, which the owner has accepted.
 9. Every reading ever added is exactly one of held, acknowledged, or listed by `losses`.
+10. Thinning never loses a reading while another that was as free to go would have left a narrower
+    hole.
+11. Under either setting, a full spool never loses the newest reading, or an extreme while an
+    ordinary one could go. It loses nothing once the rest fit.
 
 ## Other rules
 - The shore has seen what it has acknowledged, and what's earlier in the same batch. Making a batch
@@ -32,8 +34,17 @@
 - A gap with no reading to send is passed over. Within a gap, the reading nearest its middle goes,
   and the earlier of two as near. Extremes go oldest first.
 - A batch ends at the first reading that doesn't fit, even if a smaller one would.
-- When storage is full, the oldest ordinary readings give way, then the oldest extremes, and never
-  the newest. The order is strict, even if a large one would have made enough room by itself.
+- When storage is full, readings give way one at a time, and an `add`'s own count as held from its
+  start. Under `oldest`, the oldest ordinary one goes. Under `thin`, it's the one that would then
+  lie in the narrowest hole, given every loss before it, and the earliest wins a tie. Extremes
+  follow, by the same rule. The order is strict, even if a large one would have made enough room by
+  itself.
+- A hole is a whole run of adjacent ids that are lost or damaged, in any mix. It reaches from the
+  time of the reading before it to that of the reading after it, whether held or acknowledged. If it
+  includes the first or the last reading ever added, it begins or ends at that one's time, so its
+  width can be 0. `status` shows the widest, and the earliest wins a tie.
+- A spool that was made before `--when-full` has `oldest`. `set` happens completely or not at all,
+  and loses nothing. It reads only the manifest, so it works on a spool that's waiting for `repair`.
 - A full spool drops no more than it must, so each `add` then reads it all and rewrites a segment.
 - Loss records stay on the buoy, and take none of the allowance.
 - A lost or damaged reading is never sent, and doesn't count as seen. Acknowledging it does nothing,
@@ -63,7 +74,7 @@
   a record that's there twice. If the logs contradict each other, it exits with 3.
 - `repair` prints only what it has newly given up. It logs that before it replaces any segment, so
   after an interrupted one, the next may print nothing. `losses` has them all.
-- A full disk is a failure, and never a reason to lose a reading. Each `add` or `ack` first frees
-  whatever an earlier one wrote and didn't commit.
+- A full disk is a failure, and never a reason to lose a reading. Each `add`, `ack` or `set` first
+  frees whatever an earlier one wrote and didn't commit.
 - A command that's killed or exits with 3 may have been saved. It's safe to run again: if an `add`
   was saved, its times are no longer new, so the repeat is refused.
