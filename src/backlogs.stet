@@ -1,6 +1,7 @@
 // What a spool's files hold, once they have been read.
 import ./compaction { Usage }
 import ./eviction
+import ./holes { Hole }
 import ./manifests { Added, Extent }
 import ./readings { Reading, size_of }
 import ./spans { Span, Spans, covers }
@@ -135,6 +136,10 @@ pub fn Backlog.accounts_for(self, added: Added?) -> Bool {
   claim if result { @is_consistent(added) and @has_one_fate_each(added) }
 
   @missing(added) == @damaged
+}
+
+pub fn Backlog.widest_hole(self, added: Added?) -> Hole? {
+  holes.widest(Spans.of(@held_spans() + @acknowledged.list), try added)
 }
 
 pub fn Backlog.usage(self, segment: Segment) -> Usage {

@@ -355,8 +355,15 @@ test "the status accounts for every reading" with scenarios {
   with_nine_readings(capacity: 90, () => {
     _ = output_of("add s", "100 abc\n")
     _ = output_of("ack s", receipts.line("5,8"))
-    expect output_of("status s")
-      == "added 10\nacknowledged 2\nlost 1\nheld 7 in 70 bytes\nused 90 of 90 bytes in 3 segments\n"
+    expect output_of("status s") == """
+      added 10
+      acknowledged 2
+      lost 1
+      held 7 in 70 bytes
+      used 90 of 90 bytes in 3 segments
+      widest hole from 10 to 20
+
+      """
   })
 }
 
@@ -406,8 +413,15 @@ test "after a repair, every command works again" with scenarios {
 
     expect run_command("add s", "100 abc\n").exit_code == 3
     expect output_of("repair s") == "damaged 1,8-9\n" and output_of("repair s") == ""
-    expect output_of("status s")
-      == "added 9\nacknowledged 0\nlost 3\nheld 6 in 60 bytes\nused 60 of 90 bytes in 2 segments\n"
+    expect output_of("status s") == """
+      added 9
+      acknowledged 0
+      lost 3
+      held 6 in 60 bytes
+      used 60 of 90 bytes in 2 segments
+      widest hole from 70 to 90
+
+      """
 
     // If 9 counted as seen, 7 wouldn't go first.
     expect output_of("ack s", receipts.line("1,8-9")) == ""

@@ -49,6 +49,23 @@ pub fn with_fate(history: [Entry], fate: Fate) -> List<Reading> {
   history.filter(entry => entry.fate == fate).map(entry => entry.reading)
 }
 
+fn is_gone(entry: Entry) -> Bool { entry.fate is :lost | :damaged }
+
+// The two times of the hole that this entry lies in, or would if it were lost.
+fn hole_around(history: [Entry], at: Int) -> (Int, Int) {
+  var first = at, last = at
+  while first > 0 and is_gone(history[first - 1]) { first -= 1 }
+  while last < history.size - 1 and is_gone(history[last + 1]) { last += 1 }
+  before = history.get(first - 1) else history[first]
+  after = history.get(last + 1) else history[last]
+  (before.reading.time, after.reading.time)
+}
+
+pub fn widest_hole(history: [Entry]) -> (Int, Int)? {
+  holes = history.filter(is_gone).map(entry => hole_around(history, entry.reading.id - 1))
+  holes.min_by(((from, to)) => (from - to, from))
+}
+
 pub fn add(edit history: List<Entry>, incoming: [Reading], capacity: Int) {
   for reading in incoming { history.push(Entry { reading }) }
   while with_fate(history, :held).sum(size_of) > capacity {

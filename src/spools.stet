@@ -165,7 +165,7 @@ pub fn read_status(folder: Path) -> Text {
   backlog = load(store)
   held = backlog.held()
   segment_count = store.manifest.segments.size.with_noun("segment", "segments")
-  """
+  var status = """
     added {store.manifest.last_id()}
     acknowledged {backlog.acknowledged.count()}
     lost {backlog.lost.count() + backlog.damaged.count()}
@@ -173,6 +173,11 @@ pub fn read_status(folder: Path) -> Text {
     used {store.manifest.used_size()} of {store.manifest.capacity} bytes in {segment_count}
 
     """
+  if backlog.widest_hole(store.manifest.added) is some(hole) {
+    status.add("widest hole from {hole.from} to {hole.to}\n")
+  }
+
+  status
 }
 
 // A line for each range that was lost to full storage or damaged, in order of id.

@@ -111,6 +111,9 @@ fn expect_files_to_match(history: [Entry], capacity: Int) {
   expect backlog.damaged.ranges_text()
     == Spans.of_readings(model.with_fate(history, :damaged)).ranges_text()
 
+  hole = backlog.widest_hole(store.manifest.added)
+  expect hole.map(found => (Int(found.from), Int(found.to))) == model.widest_hole(history)
+
   segment_files = io.list("s").filter(entry => entry.name.ends_with(".seg"))
   expect segment_files.sum(entry => Int(entry.stat.size)) <= capacity
   for segment in backlog.segments {
