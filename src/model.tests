@@ -66,13 +66,26 @@ pub fn widest_hole(history: [Entry]) -> (Int, Int)? {
   holes.min_by(((from, to)) => (from - to, from))
 }
 
-pub fn add(edit history: List<Entry>, incoming: [Reading], capacity: Int) {
-  for reading in incoming { history.push(Entry { reading }) }
+// Returns the losses, in order.
+pub fn make_room(edit history: List<Entry>, capacity: Int, thins: Bool) -> List<Reading> {
+  var losses = List<Reading>()
   while with_fate(history, :held).sum(size_of) > capacity {
     older = with_fate(history[..history.size - 1], :held)
-    loss = older.min_by(reading => (reading.is_extreme, reading.time)) else panic("the newest fits")
+    loss = older.min_by(reading => {
+      (from, to) = hole_around(history, reading.id - 1)
+      (reading.is_extreme, if thins { to - from } else { 0 }, reading.time)
+    }) else panic("the newest fits")
+
     history[loss.id - 1].fate = :lost
+    losses.push(loss)
   }
+
+  losses
+}
+
+pub fn add(edit history: List<Entry>, incoming: [Reading], capacity: Int) {
+  for reading in incoming { history.push(Entry { reading }) }
+  _ = make_room(edit history, capacity, thins: false)
 }
 
 pub fn acknowledge(edit history: List<Entry>, ids: [Int]) {
