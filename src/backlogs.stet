@@ -2,9 +2,10 @@
 import ./compaction { Usage }
 import ./eviction
 import ./holes { Hole }
-import ./manifests { Added, Extent }
-import ./readings { Reading, size_of }
+import ./manifests { Added, Extent, WhenFull }
+import ./readings { Reading, Time, size_of }
 import ./spans { Span, Spans, covers }
+import ./thinning
 
 // `readings` includes those that have left the spool, until the segment is compacted. If it's
 // damaged, they're just the ones that could be saved, and its file has to go.
@@ -192,7 +193,14 @@ pub fn Backlog.acknowledge(edit self, ranges: Spans) -> Spans {
 }
 
 // Lists as lost what has to go for the held and incoming readings to fit, and returns that.
-pub fn Backlog.make_room(edit self, incoming: [Reading], capacity: Size) -> Spans {
+// `start` is the time of the first reading ever added.
+pub fn Backlog.make_room(
+  edit self,
+  incoming: [Reading],
+  capacity: Size,
+  when_full: WhenFull,
+  start: Time,
+) -> Spans {
   spec pool = (old self).held() + incoming
   proved require readings.can_be_ordered(@all_held()), readings.is_in_order(incoming)
   proved require every held in @all_held(), new in incoming { readings.is_earlier(held, new) }
@@ -204,8 +212,10 @@ pub fn Backlog.make_room(edit self, incoming: [Reading], capacity: Size) -> Span
   }
 
   // Otherwise readings give way in their order, and only until the rest fit.
-  claim eviction.are_first_to_go(result, pool)
-  claim eviction.are_all_needed(result, pool, capacity)
+  claim if when_full is :oldest {
+    eviction.are_first_to_go(result, pool) and eviction.are_all_needed(result, pool, capacity)
+  }
+
   claim if not incoming.is_empty() { size_of(eviction.without(pool, result)) <= capacity }
 
   // A loss record says when its readings were taken.
@@ -220,7 +230,12 @@ pub fn Backlog.make_room(edit self, incoming: [Reading], capacity: Size) -> Span
     covers(@lost.list, id) == (covers(old @lost.list, id) or covers(result.list, id))
   }
 
-  newly = eviction.ids_to_lose(@held() + incoming, capacity)
+  held = @held() + incoming
+  newly = match when_full {
+    :oldest => eviction.ids_to_lose(held, capacity)
+    :thin => Spans.of_readings(thinning.choose_losses(held, @acknowledged, start, capacity))
+  }
+
   @lost.add_all(newly)
   newly
 }

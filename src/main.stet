@@ -4,7 +4,7 @@ import file_details
 import io
 import system
 import ./intake
-import ./manifests { ByteLimit, Manifest }
+import ./manifests { ByteLimit, Manifest, WhenFull }
 import ./readings { Reading }
 import ./receipts
 import ./spans { Spans }
@@ -27,6 +27,7 @@ type Command =
 data Limits {
   capacity: ByteLimit,               // the most that the readings may take
   segment_size: ByteLimit = 65_536,  // the size at which a new file is begun
+  when_full: WhenFull = :oldest,     // lose the oldest readings, or thin them all evenly
 }
 
 data Pace {
@@ -48,7 +49,7 @@ Pace is cli.Cli { max_step as "--max-step N" }
 Contact is cli.Cli { bytes as "--bytes BYTES", out as "-o --out FILE" }
 
 Limits is cli.Cli {
-  capacity as "--capacity BYTES", segment_size as "--segment-size BYTES"
+  capacity as "--capacity BYTES", segment_size as "--segment-size BYTES", when_full as "--when-full"
 }
 
 // The input can't be accepted.
@@ -115,8 +116,8 @@ fn receive(batch: [u8], show: fn([Reading]) fails io.Error) {
 
 fn run(command: Command) {
   match command {
-    :init(folder, Limits { capacity, segment_size }) =>
-      stores.create(folder.path(), Manifest { capacity, segment_size })
+    :init(folder, Limits { capacity, segment_size, when_full }) =>
+      stores.create(folder.path(), Manifest { capacity, segment_size, when_full })
     :add(folder, file, pace) => {
       addition = spools.add(folder.path(), read_input(file), pace.max_step)
       print_ranges("added", addition.added)

@@ -19,9 +19,9 @@ fn output_of(arguments: Str, input: [u8] = []) -> Text {
 }
 
 // A spool in the folder s, whose segments hold four of its nine readings of 10 bytes.
-fn with_nine_readings(capacity: Int = 1000, scene: fn()) {
+fn with_nine_readings(capacity: Int = 1000, options: Str = "", scene: fn()) {
   with_tool(() => {
-    expect output_of("init s --capacity {capacity} --segment-size 40") == ""
+    expect output_of("init s --capacity {capacity} --segment-size 40 {options}") == ""
     expect output_of("add s", List.filled_by(9, i => "{i + 1}0 abc\n").join("")) == "added 1-9\n"
     scene()
   })
@@ -351,6 +351,29 @@ test "an input can be larger than the spool, but a reading can't" with scenarios
   })
 }
 
+test "a spool that thins spreads its losses, which are like any others" with scenarios {
+  with_nine_readings(capacity: 90, options: "--when-full thin", () => {
+    expect output_of("status s").ends_with(" segments\nwhen full thin\n")
+    expect output_of("add s", "91 abc\n92 abc\n100 abc\n110 abc\n")
+      == "added 10-13\nlost 1-2,10-11\n"
+    expect output_of("add s", "120 abc\n130 ab\n") == "added 14-15\nlost 4,6\n"
+    expect output_of("ack s", receipts.line("4,10")) == ""
+    expect output_of("losses s")
+      == "1-2 from 10 to 20\n4 from 40 to 40\n6 from 60 to 60\n10-11 from 91 to 92\n"
+    expect output_of("status s").ends_with("when full thin\nwidest hole from 10 to 30\n")
+    expect next_ids() == "15 7 3 12 5 8 13 9 14"
+  })
+}
+
+test "init takes just the two choices for a full spool" with scenarios {
+  with_tool(() => {
+    wrong = each("", "newest", "Thin", "th", "1")
+    expect run_command("init s --capacity 9 --when-full {wrong}").exit_code == 2
+    _ = output_of("init s --capacity 9 --when-full oldest")
+    expect output_of("status s").ends_with(" segments\nwhen full oldest\n")
+  })
+}
+
 test "the status accounts for every reading" with scenarios {
   with_nine_readings(capacity: 90, () => {
     _ = output_of("add s", "100 abc\n")
@@ -361,6 +384,7 @@ test "the status accounts for every reading" with scenarios {
       lost 1
       held 7 in 70 bytes
       used 90 of 90 bytes in 3 segments
+      when full oldest
       widest hole from 10 to 20
 
       """
@@ -419,6 +443,7 @@ test "after a repair, every command works again" with scenarios {
       lost 3
       held 6 in 60 bytes
       used 60 of 90 bytes in 2 segments
+      when full oldest
       widest hole from 70 to 90
 
       """
@@ -518,6 +543,14 @@ test "whatever fails, a change is made completely or not at all" with scenarios 
   set_time_limit(120s)
   change = each(Run.add_with_room, Run.add_when_full, Run.ack_one, Run.ack_most, Run.ack_edges)
   with_busy_spool(() => check_all_or_nothing(change.arguments, change.input, reads: state_commands))
+}
+
+test "whatever fails, a spool is thinned completely or not at all" with scenarios {
+  set_time_limit(120s)
+  with_nine_readings(capacity: 100, options: "--when-full thin", () => {
+    _ = output_of("ack s", receipts.line("1,7"))
+    check_all_or_nothing("add s", Run.add_when_full.input, reads: state_commands)
+  })
 }
 
 // The bytes in the spool's folder, other than the manifest and those that it counts.

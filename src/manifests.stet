@@ -19,6 +19,9 @@ pub data Extent { kind: FileKind, number: Size, size: Size = 0 }
 // The times of the first and the latest reading that were ever added, and the latest one's id.
 pub data Added { first_time: Time, last_time: Time, last_id: Id }
 
+// Which readings a full spool loses: its oldest, or those that leave the narrowest holes.
+pub type WhenFull = oldest | thin
+
 pub data Manifest {
   capacity: ByteLimit,
   segment_size: ByteLimit,
@@ -34,6 +37,7 @@ pub data Manifest {
 
   // The log of readings whose records were destroyed, and their times with them.
   damage: Extent = Extent { kind: :damage, number: 0 },
+  when_full: WhenFull = :oldest,
 }
 
 Manifest is Bytes { is_saved = true }

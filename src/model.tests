@@ -83,9 +83,9 @@ pub fn make_room(edit history: List<Entry>, capacity: Int, thins: Bool) -> List<
   losses
 }
 
-pub fn add(edit history: List<Entry>, incoming: [Reading], capacity: Int) {
+pub fn add(edit history: List<Entry>, incoming: [Reading], capacity: Int, thins: Bool) {
   for reading in incoming { history.push(Entry { reading }) }
-  _ = make_room(edit history, capacity, thins: false)
+  _ = make_room(edit history, capacity, thins)
 }
 
 pub fn acknowledge(edit history: List<Entry>, ids: [Int]) {

@@ -114,7 +114,8 @@ pub fn add(folder: Path, input: [u8], max_step: intake.MaxStep? = none) -> Addit
   }
 
   var backlog = load(store)
-  lost = backlog.make_room(incoming, next.capacity)
+  start = next.added?.first_time else panic("a spool that's full has had a reading")
+  lost = backlog.make_room(incoming, next.capacity, next.when_full, start)
   next.losses = append_to_log(store, edit next, store.manifest.losses, lost, backlog.lost)
   packing.append_readings(store, edit next, incoming.filter(reading => not lost.has(reading.id)))
 
@@ -171,6 +172,7 @@ pub fn read_status(folder: Path) -> Text {
     lost {backlog.lost.count() + backlog.damaged.count()}
     held {held.size} in {readings.total_size(held)} bytes
     used {store.manifest.used_size()} of {store.manifest.capacity} bytes in {segment_count}
+    when full {store.manifest.when_full.name}
 
     """
   if backlog.widest_hole(store.manifest.added) is some(hole) {

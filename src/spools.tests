@@ -8,6 +8,8 @@ type Few = Int where 1 <= it <= 9
 type Capacity = Int where 20 <= it <= 400
 type SegmentSize = Int where 1 <= it <= 80
 
+data Settings { capacity: Capacity, when_full: manifests.WhenFull }
+
 type Step =
   | add(count: Few, pause: Few, payload_size: Few, extremes: u8)
   // The bits say which of the batch's readings reach the shore.
@@ -19,10 +21,10 @@ type Step =
 
 type Harm = overwrite(at: u8, with_bytes: List<u8>) | flip(at: u8, bits: u8) | cut(at: u8) | remove
 
-fn add_to_both(edit history: List<Entry>, incoming: [Reading], capacity: Int) {
+fn add_to_both(edit history: List<Entry>, incoming: [Reading], chosen: Settings) {
   lost_before = model.with_fate(history, :lost).size
   addition = add("s", incoming.flat_map(reading => copy (reading.line().cut(' ').1 else [])))
-  model.add(edit history, incoming, capacity)
+  model.add(edit history, incoming, chosen.capacity, thins: chosen.when_full is :thin)
   expect addition.added.count() == incoming.size
   expect addition.lost.count() == model.with_fate(history, :lost).size - lost_before
 }
@@ -71,7 +73,7 @@ fn repair_both(edit history: List<Entry>, harms: [(Few, Harm)]) {
   model.repair(edit history, destroyed)
 }
 
-fn take_step(edit history: List<Entry>, step: Step, capacity: Int) {
+fn take_step(edit history: List<Entry>, step: Step, chosen: Settings) {
   match step {
     :add(count, pause, payload_size, extremes) => {
       last_time = history.last()?.reading.time else 0
@@ -82,7 +84,7 @@ fn take_step(edit history: List<Entry>, step: Step, capacity: Int) {
         payload: List.filled((payload_size + i) % 10, u8('a' + i)),
       })
 
-      add_to_both(edit history, incoming, capacity)
+      add_to_both(edit history, incoming, chosen)
     }
     :contact(allowance, arrivals) => {
       sent = model.batch(history, allowance)
@@ -127,10 +129,11 @@ test "a spool matches the model" (
   steps: List<Step>,
 ) {
   set_time_limit(120s)
-  stores.create("s", Manifest { capacity, segment_size })
+  when_full = each(manifests.WhenFull.all)
+  stores.create("s", Manifest { capacity, segment_size, when_full })
   var history = List<Entry>()
   for step in steps {
-    take_step(edit history, step, capacity)
+    take_step(edit history, step, Settings { capacity, when_full })
     expect_files_to_match(history, capacity)
   }
 }
@@ -148,7 +151,7 @@ test "compaction needs room on the disk for just one more segment" {
   _ = add("s", List.filled_by(60, i => "{i} {"x".repeat(3000)}\n").join(""))
   Fs.free_bytes = 10_500  // The odd 500 are for the log and the manifest.
   _ = acknowledge("s", List.filled_by(20, i => receipts.line("{3 * i + 1}-{3 * i + 2}")).join(""))
-  expect read_status("s").ends_with("used 60160 of 200000 bytes in 7 segments\n")
+  expect read_status("s").ends_with("used 60160 of 200000 bytes in 7 segments\nwhen full oldest\n")
 }
 
 test "a repair of every segment needs room on the disk for just one more" {
@@ -253,6 +256,12 @@ test "a spool in the first format still opens" {
   write_first_format()
   expect read_held("s").map(reading => Int(reading.id)) == [2, 4, 5]
   expect read_losses("s") == "1 from 10 to 10\n"
+}
+
+test "a spool from before --when-full loses its oldest readings" {
+  write_first_format()
+  expect read_status("s").ends_with("when full oldest\nwidest hole from 10 to 20\n")
+  expect add("s", "51 abc\n52 abc\n").lost.ranges_text() == "2"
 }
 
 test "a spool in the first format can be repaired" {
