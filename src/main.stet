@@ -14,6 +14,7 @@ import ./stores
 // Spools a buoy's readings, and sends a backlog outline first.
 type Command =
   | init(folder: cli.File, Limits)                 // make an empty spool
+  | set(folder: cli.File, Choice)                  // change what a full spool loses
   | add(folder: cli.File, file: cli.File?, Pace)   // add "TIME PAYLOAD" or "TIME! PAYLOAD" lines
   | batch(folder: cli.File, Contact)               // write the batch for a contact
   | ack(folder: cli.File, file: cli.File?, Trust)  // log receipts, such as 3,5,9*8db5373a
@@ -28,6 +29,10 @@ data Limits {
   capacity: ByteLimit,               // the most that the readings may take
   segment_size: ByteLimit = 65_536,  // the size at which a new file is begun
   when_full: WhenFull = :oldest,     // lose the oldest readings, or thin them all evenly
+}
+
+data Choice {
+  when_full: WhenFull,  // lose the oldest readings, or thin them all evenly
 }
 
 data Pace {
@@ -45,6 +50,7 @@ data Trust {
 
 Command is cli.Cli
 Trust is cli.Cli
+Choice is cli.Cli { when_full as "--when-full" }
 Pace is cli.Cli { max_step as "--max-step N" }
 Contact is cli.Cli { bytes as "--bytes BYTES", out as "-o --out FILE" }
 
@@ -118,6 +124,7 @@ fn run(command: Command) {
   match command {
     :init(folder, Limits { capacity, segment_size, when_full }) =>
       stores.create(folder.path(), Manifest { capacity, segment_size, when_full })
+    :set(folder, choice) => spools.set_when_full(folder.path(), choice.when_full)
     :add(folder, file, pace) => {
       addition = spools.add(folder.path(), read_input(file), pace.max_step)
       print_ranges("added", addition.added)

@@ -365,11 +365,13 @@ test "a spool that thins spreads its losses, which are like any others" with sce
   })
 }
 
-test "init takes just the two choices for a full spool" with scenarios {
+test "init and set take just the two choices for a full spool" with scenarios {
   with_tool(() => {
     wrong = each("", "newest", "Thin", "th", "1")
     expect run_command("init s --capacity 9 --when-full {wrong}").exit_code == 2
+    expect run_command("set s --when-full thin") == refused("there's no spool in that folder")
     _ = output_of("init s --capacity 9 --when-full oldest")
+    expect run_command(each("set s", "set s --when-full {wrong}")).exit_code == 2
     expect output_of("status s").ends_with(" segments\nwhen full oldest\n")
   })
 }
@@ -423,6 +425,40 @@ test "a buoy survives a clock glitch, a garbled receipt and two bad segments" wi
     write_file("s/00000007.seg", "")
     expect output_of("repair s") == "damaged 6-7\n" and output_of("losses s") == "6-7 damaged\n"
     expect output_of("ack s --unchecked", "1-9\n") == "acknowledged 1-2,4,8\n"
+  })
+}
+
+test "a buoy thins around an acknowledged and a damaged reading, and is then set back"
+    with scenarios {
+  with_tool(() => {
+    expect output_of("init t --capacity 72 --segment-size 1 --when-full thin") == ""
+    expect output_of("add t", "200 calm\n220 calm\n230 calm\n240 calm\n250 calm\n260 calm\n")
+      == "added 1-6\n"
+    expect output_of("ack t", "3*71cee914\n") == "acknowledged 3\n"
+    write_file("t/00000004.seg", "")
+    expect output_of("repair t") == "damaged 4\n"
+    expect output_of("add t", "270 calm\n300 calm\n310! gale\n320 calm\n330 calm\n340 calm\n")
+      == "added 7-12\nlost 1-2,6,10\n"
+    expect output_of("set t --when-full oldest") == ""
+    expect output_of("add t", "350 calm\n") == "added 13\nlost 5\n"
+    expect output_of("status t") == """
+      added 13
+      acknowledged 1
+      lost 6
+      held 6 in 72 bytes
+      used 72 of 72 bytes in 6 segments
+      when full oldest
+      widest hole from 230 to 270
+
+      """
+  })
+}
+
+test "set doesn't need the segments" with scenarios {
+  with_nine_readings(() => {
+    remove_file("s/00000003.seg")
+    expect output_of("set s --when-full thin") == "" and output_of("repair s") == "damaged 9\n"
+    expect output_of("status s").ends_with("when full thin\nwidest hole from 80 to 90\n")
   })
 }
 
@@ -550,6 +586,23 @@ test "whatever fails, a spool is thinned completely or not at all" with scenario
   with_nine_readings(capacity: 100, options: "--when-full thin", () => {
     _ = output_of("ack s", receipts.line("1,7"))
     check_all_or_nothing("add s", Run.add_when_full.input, reads: state_commands)
+  })
+}
+
+test "whatever fails, set happens completely or not at all" with scenarios {
+  with_busy_spool(
+    () => check_all_or_nothing("set s --when-full thin", reads: state_commands + ["status s"])
+  )
+}
+
+test "set and another command at once act as if one ran after the other" with scenarios {
+  set_time_limit(120s)
+  (set, other) = ("set s --when-full thin", each(Run.add_when_full, Run.ack_most))
+  reads = state_commands + ["status s"]
+  with_busy_spool(() => if each(true, false) {
+    check_concurrent(set, other.arguments, reads: reads, second_input: other.input)
+  } else {
+    check_concurrent(other.arguments, set, reads: reads, first_input: other.input)
   })
 }
 

@@ -5,7 +5,7 @@ import ./batches { Batch }
 import ./compactor { compact }
 import ./contacts
 import ./intake
-import ./manifests { Extent, Manifest }
+import ./manifests { Extent, Manifest, WhenFull }
 import ./packing
 import ./readings { Id, Reading }
 import ./receipts
@@ -89,6 +89,11 @@ fn commit_and_compact(edit store: Store, take next: Manifest, backlog: Backlog) 
 
   store.commit(next)
   compact(edit store, backlog) catch io.Error(cause) { fail CompactionFailed { cause } }
+}
+
+pub fn set_when_full(folder: Path, when_full: WhenFull) {
+  var store = stores.open(folder, :to_write)
+  store.commit(Manifest { ..store.manifest, when_full })
 }
 
 // `lost` can include readings that were only just added.

@@ -18,6 +18,7 @@ type Step =
   | late_receipt(from_end: Few, length: Few)
   // Each of these harms a segment, and then the spool is repaired.
   | repair(harms: List<(Few, Harm)>)
+  | set(manifests.WhenFull)
 
 type Harm = overwrite(at: u8, with_bytes: List<u8>) | flip(at: u8, bits: u8) | cut(at: u8) | remove
 
@@ -73,7 +74,7 @@ fn repair_both(edit history: List<Entry>, harms: [(Few, Harm)]) {
   model.repair(edit history, destroyed)
 }
 
-fn take_step(edit history: List<Entry>, step: Step, chosen: Settings) {
+fn take_step(edit history: List<Entry>, step: Step, edit chosen: Settings) {
   match step {
     :add(count, pause, payload_size, extremes) => {
       last_time = history.last()?.reading.time else 0
@@ -101,6 +102,10 @@ fn take_step(edit history: List<Entry>, step: Step, chosen: Settings) {
       acknowledge_in_both(edit history, ids.filter(id => id >= 1))
     }
     :repair(harms) => repair_both(edit history, harms)
+    :set(when_full) => {
+      set_when_full("s", when_full)
+      chosen.when_full = when_full
+    }
   }
 }
 
@@ -131,9 +136,9 @@ test "a spool matches the model" (
   set_time_limit(120s)
   when_full = each(manifests.WhenFull.all)
   stores.create("s", Manifest { capacity, segment_size, when_full })
-  var history = List<Entry>()
+  var history = List<Entry>(), chosen = Settings { capacity, when_full }
   for step in steps {
-    take_step(edit history, step, Settings { capacity, when_full })
+    take_step(edit history, step, edit chosen)
     expect_files_to_match(history, capacity)
   }
 }
@@ -262,6 +267,12 @@ test "a spool from before --when-full loses its oldest readings" {
   write_first_format()
   expect read_status("s").ends_with("when full oldest\nwidest hole from 10 to 20\n")
   expect add("s", "51 abc\n52 abc\n").lost.ranges_text() == "2"
+}
+
+test "a spool from before --when-full can be set to thin" {
+  write_first_format()
+  set_when_full("s", :thin)
+  expect add("s", "51 abc\n52 abc\n").lost.ranges_text() == "6"
 }
 
 test "a spool in the first format can be repaired" {
