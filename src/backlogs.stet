@@ -46,11 +46,28 @@ pub fn Backlog.holds(self, reading: Reading) -> Bool {
   not @acknowledged.has(reading.id) and not @lost.has(reading.id) and not @damaged.has(reading.id)
 }
 
+// The same, for each of a segment's readings in turn. Thinning leaves a loss between most of them,
+// and searching that log for each would take most of an add's time.
+fn Backlog.holds_next(self, reading: Reading, edit place: Size) -> Bool {
+  claim result == not @has_left(reading.id)
+
+  not @acknowledged.has(reading.id)
+    and not @lost.has_near(reading.id, edit place)
+    and not @damaged.has(reading.id)
+}
+
 // The segment's readings that are still in the spool.
 fn Backlog.held_in(self, segment: Segment) -> List<Reading> {
   claim result == @held_among(segment.readings)
 
-  segment.readings.filter(reading => @holds(reading))
+  var held = List<Reading>(), place: Size = 0
+  for at, reading in segment.readings {
+    invariant held == @held_among(segment.readings[..at])
+
+    if @holds_next(reading, edit place) { held.push(reading) }
+  }
+
+  held
 }
 
 pub fn Backlog.held_in_all(self, segments: [Segment]) -> List<Reading> {
@@ -75,7 +92,7 @@ pub fn Backlog.held(self) -> List<Reading> {
 fn Backlog.held_spans(self) -> List<Span> {
   claim result == @all_held().map(reading => Span.of(reading))
 
-  var found = List<Span>()
+  var found = List<Span>(), place: Size = 0
   for i, segment in @segments {
     invariant found == @held_among(stored_in(@segments[..i])).map(reading => Span.of(reading))
 
@@ -83,7 +100,7 @@ fn Backlog.held_spans(self) -> List<Span> {
     for j, reading in segment.readings {
       invariant found == before + @held_among(segment.readings[..j]).map(held => Span.of(held))
 
-      if @holds(reading) { found.push(Span.of(reading)) }
+      if @holds_next(reading, edit place) { found.push(Span.of(reading)) }
     }
   }
 

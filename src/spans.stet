@@ -162,6 +162,28 @@ pub fn Spans.has(self, id: Id) -> Bool {
   at < @list.size and @list[at].first <= id
 }
 
+// Whether the spans before `at` are just those that end before the id.
+fn Spans.is_place_of(self, id: Id, at: Size) -> Bool {
+  at <= @list.size
+    and (at == 0 or @list[at - 1].last < id)
+    and (at == @list.size or id <= @list[at].last)
+}
+
+// The same as `has`, but it only searches if the id isn't near `place`, where the last one was.
+pub fn Spans.has_near(self, id: Id, edit place: Size) -> Bool {
+  claim result == covers(@list, id)
+
+  if not @is_place_of(id, place) {
+    place = if place < @list.size and @is_place_of(id, place + 1) {
+      place + 1
+    } else {
+      @list.partition_point(span => span.last < id)
+    }
+  }
+
+  place < @list.size and @list[place].first <= id
+}
+
 // The ids that aren't in `other`, with no times.
 pub fn Spans.without(self, other: Spans) -> Spans {
   claim every id: Int {

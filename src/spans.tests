@@ -33,3 +33,9 @@ test "a damaged log is refused" {
   log[each(0..log.size)] ^= 1
   expect decode(log) fails records.BadRecord { offset: 0 }
 }
+
+test "a lookup gives the same answer wherever the last one was" (ids: List<u8>, id: u8, last: u8) {
+  set = Spans.of(ids.map(each_id => Span.untimed(each_id % 32 + 1, each_id % 32 + 1)))
+  var place: Size = last % 8
+  expect set.has_near(id % 32 + 1, edit place) == ids.any(other => other % 32 == id % 32)
+}
