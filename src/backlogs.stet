@@ -3,6 +3,7 @@ import ./compaction { Usage }
 import ./eviction
 import ./holes { Hole }
 import ./manifests { Added, Extent, WhenFull }
+import ./outlines { Outline }
 import ./readings { Reading, Time, size_of }
 import ./spans { Span, Spans, covers }
 import ./thinning
@@ -233,7 +234,14 @@ pub fn Backlog.make_room(
     eviction.are_first_to_go(result, pool) and eviction.are_all_needed(result, pool, capacity)
   }
 
+  claim if when_full is :thin {
+    Outline { held: pool, acknowledged: @acknowledged.list, start }.is_thinned_by(result, capacity)
+  }
+
   claim if not incoming.is_empty() { size_of(eviction.without(pool, result)) <= capacity }
+
+  // Whichever order it is, the shore still gets the latest news, and the extremes if they fit.
+  claim eviction.spares_newest_and_extremes(result, pool)
 
   // A loss record says when its readings were taken.
   claim every span in result.list { spans.has_times_from(span, pool) }
@@ -250,7 +258,7 @@ pub fn Backlog.make_room(
   held = @held() + incoming
   newly = match when_full {
     :oldest => eviction.ids_to_lose(held, capacity)
-    :thin => Spans.of_readings(thinning.choose_losses(held, @acknowledged, start, capacity))
+    :thin => thinning.ids_to_lose(held, @acknowledged, start, capacity)
   }
 
   @lost.add_all(newly)

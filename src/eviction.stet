@@ -79,6 +79,21 @@ pub spec fn are_first_to_go(lost: Spans, pool: [Reading]) -> Bool {
     }
 }
 
+// Only readings of `pool` are lost, never the newest, and no extreme while an ordinary one could
+// be.
+pub spec fn spares_newest_and_extremes(lost: Spans, pool: [Reading]) -> Bool {
+  (every id: Int {
+    if covers(lost.list, id) {
+      any loss in pool { loss.id == id and not is_newest(loss, pool) }
+    }
+  })
+    and every loss in pool, kept in pool {
+      if loss.is_extreme and covers(lost.list, loss.id) and not covers(lost.list, kept.id) {
+        is_newest(kept, pool) or kept.is_extreme
+      }
+    }
+}
+
 // No loss could have been avoided by dropping just the readings that give way before it.
 pub spec fn are_all_needed(lost: Spans, pool: [Reading], capacity: Int) -> Bool {
   every loss in pool {
@@ -109,6 +124,7 @@ pub fn ids_to_lose(held: [Reading], capacity: Size) -> Spans {
   losses = choose_losses(held, capacity)
   lost = Spans.of_readings(losses)
   proof sizes_by_id(held, losses, lost)
+  proof size_without(held, losses, lost)
   lost
 }
 
@@ -130,7 +146,12 @@ proof fn sizes_by_id(held: [Reading], losses: [Reading], lost: Spans) {
     )
     size_of_part(held, losses[..i])
   }
+}
 
+pub proof fn size_without(held: [Reading], losses: [Reading], lost: Spans) {
+  require readings.is_in_order(held), every loss in losses { held.has(loss) }
+  require losses.all_distinct(loss => loss)
+  require every reading in held { covers(lost.list, reading.id) == losses.has(reading) }
   claim size_of(without(held, lost)) == size_of(held) - size_of(losses) by {
     filter_sum(held, reading => losses.has(reading), reading => readings.record_of(reading).size)
     size_of_part(held, losses)
