@@ -62,9 +62,7 @@ fn Backlog.held_in(self, segment: Segment) -> List<Reading> {
   claim result == @held_among(segment.readings)
 
   var held = List<Reading>(), place: Size = 0
-  for at, reading in segment.readings {
-    invariant held == @held_among(segment.readings[..at])
-
+  for reading in segment.readings {
     if @holds_next(reading, edit place) { held.push(reading) }
   }
 

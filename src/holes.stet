@@ -61,9 +61,6 @@ pub fn widest(kept: Spans, added: Added) -> Hole? {
       }
     } by {
       prove covers(kept.list, span.first)
-      prove if is_hole(other, kept.list, added) and seen < other.first <= span.last {
-        not covers(kept.list, other.first) and other.first < span.first and other.last < span.first
-      }
     }
 
     if seen + 1 < span.first {

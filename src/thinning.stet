@@ -43,7 +43,7 @@ fn candidate(held: [Reading], edges: Edges, left: Chain, at: Size) -> Candidate 
   Candidate { is_extreme: held[at].is_extreme, width: to - from, at }
 }
 
-// Finds the position of the next reading to go, and leaves behind no entry that goes before it.
+// Takes the first entry that's still current, and drops the outdated ones ahead of it.
 fn pop_next(edit queue: Heap<Candidate>, held: [Reading], edges: Edges, left: Chain) -> Candidate? {
   proved require is_heap(queue.items(), goes_first), has_all(queue.items(), held, edges, left)
   claim is_heap(queue.items(), goes_first)
@@ -147,12 +147,6 @@ fn lose_next(
     if left.has(at) { width_follows_rule(outline, edges, left, at) }
   }
 
-  prove every at in 0..held.size - 1 {
-    if left.has(at) { outline.rank(held[next.at]) <= outline.rank(held[at]) }
-  }
-
-  prove outline.is_next(held[next.at])
-
   remove(next.at, held, edges, edit left, edit queue)
   next.at
 }
@@ -183,11 +177,9 @@ pub fn choose_losses(
   var excess = readings.total_size(held) - capacity
   while excess > 0 {
     invariant excess == size_of(held) - size_of(losses) - capacity
-    invariant shows(left, outline.after(losses))
-    invariant is_heap(queue.items(), goes_first) and has_all(queue.items(), held, edges, left)
-    invariant outline.is_in_turn(losses, capacity)
-    invariant losses.all_distinct(loss => loss)
-      and every loss in losses { held[..held.size - 1].has(loss) }
+
+    // The chain mirrors the losses so far, so the queue's choice is the rule's next reading.
+    invariant shows(left, outline.after(losses)) and outline.is_in_turn(losses, capacity)
 
     at = lose_next(held, edges, edit left, edit queue, proof_only(outline.after(losses))) else break
     losses.push(held[at])

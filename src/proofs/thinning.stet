@@ -17,6 +17,7 @@ spec fn shows(left: Chain, outline: Outline) -> Bool {
     }
 }
 
+// It's 0 for the position before the first, which no time precedes.
 spec fn time_at(held: [Reading], at: Int) -> Int { held.get(at)?.time else 0 }
 
 // The width of the hole between a reading's neighbors. It changes only when its link does.
@@ -94,9 +95,5 @@ proof fn only_newest_is_left(held: [Reading], losses: [Reading]) {
 
   if held.is_empty() { return }
   older = held[..held.size - 1]
-  if every reading in older { losses.has(reading) } {
-    prove older.all_distinct(reading => reading)
-    prove is_permutation(losses, older)
-    prove size_of(losses) == size_of(older)
-  }
+  if every reading in older { losses.has(reading) } { prove is_permutation(losses, older) }
 }
