@@ -24,12 +24,13 @@ Build it with `stet release -o out/spool`, and put out/ on your PATH.
 
 | Command | What it does |
 |-|-|
-| `init FOLDER --capacity BYTES` | Makes a spool. `--segment-size BYTES` is 65,536 by default |
+| `init FOLDER --capacity BYTES` | Makes a spool. `--segment-size BYTES` is 65,536 by default, and `--when-full oldest\|thin` is `oldest` |
+| `set FOLDER --when-full oldest\|thin` | Changes which readings every later `add` loses when the spool is full |
 | `add FOLDER [FILE]` | Adds lines of `TIME PAYLOAD`, or `TIME! PAYLOAD` for an extreme, and prints their ids and any losses. Times are whole numbers that rise, in any unit. With `--max-step N`, a time that's more than N after the one before refuses the whole input |
 | `batch FOLDER --bytes BYTES` | Writes the batch for a contact, to standard output or `--out FILE` |
 | `ack FOLDER [FILE]` | Logs receipts such as `3,5,9*8db5373a`, and compacts the segments. With `--unchecked` it also takes bare ranges, such as `1-5,9` |
 | `repair FOLDER` | Saves what's intact in damaged segments, and prints the other held readings, as in `damaged 4,6-7` |
-| `list`, `losses` or `status FOLDER` | Prints the held readings, the loss records or the totals |
+| `list`, `losses` or `status FOLDER` | Prints the held readings, the loss records, or the totals with the `--when-full` setting and the widest hole |
 | `decode [BATCH]`, `receipt [BATCH]` | On shore, prints a batch's readings, or the receipt that acknowledges them |
 
 A missing FILE or BATCH means standard input. Each line has to end with a newline. The exit code is
@@ -40,6 +41,40 @@ and exit with 1. NOTES.md has the finer rules.
 One time far in the future blocks every true reading after it, so give `add` a `--max-step` that's
 longer than any real pause. A spool which has already taken such a time must be drained and
 replaced.
+
+## When the spool is full
+Ordinary readings give way first, then extremes, and never the newest. `--when-full` says which:
+
+- **`oldest`** keeps the latest stretch in full detail, and leaves nothing but extremes from before
+  it. Choose it if only recent readings matter, if they're of no use without their neighbors, or if
+  the disk has little room beyond the capacity.
+- **`thin`** loses the reading that leaves the narrowest hole, one at a time, so the whole outage
+  survives in less detail. Five days at a reading a minute, with room for 55%, have no hole wider
+  than two minutes. Choose it if the shore needs the whole storm. Readings that are close together
+  go first, even new ones, so flag those of a burst that matters as extremes.
+
+A hole is a run of lost or damaged readings, and reaches from the time of the reading before it to
+that of the one after. `status` ends with the worst, as in `widest hole from 230 to 270`.
+
+**Room for the logs.** They lie outside the capacity, and thinning can make them larger than it.
+Nearly every reading that survives has a loss record beside it, and later an acknowledgment of its
+own. **Allow 80 bytes for each reading that the spool holds when it's full,** which is twice the
+capacity if readings take 40 bytes. That's for each storm that's thinned, since the logs are kept
+for good, and commands slow down as they grow.
+
+These are the logs of a week of such readings, one a second with times in seconds since 1970. They
+were added an hour at a time, and drained in about 20 contacts. The peak includes both copies of a
+log that's being rewritten.
+
+| Capacity | Readings kept | Widest hole | Logs once thinned | Once drained | At their peak |
+|-|-|-|-|-|-|
+| 2.4 MB | 10% | 16 s | 1.8 MB | 3.0 MB | 3.8 MB |
+| 6 MB | 25% | 4 s | 6.2 MB | 9.4 MB | 9.6 MB |
+| 12 MB | 50% | 2 s | 6.3 MB | 12.6 MB | 12.6 MB |
+| 20 MB | 84% | 2 s | 2.0 MB | 5.1 MB | 14.1 MB |
+
+Thinning that week to a tenth in one `add` took 0.4 s and 220 MB. Adding one more reading then took
+15 ms, against 11 ms under `oldest`.
 
 ## Receipts
 A receipt is the ranges, a `*`, and the CRC-32C of the ranges' text as eight lowercase hex digits.
@@ -71,15 +106,15 @@ A spool's folder has segments of readings (`.seg`), a log of acknowledgments (`.
 losses (`.loss`), a log of damaged readings (`.dmg`) and a `manifest`, which says how much of each
 file counts. A change syncs its bytes, replaces the manifest, and only then removes the files that
 it has retired. Keep it on a file system with a journal: on FAT or exFAT, a power cut can lose the
-manifest as it's replaced. A spool from a version without `repair` still opens, but once this version
-has changed it, that one calls its manifest damaged.
+manifest as it's replaced. A spool from an earlier version still opens, but once this version has
+changed it, under either setting, that one calls its manifest damaged.
 
 A segment and a batch are both a run of records. Each has a varint for the size of its body, the
 body, and a little-endian CRC-32C of both. A reading's body is a varint for twice its id, plus one
 for an extreme, then a varint for its time, and then its payload. Varints are LEB128.
 
 With a week of readings at one a second (24 MB), a `repair` of every segment took 2.2 s and 270 MB,
-and no other command over 1 s or 210 MB. An `add` reads no segment while there's room. Once there
+and no other command over 1 s or 220 MB. An `add` reads no segment while there's room. Once there
 isn't, it reads them all, as `batch` and `ack` do. Searching a damaged payload that isn't ASCII
 takes time that grows with the square of its size, and was 4 s for one of 2 MB.
 
@@ -106,12 +141,19 @@ The proofs are about what a command works out from the files that it has read. N
   exactly those that hadn't left and weren't kept. That altered bytes don't pass for a record is
   only tested. So are the checks against the manifest and the logs, which record overrules which,
   keeping all that pass, logging the others and replacing the damaged segments.
-- **Losses.** Readings are lost only while the held and incoming ones exceed the capacity, and then
-  just until the rest fit. The oldest ordinary ones go first, then the oldest extremes, and never
-  the newest. Each lost range has the times of the readings at its ends. A reading counts for
-  exactly the bytes of its record, and one that's too large by itself, or no later than the one
-  before, is never accepted. That `add` accepts good lines, refuses a cut one, logs the losses and
-  stores all the other readings is only tested.
+- **Losses.** Under either setting, readings are lost only while the held and incoming ones exceed
+  the capacity, and then just until the rest fit. The newest never goes, nor an extreme while an
+  ordinary one could. Under `oldest`, the oldest go first. Each lost range has the times of the
+  readings at its ends. A reading counts for exactly the bytes of its record, and one that's too
+  large by itself, or no later than the one before, is never accepted. That `add` accepts good
+  lines, refuses a cut one, follows the spool's setting, logs the losses and stores all the other
+  readings is only tested.
+- **Thinning.** Each loss leaves the narrowest hole of any reading that's as free to go, given every
+  loss before it, and the earliest wins a tie. src/outlines.stet states the rule. That `add` gives it
+  the time of the first reading ever added is only tested.
+- **The widest hole.** Given the ranges that are held or acknowledged, the hole that's found is a
+  whole run of the other ids, with the times on either side. None is wider, or as wide and earlier,
+  and one is found if there is one. Gathering those ranges and printing the line are only tested.
 - **Compaction.** Each manifest that it commits lists segments with every held reading once, going
   by what was read from them and appended to them. When it has finished, the segments fit the
   capacity if the held readings do. That they still do when `add` has read its own writes back is
@@ -131,14 +173,18 @@ The proofs are about what a command works out from the files that it has read. N
   refuses logged times that are out of order, is tested.
 
 ## What's tested
-- Batches, and whole histories of adds, contacts, receipts, damage and repairs, are compared with a
-  slow model. That covers the code between the proofs, and the size of the files.
+- Batches, thinning, and whole histories of adds, contacts, receipts, damage, repairs and changes of
+  setting, are compared with a slow model. That covers the code between the proofs, the widest hole
+  and the size of the files.
 - Sample receipts have each byte changed to every other value, and never name another reading.
 - On a simulated machine, `init`, `add` and `ack` happen completely or not at all through kills,
   power cuts and disk failures. Any two of `add`, `ack`, `batch` and `list` at once act as if they
   took turns. Except for `init`, both compare the held readings, the losses and the next batch.
   The next writer frees all the room that an interrupted `add` or `ack` took.
+- Through the same faults, `set` and an `add` that thins happen completely or not at all. `set` takes
+  turns with `add` and `ack`.
 - Through the same faults, `repair` keeps just the intact readings, and the next one finishes its
   work. It takes turns with `add`, `ack`, `batch` and another `repair`.
 - A script overflows the built program with a week's readings, and drains it over a link that drops.
-  Another damages and repairs a week's readings.
+  Another damages and repairs a week's readings. A third thins a week to a tenth and drains it, and
+  checks the widest hole and the size of the logs.
