@@ -8,10 +8,11 @@ None.
    through a kill, a power cut or a failing disk.
 2. No reading is lost unless storage is full, and then only until the rest fit, or the disk has
    already destroyed it.
-3. No batch exceeds its byte allowance.
+3. No batch exceeds its byte allowance. With `--text`, that's the whole line, newline included.
 4. A batch has the newest reading first, then the flagged extremes, then ordinary readings.
 5. Each ordinary reading comes from the widest remaining gap, and the earlier gap wins a tie.
-6. The shore gets each reading exactly as it was taken. Damage is reported, and never passed on.
+6. The shore gets each reading exactly as it was taken, whatever bytes its payload has, and with or
+   without `--text`. Damage is reported, and never passed on.
 7. Without `--unchecked`, changing any one byte of a receipt never releases a reading that the shore
    didn't name.
 8. `repair` never gives up an intact reading or keeps an altered one, even through a kill or a power
@@ -34,6 +35,14 @@ None.
 - A gap with no reading to send is passed over. Within a gap, the reading nearest its middle goes,
   and the earlier of two as near. Extremes go oldest first.
 - A batch ends at the first reading that doesn't fit, even if a smaller one would.
+- With `--text`, readings fit a contact if their line does, so one can be too large as text that
+  wouldn't be otherwise. No room is kept for a carriage return that a gateway adds.
+- The shore reads a line as far as its first character that isn't a base64 digit, even if that's a
+  `=`, a space or a carriage return. Every byte whose eight bits came before that has arrived.
+- A line's padding includes the spare bits of its last digit, and is wrong unless they're zero. A
+  newline alone, with or without a carriage return, is a batch with no readings.
+- "Cut short or damaged from byte N" counts the batch's bytes, and not the line's characters. N is
+  where the last whole reading ends.
 - When storage is full, readings give way one at a time, and an `add`'s own count as held from its
   start. Under `oldest`, the oldest ordinary one goes. Under `thin`, it's the one that would then
   lie in the narrowest hole, given every loss before it, and the earliest wins a tie. Extremes
