@@ -10,6 +10,7 @@ import ./receipts
 import ./spans { Spans }
 import ./spools
 import ./stores
+import ./text_batches
 
 // Spools a buoy's readings, and sends a backlog outline first.
 type Command =
@@ -42,6 +43,7 @@ data Pace {
 data Contact {
   bytes: Size,     // the contact's allowance
   out: cli.File?,  // where to write the batch, in place of standard output
+  text: Bool,      // write one line of base64, all of which fits the allowance
 }
 
 data Trust {
@@ -84,7 +86,7 @@ fn leads_into(out: Path, folder: Path) -> Bool {
   io.is_within(target, folder)
 }
 
-fn write_batch(folder: Path, allowance: Size, out: Path?) {
+fn write_batch(folder: Path, allowance: Size, out: Path?, is_text: Bool) {
   // All that's sent goes through one check against this allowance.
   claim write_within.calls.size <= 1
   claim before write_within(limit, _, _) { limit == allowance }
@@ -95,8 +97,13 @@ fn write_batch(folder: Path, allowance: Size, out: Path?) {
     fail Refusal { message: "--out can't be in the spool's folder" }
   }
 
-  batch = spools.batch(folder, allowance)
-  write_within(allowance, batch.bytes, out)
+  batch = spools.batch(folder, if is_text { text_batches.room_in(allowance) } else { allowance })
+  if is_text {
+    write_within(allowance, text_batches.encode(batch.bytes), out)
+  } else {
+    write_within(allowance, batch.bytes, out)
+  }
+
   if batch.oversized_count > 0 {
     count = batch.oversized_count.with_noun("reading", "readings")
     io.print_error("spool: left out {count} too large for this contact")
@@ -130,7 +137,8 @@ fn run(command: Command) {
       print_ranges("added", addition.added)
       print_ranges("lost", addition.lost)
     }
-    :batch(folder, contact) => write_batch(folder.path(), contact.bytes, contact.out?.path())
+    :batch(folder, contact) =>
+      write_batch(folder.path(), contact.bytes, contact.out?.path(), contact.text)
     :ack(folder, file, trust) => {
       released = spools.acknowledge(folder.path(), read_input(file), trust.unchecked)
       print_ranges("acknowledged", released)

@@ -1,4 +1,5 @@
 // These tests run the real main on a simulated machine.
+import codec
 import file_details
 import server/scenarios {
   CommandResult, check_all_or_nothing, check_concurrent, main_host, power_loss, read_file_bytes,
@@ -179,9 +180,38 @@ test "a reading that only fits a contact by itself doesn't stall the backlog" wi
   })
 }
 
+test "a line fits the allowance with its padding and its newline" with scenarios {
+  // One, two and three readings make lines of 17, 29 and 41 bytes.
+  (allowance, count) = each((17, 1), (28, 1), (29, 2), (40, 2), (41, 3), (1 << 56, 9))
+  with_nine_readings(() => {
+    sent = run_command("batch s --bytes {allowance} --text")
+    ids: List<readings.Id> = [9, 5, 3, 7, 2, 4, 6, 8, 1]
+    batch =
+      ids[..count].flat_map(id => Reading { id, time: id * 10, payload: "abc".bytes }.encode())
+    expect sent.exit_code == 0 and sent.stdout == "{codec.base64(batch)}\n"
+    expect sent.stdout.size <= allowance
+
+    expect run_command("batch s --bytes {allowance} --text --out line")
+      == CommandResult { stderr: sent.stderr }
+    expect read_file_bytes("line") == sent.stdout.bytes
+  })
+}
+
+test "if no reading fits as text, there's no line, and they're mentioned" with scenarios {
+  with_nine_readings(() => {
+    command = "batch s --bytes {each(0, 1, 16)} --text"
+    nothing = CommandResult { stderr: "spool: left out 9 readings too large for this contact\n" }
+    expect run_command(command) == nothing
+    write_file("line", "stale\n")
+    expect run_command("{command} --out line") == nothing and read_file_bytes("line")?.size == 0
+    _ = output_of("ack s", receipts.line("1-9"))
+    expect output_of(command) == ""
+  })
+}
+
 test "a batch can't overwrite the spool" with scenarios {
   with_nine_readings(() => {
-    expect run_command("batch s --bytes 99 --out s/manifest")
+    expect run_command("batch s --bytes 99 --out s/manifest {each("", "--text")}")
       == refused("--out can't be in the spool's folder")
   })
 }
