@@ -23,8 +23,8 @@ type Command =
   | list(folder: cli.File)                         // print the readings that are held
   | losses(folder: cli.File)                       // print the ranges that were lost or damaged
   | status(folder: cli.File)                       // check every file, and print the totals
-  | decode(batch: cli.File?)                       // on shore, print the readings in a batch
-  | receipt(batch: cli.File?)                      // on shore, print the receipt for a batch
+  | decode(batch: cli.File?, Form)                 // on shore, print the readings in a batch
+  | receipt(batch: cli.File?, Form)                // on shore, print the receipt for a batch
 
 data Limits {
   capacity: ByteLimit,               // the most that the readings may take
@@ -50,7 +50,12 @@ data Trust {
   unchecked: Bool,  // also take bare ranges, such as 1-5,9
 }
 
+data Form {
+  text: Bool,  // read one line of base64, as batch --text writes
+}
+
 Command is cli.Cli
+Form is cli.Cli
 Trust is cli.Cli
 Choice is cli.Cli { when_full as "--when-full" }
 Pace is cli.Cli { max_step as "--max-step N" }
@@ -116,15 +121,28 @@ fn write_within(allowance: Size, batch: [u8], out: Path?) {
   io.save_or_print(out, add => add(batch))
 }
 
+fn broken_from(offset: Int) -> Refusal {
+  Refusal { message: "the batch is cut short or damaged from byte {offset}" }
+}
+
 // A contact can end at any byte, so the readings before a bad record are shown all the same.
-fn receive(batch: [u8], show: fn([Reading]) fails io.Error) {
+fn show_batch(batch: [u8], show: fn([Reading]) fails io.Error) {
   var received = List<Reading>()
   readings.decode_into(batch, edit received) catch bad {
     show(received)
-    fail Refusal { message: "the batch is cut short or damaged from byte {bad.offset}" }
+    fail broken_from(bad.offset)
   }
 
   show(received)
+}
+
+fn receive(input: [u8], is_text: Bool, show: fn([Reading]) fails io.Error) {
+  if not is_text { return show_batch(input, show) }
+  arrival = text_batches.decode(input)
+  show_batch(arrival.bytes, show)
+
+  // A line can break between two records or after the last, and then every record is good.
+  if not arrival.is_well_formed { fail broken_from(arrival.bytes.size) }
 }
 
 fn run(command: Command) {
@@ -147,8 +165,8 @@ fn run(command: Command) {
     :list(folder) => print_readings(spools.read_held(folder.path()))
     :losses(folder) => io.write_stdout(spools.read_losses(folder.path()))
     :status(folder) => io.write_stdout(spools.read_status(folder.path()))
-    :decode(batch) => receive(read_input(batch), print_readings)
-    :receipt(batch) => receive(read_input(batch), print_receipt)
+    :decode(batch, form) => receive(read_input(batch), form.text, print_readings)
+    :receipt(batch, form) => receive(read_input(batch), form.text, print_receipt)
   }
 }
 

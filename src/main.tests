@@ -209,6 +209,68 @@ test "if no reading fits as text, there's no line, and they're mentioned" with s
   })
 }
 
+test "a buoy sends text over a link that garbles and drops it" with scenarios {
+  line = "DQqWAWVhc2luZyBvZmZ5Lq3mBgV4Z2FsZfAFdxQHBoIBY2FsbUMgL+wHCIwBY2FsbfrOm94GAm5jYWxtWpCAfA=="
+  with_tool(() => {
+    expect output_of("init m --capacity 1000") == ""
+    expect output_of("add m", "110 calm\n120! gale\n130 calm\n140 calm\n150 easing off\n")
+      == "added 1-5\n"
+    expect output_of("batch m --bytes 340 --text") == "{line}\n"
+    expect output_of("decode --text", "{line}\r\n")
+      == "5 150 easing off\n2 120! gale\n3 130 calm\n4 140 calm\n1 110 calm\n"
+
+    broken = refused("the batch is cut short or damaged from byte 29")
+    expect run_command("decode --text", "{line[..47]}?{line[48..]}\n")
+      == CommandResult { ..broken, stdout: "5 150 easing off\n2 120! gale\n" }
+    expect run_command("receipt --text", line[..39])
+      == CommandResult { ..broken, stdout: "2,5*17ea6b22\n" }
+    expect output_of("ack m", "2,5*17ea6b22\n") == "acknowledged 2,5\n"
+    expect output_of("batch m --bytes 340 --text")
+      == "BwaCAWNhbG1DIC/sBwiMAWNhbG36zpveBgJuY2FsbVqQgHw=\n"
+  })
+}
+
+test "wherever a line is cut or garbled, the shore gets the readings before that" with scenarios {
+  with_nine_readings(() => {
+    // Each reading has 80 bits, so between them they end at every place in a group.
+    line = output_of("batch s --bytes 57 --text")
+    for at in 1..line.size {
+      arrived = [9, 5, 3, 7].first_items(at * 6 / 80).map(id => "{id} {id}0 abc\n")
+      expected = CommandResult {
+        ..refused("the batch is cut short or damaged from byte {arrived.size * 10}"),
+        stdout: arrived.join(""),
+      }
+
+      expect run_command("decode --text", line[..at]) == expected
+      for stray in ["?", "="] {
+        garbled = "{line[..at]}{stray}{line[at + 1..]}"
+        expect garbled == line or run_command("decode --text", garbled) == expected
+      }
+    }
+
+    // This line is well formed, so it's the second reading's checksum that fails.
+    expect run_command("receipt --text", "{line[..20]}+{line[21..]}") == CommandResult {
+      ..refused("the batch is cut short or damaged from byte 10"),
+      stdout: receipts.line("9"),
+    }
+  })
+}
+
+test "the shore doesn't guess a batch's form, and takes empty input as either" with scenarios {
+  (command, nothing) = each(("decode", ""), ("receipt", "*00000000\n"))
+  with_nine_readings(() => {
+    _ = output_of("batch s --bytes 1000 --out raw")
+    _ = output_of("batch s --bytes 1000 --text --out line")
+    expect output_of("{command} --text line") == output_of("{command} raw")
+    expect run_command(each("{command} line", "{command} --text raw")) == CommandResult {
+      ..refused("the batch is cut short or damaged from byte 0"),
+      stdout: nothing,
+    }
+
+    expect output_of("{command} --text") == nothing and output_of(command) == nothing
+  })
+}
+
 test "a batch can't overwrite the spool" with scenarios {
   with_nine_readings(() => {
     expect run_command("batch s --bytes 99 --out s/manifest {each("", "--text")}")

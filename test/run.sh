@@ -27,6 +27,15 @@ printf '100 \000\377\r\n' | spool add buoy > /dev/null
 printf '11 100 \000\377\r\n' > expected
 spool batch buoy --bytes 11 | spool decode | cmp - expected
 
+# As text, a payload of every byte but the line feed is still one printable line, and comes back.
+every_byte=$(seq 0 255 | grep -vx 10 | xargs printf '\\%03o')
+spool init modem --capacity 1000
+printf "1 $every_byte\r\n" | spool add modem > /dev/null
+spool batch modem --bytes 1000 --text > line
+{ spool batch modem --bytes 1000 | base64 | tr -d '\n'; echo; } | cmp - line
+spool decode --text line > decoded
+printf "1 1 $every_byte\r\n" | cmp - decoded
+
 # --out may be a link, but not one into the spool's folder.
 ln -s /dev/stdout outward
 spool batch buoy --bytes 11 --out outward | spool decode | cmp - expected
