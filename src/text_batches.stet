@@ -98,5 +98,4 @@ proof fn digits_suffice(batch: [u8]) {
   claim codec.base64_decoded_lenient(digits_of(batch)) == some(batch)
 
   codec.base64_round_trip(batch, codec.Base64Options { url: false, padded: false })
-  codec.base64_round_trip(batch, codec.base64_standard)
 }
