@@ -27,11 +27,11 @@ Build it with `stet release -o out/spool`, and put out/ on your PATH.
 | `init FOLDER --capacity BYTES` | Makes a spool. `--segment-size BYTES` is 65,536 by default, and `--when-full oldest\|thin` is `oldest` |
 | `set FOLDER --when-full oldest\|thin` | Changes which readings every later `add` loses when the spool is full |
 | `add FOLDER [FILE]` | Adds lines of `TIME PAYLOAD`, or `TIME! PAYLOAD` for an extreme, and prints their ids and any losses. Times are whole numbers that rise, in any unit. With `--max-step N`, a time that's more than N after the one before refuses the whole input |
-| `batch FOLDER --bytes BYTES` | Writes the batch for a contact, to standard output or `--out FILE` |
+| `batch FOLDER --bytes BYTES` | Writes the batch for a contact, to standard output or `--out FILE`. With `--text`, it's one line of base64 |
 | `ack FOLDER [FILE]` | Logs receipts such as `3,5,9*8db5373a`, and compacts the segments. With `--unchecked` it also takes bare ranges, such as `1-5,9` |
 | `repair FOLDER` | Saves what's intact in damaged segments, and prints the other held readings, as in `damaged 4,6-7` |
 | `list`, `losses` or `status FOLDER` | Prints the held readings, the loss records, or the totals with the `--when-full` setting and the widest hole |
-| `decode [BATCH]`, `receipt [BATCH]` | On shore, prints a batch's readings, or the receipt that acknowledges them |
+| `decode [BATCH]`, `receipt [BATCH]` | On shore, prints a batch's readings, or the receipt that acknowledges them. With `--text`, reads a line of base64 |
 
 A missing FILE or BATCH means standard input. Each line has to end with a newline. The exit code is
 1 for refused input, 2 for a wrong command line, and 3 for a damaged spool, or any file that can't
@@ -41,6 +41,27 @@ and exit with 1. NOTES.md has the finer rules.
 One time far in the future blocks every true reading after it, so give `add` a `--max-step` that's
 longer than any real pause. A spool which has already taken such a time must be drained and
 replaced.
+
+## Modems that take only text
+Give `--text` to `batch` on the buoy, and to `decode` and `receipt` on shore, which never guess the
+form of their input. The batch is then one line of standard, padded base64, or no output at all if
+it has no readings. Receipts are the same either way.
+
+    $ spool batch buoy --bytes 33 --text | tee contact
+    Bg5GY2FsbfQBvHAGBBRjYWxtDW1nAw==
+    $ spool decode --text contact
+    7 70 calm
+    2 20 calm
+    $ spool receipt --text contact | spool ack buoy
+    acknowledged 2,7
+
+**`--bytes` covers the whole line,** with its padding and its newline, so a contact carries about
+three quarters as much as it would without `--text`. If a gateway adds a carriage return before the
+newline, the shore ignores it. Allow one byte less if that counts against the contact.
+
+A line with no newline is cut short. One with a character outside base64, wrong padding or anything
+after its newline is damaged. Either way, `decode` and `receipt` print the readings whose bits all
+arrived before that point, or their receipt, and exit with 1.
 
 ## When the spool is full
 Ordinary readings give way first, then extremes, and never the newest. `--when-full` says which:
@@ -121,7 +142,8 @@ takes time that grows with the square of its size, and was 4 s for one of 2 MB.
 ## What's proved
 The proofs are about what a command works out from the files that it has read. None covers the disk.
 
-- **A batch's size.** No batch that's handed to the output is larger than its allowance.
+- **A batch's size.** No batch that's handed to the output is larger than its allowance. With
+  `--text`, that's the whole line.
 - **A batch's order.** It has the newest reading, unless the shore has seen a later one, then the
   extremes, oldest first, and then each time the reading nearest the middle of the widest gap. The
   earlier gap wins a tie, and so does the earlier reading. It ends only when nothing is waiting or
@@ -129,6 +151,11 @@ The proofs are about what a command works out from the files that it has read. N
   left of it once the newest has gone first. It has only held readings, none twice, and isn't empty
   if any would fit. Nor does a new newest reading go alone if any other would fit beside it.
   src/contacts.stet states the rule. Printing or saving the batch is only tested.
+- **Text.** A batch's line is its standard base64 and a newline, and has no other byte that isn't
+  printable. The room that's worked out for readings is the most whose line would fit. A line gives
+  back exactly its batch, with or without a carriage return, and no other input passes for a line,
+  except an empty one. That the commands use the line and that room under `--text` is only tested,
+  and so is what they recover from a line that's cut short or damaged.
 - **Acknowledgments.** A receipt's ranges acknowledge exactly the held readings that they name, with
   their times, and never a lost or damaged one. Merging ranges neither adds an id nor forgets one,
   and keeps each end's time. Checking and parsing the receipt, and adding to the log or rewriting
@@ -177,6 +204,8 @@ The proofs are about what a command works out from the files that it has read. N
   setting, are compared with a slow model. That covers the code between the proofs, the widest hole
   and the size of the files.
 - Sample receipts have each byte changed to every other value, and never name another reading.
+- Lines of text are cut at every place. Samples also have each byte that isn't a base64 digit put in
+  at every place before the newline. Just what arrived whole comes back.
 - On a simulated machine, `init`, `add` and `ack` happen completely or not at all through kills,
   power cuts and disk failures. Any two of `add`, `ack`, `batch` and `list` at once act as if they
   took turns. Except for `init`, both compare the held readings, the losses and the next batch.
@@ -187,4 +216,5 @@ The proofs are about what a command works out from the files that it has read. N
   work. It takes turns with `add`, `ack`, `batch` and another `repair`.
 - A script overflows the built program with a week's readings, and drains it over a link that drops.
   Another damages and repairs a week's readings. A third thins a week to a tenth and drains it, and
-  checks the widest hole and the size of the logs.
+  checks the widest hole and the size of the logs. A fourth sends a week as text, in one line and
+  then over a link that drops.
