@@ -140,56 +140,52 @@ isn't, it reads them all, as `batch` and `ack` do. Searching a damaged payload t
 takes time that grows with the square of its size, and was 4 s for one of 2 MB.
 
 ## What's proved
-The proofs are about what a command works out from the files that it has read. None covers the disk.
+The proofs cover a command's decisions. The work around them is only tested: reading options, lines
+and receipts, loading and saving the spool's files, keeping the first and the latest time from one
+`add` to the next, and printing. So the rule that a reading leaves the spool only when it's
+acknowledged or listed as lost is proved in the parts below, and only tested as a whole.
 
-- **A batch's size.** No batch that's handed to the output is larger than its allowance. With
-  `--text`, that's the whole line.
-- **A batch's order.** It has the newest reading, unless the shore has seen a later one, then the
-  extremes, oldest first, and then each time the reading nearest the middle of the widest gap. The
-  earlier gap wins a tie, and so does the earlier reading. It ends only when nothing is waiting or
-  the next reading doesn't fit. All of that leaves out readings that exceed the allowance, or what's
-  left of it once the newest has gone first. It has only held readings, none twice, and isn't empty
-  if any would fit. Nor does a new newest reading go alone if any other would fit beside it.
-  src/contacts.stet states the rule. Printing or saving the batch is only tested.
-- **Text.** A batch's line is its standard base64 and a newline, and has no other byte that isn't
-  printable. The room that's worked out for readings is the most whose line would fit. A line gives
-  back exactly its batch, with or without a carriage return, and no other input passes for a line,
-  except an empty one. That the commands use the line and that room under `--text` is only tested,
-  and so is what they recover from a line that's cut short or damaged.
+- **A batch's size.** No batch is larger than its allowance. With `--text`, that's the whole line.
+- **A batch's order.** The newest reading goes first, unless the shore has seen a later one. Then come
+  the extremes, oldest first, and then each time the reading nearest the middle of the widest gap.
+  The earlier gap wins a tie, and so does the earlier reading. A reading is left out of this order if
+  it exceeds the allowance, or what's left of it once the newest has gone first. src/contacts.stet
+  states the rule.
+- **A batch's use of a contact.** It has only held readings, none twice, and isn't empty if any would
+  fit. If the newest reading goes first and another would fit beside it, it doesn't go alone. A batch
+  ends only when nothing is waiting or the next in order doesn't fit, which can leave much unused.
+- **Text.** A batch with readings becomes its standard base64, which is all printable, and a newline.
+  The room for readings is the most whose line would fit. A line gives back exactly its batch, with
+  or without a carriage return. Any other input is found to be cut short or damaged, unless it's
+  empty. A digit that's garbled into another can still make a line, and is left to the checksums.
+  What's recovered from a bad line is only tested, and so is that `--text` uses this line and room.
 - **Acknowledgments.** A receipt's ranges acknowledge exactly the held readings that they name, with
   their times, and never a lost or damaged one. Merging ranges neither adds an id nor forgets one,
-  and keeps each end's time. Checking and parsing the receipt, and adding to the log or rewriting
-  it, are only tested.
-- **Steps in time.** Given a limit, no reading is accepted that's further than that after the one
-  before. That `--max-step` sets the limit, and that smaller steps are accepted, is only tested.
+  and keeps each end's time. That a garbled receipt is refused is only tested.
+- **New readings.** None is accepted that's larger than the capacity, no later than the one before,
+  or further after it than `--max-step`. That good lines are accepted, and a cut one refused, is only
+  tested.
+- **Losses.** Under either setting, readings are lost only if the held and incoming ones exceed the
+  capacity, and then just until the rest fit. A reading counts for exactly the bytes of its record.
+  The newest never goes, nor an extreme while an ordinary one could. Under `oldest`, the oldest go
+  first. Each lost range has the times of the readings at its ends. That `add` follows the spool's
+  setting, logs the losses and stores all the other readings is only tested.
+- **Thinning.** Of the readings that may go, the one that's lost leaves the narrowest hole, given
+  every loss before it. The earliest wins a tie. src/outlines.stet states the rule.
+- **The widest hole.** If there's a hole, the widest is found, with the times on either side of it.
+  The earliest wins a tie. That the search is given all the held and acknowledged ranges is only
+  tested.
 - **Repair.** The search of a segment finds every intact record, unless it begins inside earlier
-  bytes that pass for a record too. When records are compared with each other, just those that
-  contradict another are dropped. Only readings that were found are kept, and the ones given up are
-  exactly those that hadn't left and weren't kept. That altered bytes don't pass for a record is
-  only tested. So are the checks against the manifest and the logs, which record overrules which,
-  keeping all that pass, logging the others and replacing the damaged segments.
-- **Losses.** Under either setting, readings are lost only while the held and incoming ones exceed
-  the capacity, and then just until the rest fit. The newest never goes, nor an extreme while an
-  ordinary one could. Under `oldest`, the oldest go first. Each lost range has the times of the
-  readings at its ends. A reading counts for exactly the bytes of its record, and one that's too
-  large by itself, or no later than the one before, is never accepted. That `add` accepts good
-  lines, refuses a cut one, follows the spool's setting, logs the losses and stores all the other
-  readings is only tested.
-- **Thinning.** Each loss leaves the narrowest hole of any reading that's as free to go, given every
-  loss before it, and the earliest wins a tie. src/outlines.stet states the rule. That `add` gives it
-  the time of the first reading ever added is only tested.
-- **The widest hole.** Given the ranges that are held or acknowledged, the hole that's found is a
-  whole run of the other ids, with the times on either side. None is wider, or as wide and earlier,
-  and one is found if there is one. Gathering those ranges and printing the line are only tested.
-- **Compaction.** Each manifest that it commits lists segments with every held reading once, going
-  by what was read from them and appended to them. When it has finished, the segments fit the
-  capacity if the held readings do. That they still do when `add` has read its own writes back is
-  only tested. So is the file handling: that an append leaves committed bytes alone, that a commit
-  saves the manifest, that a reading is in a saved log before it's dropped, and that only unlisted
-  files and uncommitted bytes are removed. So are the number of rounds and the room that they need.
+  bytes that pass for a record too. Only readings that were found are kept, and just the other held
+  readings are given up. Two records are found to contradict each other just when they do. The rest
+  of choosing which to keep is only tested, and so is the rule that `repair` never gives up an intact
+  reading or keeps an altered one.
+- **Compaction.** Each step leaves every held reading in the segments exactly once, provided that the
+  files keep what's written to them. At the end, the segments fit the capacity if the held readings
+  do. That a reading is in a saved log before it's dropped is only tested. So are which files and
+  bytes are removed, the spare room that's needed, and that a whole `add` ends within the capacity.
 - **Records.** Readings, logged ranges and the manifest decode to exactly what was encoded, and so
-  do the readings before a cut or any damage. That the damage itself is noticed is only tested, and
-  so are parsing a reading's line and printing it.
+  do the readings before a cut or any damage. That the checksums catch damage is only tested.
 
 ## What's checked at run time
 - Every record's checksum is checked when it's read, and so is that no two segments share a file.
