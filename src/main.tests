@@ -3,7 +3,7 @@ import codec
 import file_details
 import server/scenarios {
   CommandResult, check_all_or_nothing, check_concurrent, main_host, power_loss, read_file_bytes,
-  remove_file, run_command, write_file,
+  remove_file, run_command, start_command, write_file,
 }
 
 fn with_tool(scene: fn()) { scenarios.run(main, autostart: false, scene) }
@@ -278,9 +278,11 @@ test "a batch can't overwrite the spool" with scenarios {
   })
 }
 
-fn link(at: Path, target: Path) {
-  main_host().run_function(() => file_details.make_symlink(target, at) catch e { panic("{e}") })
+fn on_disk(change: fn() fails io.Error) {
+  main_host().run_function(() => change() catch e { panic("{e}") })
 }
+
+fn link(at: Path, target: Path) { on_disk(() => file_details.make_symlink(target, at)) }
 
 test "a batch can't go through a link to a new file in the spool's folder" with scenarios {
   with_nine_readings(() => {
@@ -866,5 +868,20 @@ test "a repair and another command at once act as if one ran after the other" wi
     check_concurrent("repair s", other, reads: state_commands, second_input: input)
   } else {
     check_concurrent(other, "repair s", reads: state_commands, first_input: input)
+  })
+}
+
+test "an ack that's held up while its spool is replaced leaves the new one alone" with scenarios {
+  with_nine_readings(() => {
+    ack = start_command("ack s")
+    expect ack.wait_for_exit(1s) is none
+    on_disk(() => io.rename("s", "old"))
+    _ = output_of("init s --capacity 5000")
+    expect output_of("add s", "20 x\n30 y\n40 z\n") == "added 1-3\n"
+    ack.type_text(receipts.line("1-3"))
+    ack.close_input()
+    expect ack.wait_for_exit(1s) == 0 and ack.stdout() == "acknowledged 1-3\n"
+    expect output_of("list s") == "1 20 x\n2 30 y\n3 40 z\n"
+    expect output_of("list old").starts_with("4 40 abc\n")
   })
 }
