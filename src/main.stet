@@ -65,6 +65,24 @@ Limits is cli.Cli {
   capacity as "--capacity BYTES", segment_size as "--segment-size BYTES", when_full as "--when-full"
 }
 
+// A name can pass to another spool at any time, so only --out is ever written by its path.
+claim never uses files except [
+  files.read,
+  write_within,
+  io.Folder.open_or_create,
+  io.Folder.open_to_edit,
+  io.Folder.lock,
+  io.Folder.sync,
+  io.Folder.save,
+  io.Folder.remove,
+  io.Folder.open_to_write,
+  io.File.resize,
+  io.Folder.open_appender,
+  io.Appender.cut_to,
+  io.Appender.add,
+  io.Appender.sync,
+]
+
 // The input can't be accepted.
 data Refusal { message: Text }
 

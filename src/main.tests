@@ -5,6 +5,7 @@ import server/scenarios {
   CommandResult, check_all_or_nothing, check_concurrent, main_host, power_loss, read_file_bytes,
   remove_file, run_command, start_command, write_file,
 }
+import sim
 
 fn with_tool(scene: fn()) { scenarios.run(main, autostart: false, scene) }
 
@@ -883,5 +884,90 @@ test "an ack that's held up while its spool is replaced leaves the new one alone
     expect ack.wait_for_exit(1s) == 0 and ack.stdout() == "acknowledged 1-3\n"
     expect output_of("list s") == "1 20 x\n2 30 y\n3 40 z\n"
     expect output_of("list old").starts_with("4 40 abc\n")
+  })
+}
+
+// The ways to clear the name s for a new spool. For `relink`, s is a link to the spool's folder.
+type Clearing = move | remove | empty | relink
+
+fn with_spool_to_replace(how: Clearing, scene: fn()) {
+  with_busy_spool(() => {
+    if how is :relink {
+      on_disk(() => io.rename("s", "old"))
+      link("s", "old")
+    }
+
+    scene()
+  })
+}
+
+fn clear_the_name(how: Clearing) {
+  match how {
+    :move => io.rename("s", "old")
+    :remove => io.remove_tree("s")
+    :empty => for name in io.list_names("s") { io.remove("s/{name}") }
+    :relink => {
+      io.make_folders("new")
+      io.remove("s")
+      file_details.make_symlink("new", "s")
+    }
+  }
+}
+
+// Returns the new spool's files. If a command is still writing in a folder that's emptied, init
+// waits for it, and then makes no spool.
+fn replace_spool(how: Clearing) -> Map<Text, List<u8>>? {
+  on_disk(() => clear_the_name(how))
+  made = run_command("init s --capacity 100 --segment-size 40")
+  if how is :empty and made == refused("that folder isn't empty") { return none }
+  expect made == CommandResult {}
+  expect output_of("add s", List.filled_by(9, i => "{i + 1}0 new\n").join("")) == "added 1-9\n"
+  files_in_s()
+}
+
+fn files_in_s() -> Map<Text, List<u8>> {
+  var files = Map<Text, List<u8>>()
+  on_disk(() => for name in io.list_names("s") { files[name] = io.read("s/{name}") })
+  files
+}
+
+test "whenever its spool is replaced, and however, no command changes the new one" with scenarios {
+  set_time_limit(120s)
+  (arguments, input) = each(
+    ("add s", Run.add_when_full.input),
+    ("ack s", Run.ack_most.input),
+    ("set s --when-full thin", ""),
+    ("repair s", ""),
+  )
+
+  // A command's first operation opens the folder. If that's reused, it needs the manifest too.
+  how = each(Clearing.all)
+  begun_by = if how is :empty { 5 } else { 2 }
+  operation = each(begun_by..=200)
+  with_spool_to_replace(how, () => {
+    if arguments == "repair s" { on_disk(() => io.save("s/00000003.seg", "x")) }
+    (outcome, replaced) = sim.pause_at_file_operation(
+      operation,
+      5s,
+      () => run_command(arguments, input),
+      _ => replace_spool(how),
+    )
+
+    if operation == 200 { expect replaced is none }  // So no later operation is left out.
+    expect outcome.exit_code is 0 | 3
+    if replaced is some(some(files)) { expect files_in_s() == files }
+  })
+}
+
+test "a command that's waiting for its input keeps to its own spool, or else fails" with scenarios {
+  (change, how) = (each(Run.add_with_room, Run.ack_most), each(Clearing.all))
+  with_spool_to_replace(how, () => {
+    command = start_command(change.arguments)
+    expect command.wait_for_exit(1s) is none
+    files = replace_spool(how)
+    command.type_text(change.input)
+    command.close_input()
+    expect command.wait_for_exit(1s) == if how is :move | :relink { 0 } else { 3 }
+    expect files_in_s() == files
   })
 }
