@@ -22,6 +22,7 @@ None.
     hole.
 11. Under either setting, a full spool never loses the newest reading, or an extreme while an
     ordinary one could go. It loses nothing once the rest fit.
+12. No command changes any spool but the one that it began on. README.md gives the limit.
 
 ## Other rules
 - The shore has seen what it has acknowledged, and what's earlier in the same batch. Making a batch
@@ -68,6 +69,8 @@ None.
 - Receipts are separated by white space, and the input has to end with a newline. A check in
   capitals is wrong. A missing or wrong check is reported ahead of any other mistake.
 - `--out` can't be in the spool's folder, or be a link that leads there.
+- The spool's folder may be a link, but a link in place of one of its files can't be read.
+- `add` and `ack` report a missing spool or a bad manifest before they read their input.
 - Any held reading may be acknowledged. Acknowledging one again does nothing.
 - A segment is compacted when more than half of its bytes have left the spool, or sooner if the
   room is needed.

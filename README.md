@@ -42,6 +42,25 @@ One time far in the future blocks every true reading after it, so give `add` a `
 longer than any real pause. A spool which has already taken such a time must be drained and
 replaced.
 
+## Replacing a spool
+Move the whole folder aside, and make a new one. That's safe even while other commands are running.
+
+    $ mv buoy old
+    $ spool init buoy --capacity 1000000
+
+A command finds its spool as it starts, before it waits for its input or its turn, and changes no
+other. If the folder is moved, or a link to it is changed, the command finishes on the old spool. If
+the folder is removed, or emptied for another `init`, it exits with 3. But one that's already writing
+can refill an emptied folder, and that `init` is then refused.
+
+**The limit** is other programs, which don't wait their turn. If you copy or move a spool's files
+into the folder of a running command, as in restoring a backup, it can overwrite them and lose their
+readings. So put them in a new folder, move the old one aside, and then rename the new. Don't copy a
+spool with hard links, or give `--out` a name in another spool's folder.
+
+A command that starts after the replacement gets the new spool, whose ids begin at 1 again. So keep
+the old spool's late receipts away from it, and give them to `ack old`.
+
 ## Modems that take only text
 Give `--text` to `batch` on the buoy, and to `decode` and `receipt` on shore, which never guess the
 form of their input. The batch is then one line of standard, padded base64, or no output at all if

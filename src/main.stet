@@ -169,14 +169,16 @@ fn run(command: Command) {
       stores.create(folder.path(), Manifest { capacity, segment_size, when_full })
     :set(folder, choice) => spools.set_when_full(folder.path(), choice.when_full)
     :add(folder, file, pace) => {
-      addition = spools.add(folder.path(), read_input(file), pace.max_step)
+      spool = stores.find(folder.path())  // This comes first, since the input can be slow.
+      addition = spools.add(spool, read_input(file), pace.max_step)
       print_ranges("added", addition.added)
       print_ranges("lost", addition.lost)
     }
     :batch(folder, contact) =>
       write_batch(folder.path(), contact.bytes, contact.out?.path(), contact.text)
     :ack(folder, file, trust) => {
-      released = spools.acknowledge(folder.path(), read_input(file), trust.unchecked)
+      spool = stores.find(folder.path())
+      released = spools.acknowledge(spool, read_input(file), trust.unchecked)
       print_ranges("acknowledged", released)
     }
     :repair(folder) => print_ranges("damaged", spools.repair(folder.path()))
@@ -208,6 +210,7 @@ fn main() -> u8 {
       stores.FolderError(:not_a_spool) => report(1, "there's no spool in that folder")
       stores.FolderError(:not_empty) => report(1, "that folder isn't empty")
       stores.Damaged(damaged) => report(3, "the spool's file {damaged.file_name} is damaged")
+      stores.Replaced(_) => report(3, "the spool was replaced while this command was waiting")
       spools.Inconsistent(_) => report(3, "the spool's files don't account for every reading")
       spools.CompactionFailed(failed) =>
         report(3, "the change was saved, but compaction failed: {failed.cause.unquoted()}")

@@ -38,6 +38,9 @@ pub data Manifest {
   // The log of readings whose records were destroyed, and their times with them.
   damage: Extent = Extent { kind: :damage, number: 0 },
   when_full: WhenFull = :oldest,
+
+  // Random bytes that tell this spool from a later one in its folder. Older spools have none.
+  identity: List<u8> = [],
 }
 
 Manifest is Bytes { is_saved = true }

@@ -12,7 +12,7 @@ import ./receipts
 import ./records
 import ./salvage
 import ./spans { Spans }
-import ./stores { Damaged, Store }
+import ./stores { Damaged, Spool, Store }
 
 // The command's own change was committed, and a later one will finish the compaction.
 pub data CompactionFailed { cause: io.Error }
@@ -100,8 +100,8 @@ pub fn set_when_full(folder: Path, when_full: WhenFull) {
 pub data Addition { added: Spans, lost: Spans }
 
 // Adds every line of the input, or none.
-pub fn add(folder: Path, input: [u8], max_step: intake.MaxStep? = none) -> Addition {
-  var store = stores.open(folder, :to_write)
+pub fn add(take spool: Spool, input: [u8], max_step: intake.MaxStep? = none) -> Addition {
+  var store = spool.open(:to_write)
 
   // An earlier add was interrupted. Even if this is its retry, and is refused, that has to finish.
   if store.manifest.used_size() > store.manifest.capacity { compact(edit store, load(store)) }
@@ -134,8 +134,8 @@ pub fn add(folder: Path, input: [u8], max_step: intake.MaxStep? = none) -> Addit
 }
 
 // Logs a receipt's ranges, or none of them, and returns the readings that this releases.
-pub fn acknowledge(folder: Path, receipt: [u8], allows_unchecked: Bool = false) -> Spans {
-  var store = stores.open(folder, :to_write)
+pub fn acknowledge(take spool: Spool, receipt: [u8], allows_unchecked: Bool = false) -> Spans {
+  var store = spool.open(:to_write)
   ranges = receipts.parse(receipt, store.manifest.last_id(), allows_unchecked)
   var backlog = load(store), next = copy store.manifest
   newly = backlog.acknowledge(ranges)

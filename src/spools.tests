@@ -1,6 +1,7 @@
 import codec
 import system { FakeDisk }
 import ./model { Entry }
+import ./stores { find }
 
 with Fs, Disk, FileInfo, FileControl = FakeDisk.new()
 
@@ -24,14 +25,14 @@ type Harm = overwrite(at: u8, with_bytes: List<u8>) | flip(at: u8, bits: u8) | c
 
 fn add_to_both(edit history: List<Entry>, incoming: [Reading], chosen: Settings) {
   lost_before = model.with_fate(history, :lost).size
-  addition = add("s", incoming.flat_map(reading => copy (reading.line().cut(' ').1 else [])))
+  addition = add(find("s"), incoming.flat_map(reading => copy (reading.line().cut(' ').1 else [])))
   model.add(edit history, incoming, chosen.capacity, thins: chosen.when_full is :thin)
   expect addition.added.count() == incoming.size
   expect addition.lost.count() == model.with_fate(history, :lost).size - lost_before
 }
 
 fn acknowledge_in_both(edit history: List<Entry>, ids: [Int]) {
-  _ = acknowledge("s", ids.map(id => receipts.line("{id}")).join(""))
+  _ = acknowledge(find("s"), ids.map(id => receipts.line("{id}")).join(""))
   model.acknowledge(edit history, ids)
 }
 
@@ -145,23 +146,26 @@ test "a spool matches the model" (
 
 test "an add that fills the disk and fails doesn't stop an ack from freeing it" {
   stores.create("s", Manifest { capacity: 1000, segment_size: 1000 })
-  _ = add("s", "1 abc\n2 abc\n")
+  _ = add(find("s"), "1 abc\n2 abc\n")
   Fs.free_bytes = 200
-  expect add("s", "3 {"x".repeat(180)}\n") fails io.Error { reason: :full, .. }
-  expect acknowledge("s", receipts.line("1-2")).ranges_text() == "1-2"
+  expect add(find("s"), "3 {"x".repeat(180)}\n") fails io.Error { reason: :full, .. }
+  expect acknowledge(find("s"), receipts.line("1-2")).ranges_text() == "1-2"
 }
 
 test "compaction needs room on the disk for just one more segment" {
   stores.create("s", Manifest { capacity: 200_000, segment_size: 10_000 })
-  _ = add("s", List.filled_by(60, i => "{i} {"x".repeat(3000)}\n").join(""))
+  _ = add(find("s"), List.filled_by(60, i => "{i} {"x".repeat(3000)}\n").join(""))
   Fs.free_bytes = 10_500  // The odd 500 are for the log and the manifest.
-  _ = acknowledge("s", List.filled_by(20, i => receipts.line("{3 * i + 1}-{3 * i + 2}")).join(""))
+  _ = acknowledge(
+    find("s"),
+    List.filled_by(20, i => receipts.line("{3 * i + 1}-{3 * i + 2}")).join(""),
+  )
   expect read_status("s").ends_with("used 60160 of 200000 bytes in 7 segments\nwhen full oldest\n")
 }
 
 test "a repair of every segment needs room on the disk for just one more" {
   stores.create("s", Manifest { capacity: 200_000, segment_size: 10_000 })
-  _ = add("s", List.filled_by(60, i => "{i} {"x".repeat(3000)}\n").join(""))
+  _ = add(find("s"), List.filled_by(60, i => "{i} {"x".repeat(3000)}\n").join(""))
   for number in 1..=20 { Fs.files["s/{number.zero_pad(8)}.seg"][0] ^= 1 }
   Fs.free_bytes = 10_500
   expect repair("s").count() == 20 and read_held("s").size == 40
@@ -169,7 +173,7 @@ test "a repair of every segment needs room on the disk for just one more" {
 
 test "a repair doesn't take a record that was never committed" {
   stores.create("s", Manifest { capacity: 1000, segment_size: 1000 })
-  _ = add("s", "1 abc\n2 abc\n")
+  _ = add(find("s"), "1 abc\n2 abc\n")
   Fs.files["s/00000001.seg"][15] ^= 1
   Fs.files["s/00000001.seg"].extend(Reading { id: 2, time: 2, payload: "abandoned".bytes }.encode())
   expect repair("s").ranges_text() == "2"
@@ -227,7 +231,7 @@ const second_reading = spans.Span { first: 2, last: 2, first_time: 20, last_time
 
 test "damaged readings count as lost, but are listed apart and without times" {
   forge([], lost: [second_reading], damaged: [1, 3])
-  expect acknowledge("s", receipts.line("1-3")).count() == 0
+  expect acknowledge(find("s"), receipts.line("1-3")).count() == 0
   expect read_losses("s") == "1 damaged\n2 from 20 to 20\n3 damaged\n"
   expect read_status("s").starts_with("added 3\nacknowledged 0\nlost 3\nheld 0 ")
 }
@@ -266,13 +270,13 @@ test "a spool in the first format still opens" {
 test "a spool from before --when-full loses its oldest readings" {
   write_first_format()
   expect read_status("s").ends_with("when full oldest\nwidest hole from 10 to 20\n")
-  expect add("s", "51 abc\n52 abc\n").lost.ranges_text() == "2"
+  expect add(find("s"), "51 abc\n52 abc\n").lost.ranges_text() == "2"
 }
 
 test "a spool from before --when-full can be set to thin" {
   write_first_format()
   set_when_full("s", :thin)
-  expect add("s", "51 abc\n52 abc\n").lost.ranges_text() == "6"
+  expect add(find("s"), "51 abc\n52 abc\n").lost.ranges_text() == "6"
 }
 
 test "a spool in the first format can be repaired" {

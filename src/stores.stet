@@ -1,8 +1,6 @@
 // The spool's folder. A change syncs its bytes past the committed ends of files, then replaces the
 // manifest, and only then removes files. So a crash leaves the old spool or the new one.
-import file_details
 import io
-import system
 import ./manifests { Extent, Manifest }
 
 const manifest_name = "manifest"
@@ -10,52 +8,71 @@ const manifest_name = "manifest"
 pub type FolderError = not_a_spool | not_empty
 pub data Damaged { file_name: Text }
 
+// The folder was emptied, and given a new spool, while this command was waiting.
+pub data Replaced {}
+
+// The spool that a command began on. Its folder is kept open, since the name may pass to another.
+pub type Spool { folder: io.Folder, identity: List<u8> }
+
 // Holds the folder's lock until it's dropped.
-pub type Store { folder: Path, lock: io.Lock, pub readonly manifest: Manifest }
+pub type Store { folder: io.Folder, lock: io.Lock, pub readonly manifest: Manifest }
   claim @manifest.is_well_numbered()
 
 // A repair is a writer that changes nothing until it has found something to mend.
 pub type Access = to_read | to_write | to_repair
 
-pub fn create(folder: Path, manifest: Manifest) {
-  io.make_folders(folder)
-  _lock = io.lock("{folder}/")
+pub fn create(path: Path, settings: Manifest) {
+  folder = io.Folder.open_or_create(path)
+  _lock = folder.lock()
 
   // An earlier try that was killed may have left a hidden file.
-  if io.list_names(folder).any(name => not name.starts_with(".")) { fail FolderError.not_empty }
-  io.save("{folder}/{manifest_name}", manifest.encode())
+  if folder.list_names().any(name => not name.starts_with(".")) { fail FolderError.not_empty }
+  folder.save(manifest_name, Manifest { ..settings, identity: Random.bytes(8) }.encode())
 }
 
 // A spool that has lost its manifest is still a spool, and may have readings to save.
-fn has_spool(folder: Path) -> Bool {
-  if io.exists("{folder}/{manifest_name}") { return true }
-  names = io.list_names(folder) catch io.Error { reason: :missing | :not_folder, .. } {
-    return false
-  }
-
-  names.any(name => manifests.is_data_file(name))
+fn has_spool(folder: io.Folder) -> Bool {
+  folder.exists(manifest_name) or folder.list_names().any(name => manifests.is_data_file(name))
 }
 
-pub fn open(folder: Path, access: Access) -> Store {
+fn read_manifest(folder: io.Folder) -> Manifest {
+  saved = folder.read(manifest_name)
+  manifest = manifests.decode(saved) else fail Damaged { file_name: manifest_name }
+  if not manifest.check_numbers() { fail Damaged { file_name: manifest_name } }
+  manifest
+}
+
+// It takes no lock, so a command can go on to wait for input that comes from a batch.
+pub fn find(path: Path) -> Spool {
+  folder = io.Folder.open_to_edit(path) catch io.Error { reason: :missing | :not_folder, .. } {
+    fail FolderError.not_a_spool
+  }
+
   if not has_spool(folder) { fail FolderError.not_a_spool }
-  lock = io.lock("{folder}/", shared: access is :to_read)
+  identity = read_manifest(folder).identity
+  Spool { folder, identity }
+}
+
+pub fn Spool.open(take self, access: Access) -> Store {
+  lock = @folder.lock(shared: access is :to_read)
 
   // The last writer may have been killed before its manifest was durable. If a batch were made from
   // that, a power cut could give its ids to other readings, which the shore would then acknowledge.
-  io.sync(folder)
+  @folder.sync()
 
-  saved = io.read("{folder}/{manifest_name}")
-  manifest = manifests.decode(saved) else fail Damaged { file_name: manifest_name }
-  if not manifest.check_numbers() { fail Damaged { file_name: manifest_name } }
-  store = Store { folder, lock, manifest }
+  manifest = read_manifest(@folder)
+  if manifest.identity != @identity { fail Replaced {} }
+  store = Store { folder: take @folder, lock, manifest }
   if access is :to_write { store.free_leftovers() }
   store
 }
 
+pub fn open(path: Path, access: Access) -> Store { find(path).open(access) }
+
 pub fn Store.read(self, extent: Extent) -> List<u8> {
   if extent.size == 0 { return [] }
   file_name = extent.file_name()
-  io.open("{@folder}/{file_name}").read_exact(0, extent.size) else fail Damaged { file_name }
+  @folder.open(file_name).read_exact(0, extent.size) else fail Damaged { file_name }
 }
 
 // As much of each segment as its file still has. Only a file whose very name has gone counts as
@@ -63,11 +80,11 @@ pub fn Store.read(self, extent: Extent) -> List<u8> {
 pub fn Store.read_remains(self) -> List<(Extent, List<u8>)> {
   claim if succeeds { result.map(((extent, _)) => extent) == @manifest.segments }
 
-  names = Set.of(io.list_names(@folder))
+  names = Set.of(@folder.list_names())
   @manifest.segments.map(extent => {
     var bytes = List<u8>()
     if names.has(extent.file_name()) {
-      file = file_details.open_regular_file("{@folder}/{extent.file_name()}")
+      file = @folder.open(extent.file_name())
       file.read_with(max_bytes: extent.size, chunk => bytes.extend(chunk))
     }
 
@@ -85,7 +102,7 @@ pub fn Store.append(self, extent: Extent, bytes: [u8]) -> Extent {
 
   if bytes.is_empty() { return extent }
   file_name = extent.file_name()
-  var file = io.open_appender("{@folder}/{file_name}")
+  var file = @folder.open_appender(file_name)
   if file.size < extent.size { fail Damaged { file_name } }
   file.cut_to(extent.size)
   file.add(bytes)
@@ -96,7 +113,7 @@ pub fn Store.append(self, extent: Extent, bytes: [u8]) -> Extent {
 pub fn Store.commit(edit self, take next: Manifest) {
   proved require next.is_well_numbered()
 
-  io.save("{@folder}/{manifest_name}", next.encode())
+  @folder.save(manifest_name, next.encode())
   @manifest = next
 }
 
@@ -108,10 +125,10 @@ pub fn Store.free_leftovers(self) {
 // Frees the files that a commit has retired, and those of a change that was never committed.
 pub fn Store.remove_unlisted_files(self) {
   listed = Set.of(@manifest.files().map(extent => extent.file_name()))
-  for name in io.list_names(@folder) {
+  for name in @folder.list_names() {
     if manifests.is_data_file(name) and not listed.has(name) {
       // If a power cut brings the file back, the next writer removes it again.
-      io.remove("{@folder}/{name}", durable: false)
+      @folder.remove(name, durable: false)
     }
   }
 }
@@ -120,10 +137,10 @@ pub fn Store.remove_unlisted_files(self) {
 // acknowledgment needs that room before it can free any more.
 fn Store.cut_uncommitted_bytes(self) {
   sizes = Map.of(@manifest.files(), extent => (extent.file_name(), extent.size))
-  for entry in io.list(@folder) {
+  for entry in @folder.list() {
     if sizes.get(entry.name) is some(size) and entry.stat.kind is :file and entry.stat.size > size {
       // If a power cut brings the bytes back, the next writer cuts them again.
-      io.open_to_write("{@folder}/{entry.name}", create: false).resize(size)
+      @folder.open_to_write(entry.name, create: false).resize(size)
     }
   }
 }
