@@ -971,3 +971,23 @@ test "a command that's waiting for its input keeps to its own spool, or else fai
     expect files_in_s() == files
   })
 }
+
+// A spool in r, where the user has saved two receipts, and acknowledged each.
+fn with_saved_receipts(scene: fn()) {
+  with_tool(() => {
+    expect output_of("init r --capacity 1000 --segment-size 36") == ""
+    expect output_of("add r", List.filled_by(9, i => "2{i + 1}0 calm\n").join("")) == "added 1-9\n"
+    write_file("r/20270106.ack", "1-3,5*bc207b1d\n")
+    write_file("r/20270107.ack", "9*1a2cc12c\n")
+    expect output_of("ack r r/20270106.ack") == "acknowledged 1-3,5\n"
+    expect output_of("ack r r/20270107.ack") == "acknowledged 9\n"
+    scene()
+  })
+}
+
+test "receipts that are saved in the spool's folder stay there" with scenarios {
+  with_saved_receipts(() => {
+    expect read_file_bytes("r/20270106.ack") == "1-3,5*bc207b1d\n".bytes
+    expect read_file_bytes("r/20270107.ack") == "9*1a2cc12c\n".bytes
+  })
+}
