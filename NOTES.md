@@ -23,6 +23,7 @@ None.
 11. Under either setting, a full spool never loses the newest reading, or an extreme while an
     ordinary one could go. It loses nothing once the rest fit.
 12. No command changes any spool but the one that it began on. README.md gives the limit.
+13. No command changes a user's file in the spool's folder. README.md says which names aren't safe.
 
 ## Other rules
 - The shore has seen what it has acknowledged, and what's earlier in the same batch. Making a batch
@@ -69,6 +70,9 @@ None.
 - Receipts are separated by white space, and the input has to end with a newline. A check in
   capitals is wrong. A missing or wrong check is reported ahead of any other mistake.
 - `--out` can't be in the spool's folder, or be a link that leads there.
+- A folder with no manifest is a damaged spool if it has a file that's named like the spool's and
+  begins with 0. `init` takes a folder that has only hidden files, and other `.seg`, `.ack`, `.loss`
+  or `.dmg` files, and leaves them there. It refuses one with anything else.
 - The spool's folder may be a link, but a link in place of one of its files can't be read.
 - `add` and `ack` report a missing spool or a bad manifest before they read their input.
 - Any held reading may be acknowledged. Acknowledging one again does nothing.

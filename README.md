@@ -149,6 +149,17 @@ it has retired. Keep it on a file system with a journal: on FAT or exFAT, a powe
 manifest as it's replaced. A spool from an earlier version still opens, but once this version has
 changed it, under either setting, that one calls its manifest damaged.
 
+**Your own files** can stay in the folder. The spool numbers its files upward from 0, with zeros in
+front to make eight digits, as in `00000012.seg`. A file with such a name and any of the four
+extensions is the spool's if its number has been used, or follows the last one used with no break,
+as an interrupted command's files do. Every command leaves any other file alone, and ignores it.
+
+So **a name isn't safe if it's eight or more digits and one of those extensions, and the spool's count
+can reach it.** The file is then deleted or overwritten. The count rises with each new segment or
+rewritten log, which is once or twice for each `add` of a reading to a full spool. So `20270106.ack`
+lasts for many years at an `add` a minute, but only for months at one a second. A name with a letter
+or a dash before its extension, such as `2027-01-06.ack`, is always safe.
+
 A segment and a batch are both a run of records. Each has a varint for the size of its body, the
 body, and a little-endian CRC-32C of both. A reading's body is a varint for twice its id, plus one
 for an extreme, then a varint for its time, and then its payload. Varints are LEB128.

@@ -1032,3 +1032,23 @@ test "every command leaves the user's files alone, and answers as if they weren'
     }
   })
 }
+
+test "whatever fails as leftover files are made or freed, the next writer frees them"
+    with scenarios {
+  set_time_limit(120s)
+  lines = List.filled_by(20, i => "{100 + i} abc\n").join("")
+  with_nine_readings(() => {
+    if each(true, false) {
+      _ = simulate(() => run_command("add s", lines))
+    } else {
+      committed = all_files()["s/manifest"]
+      _ = output_of("add s", lines)
+      on_disk(() => io.save("s/manifest", committed))
+      _ = simulate(() => run_command("ack s"))
+    }
+
+    _ = output_of("ack s")
+    listed = saved_manifest().segments.map(extent => extent.file_name())
+    expect files_in_s().keys() == listed + ["manifest"]
+  })
+}

@@ -21,18 +21,26 @@ pub type Store { folder: io.Folder, lock: io.Lock, pub readonly manifest: Manife
 // A repair is a writer that changes nothing until it has found something to mend.
 pub type Access = to_read | to_write | to_repair
 
+// With no manifest to say how far the numbers have got, they're taken to still begin with 0.
+fn is_sign_of_a_spool(name: Str) -> Bool {
+  name.starts_with("0") and manifests.number_in(name) is not none
+}
+
+// An earlier try that was killed may have left a hidden file, and the user may have saved receipts.
+fn can_stay_for_init(name: Str) -> Bool {
+  name.starts_with(".") or (manifests.kind_of(name) is not none and not is_sign_of_a_spool(name))
+}
+
 pub fn create(path: Path, settings: Manifest) {
   folder = io.Folder.open_or_create(path)
   _lock = folder.lock()
-
-  // An earlier try that was killed may have left a hidden file.
-  if folder.list_names().any(name => not name.starts_with(".")) { fail FolderError.not_empty }
+  if not folder.list_names().all(can_stay_for_init) { fail FolderError.not_empty }
   folder.save(manifest_name, Manifest { ..settings, identity: Random.bytes(8) }.encode())
 }
 
 // A spool that has lost its manifest is still a spool, and may have readings to save.
 fn has_spool(folder: io.Folder) -> Bool {
-  folder.exists(manifest_name) or folder.list_names().any(name => manifests.is_data_file(name))
+  folder.exists(manifest_name) or folder.list_names().any(is_sign_of_a_spool)
 }
 
 fn read_manifest(folder: io.Folder) -> Manifest {
@@ -124,13 +132,31 @@ pub fn Store.free_leftovers(self) {
 
 // Frees the files that a commit has retired, and those of a change that was never committed.
 pub fn Store.remove_unlisted_files(self) {
-  listed = Set.of(@manifest.files().map(extent => extent.file_name()))
-  for name in @folder.list_names() {
-    if manifests.is_data_file(name) and not listed.has(name) {
-      // If a power cut brings the file back, the next writer removes it again.
-      @folder.remove(name, durable: false)
-    }
+  for (number, name) in reverse unlisted_files(@manifest, @folder.list_names()) {
+    // If a power cut brings a retired file back, the next writer removes it again. The others go
+    // for good, and from the last, since it wouldn't find any beyond a break in their numbers.
+    @folder.remove(name, durable: number >= @manifest.next_file_number)
   }
+}
+
+// The spool's own files that the manifest doesn't list, in order. Each has a number that has been
+// used, or that follows those with no break. Any other file is the user's.
+fn unlisted_files(manifest: Manifest, names: [Text]) -> List<(Size, Text)> {
+  listed = Set.of(manifest.files().map(extent => extent.file_name()))
+  numbered = names.filter_map(name => if listed.has(name) {
+    none
+  } else {
+    (try manifests.number_in(name), copy name)
+  })
+
+  var own = List<(Size, Text)>(), next_number = Int(manifest.next_file_number)
+  for (number, name) in numbered.sorted() {
+    if number > next_number { break }
+    if number == next_number { next_number += 1 }
+    own.push((number, name))
+  }
+
+  own
 }
 
 // Frees what a change that was never committed added to listed files. On a disk that it filled, an
