@@ -614,6 +614,19 @@ test "a segment that was overwritten by another is repaired" with scenarios {
   })
 }
 
+test "a false record isn't kept because two others with its id were given up" with scenarios {
+  with_tool(() => {
+    for name in ["calm", "gale", "fake"] {
+      _ = output_of("init {name} --capacity 1000 --segment-size 33")
+      _ = output_of("add {name}", List.filled_by(9, i => "{i + 1}0 {name}\n").join(""))
+    }
+
+    write_file("calm/00000002.seg", all_files()["gale/00000001.seg"])
+    write_file("calm/00000003.seg", all_files()["fake/00000001.seg"][1..32])
+    expect output_of("repair calm") == "damaged 1-9\n" and output_of("list calm") == ""
+  })
+}
+
 test "repair leaves a sound spool as it is, even what was never committed" with scenarios {
   with_busy_spool(() => {
     _ = output_of("init empty --capacity 1")
