@@ -107,3 +107,38 @@ test "a stranded record is kept, unless it contradicts an anchored one" {
 test "of two stranded records that contradict each other, neither is kept" {
   expect sifted([], stranded: [taken(6, "other"), taken(6), taken(7)]).readings == [taken(7)]
 }
+
+// A record in the spool that `sifted` has. Its time is right unless it has another reading's.
+data Sample { id: Few, time_of: Few?, is_extreme: Bool, is_anchored: Bool }
+
+fn Sample.reading(self) -> Reading {
+  Reading { id: @id, time: 10 * (@time_of else @id), is_extreme: @is_extreme }
+}
+
+test "just the records that README.md's rule keeps are kept, however many disagree" (
+  samples: List<Sample>,
+) {
+  known_ids: List<Int> = [1, 4, 8, 9]
+  possible = samples.filter(
+    sample => sample.id != 4
+      and sample.id != 8
+      and known_ids.all(id => (sample.id - id).sign() == (sample.reading().time - 10 * id).sign())
+  )
+
+  var expected = possible
+    .filter(sample => possible.all(other => {
+      (a, b) = (sample.reading(), other.reading())
+      a == b
+        or (a.id - b.id) * (a.time - b.time) > 0
+        or (sample.is_anchored and not other.is_anchored)
+    }))
+    .map(sample => sample.reading())
+
+  expected.sort_by(reading => reading.id)
+  expected.dedup()
+
+  anchored = samples.filter(sample => sample.is_anchored).map(sample => sample.reading())
+  stranded = samples.filter(sample => not sample.is_anchored).map(sample => sample.reading())
+  held = sifted(anchored, stranded).readings.filter(reading => reading.id != 4 and reading.id != 8)
+  expect held.sorted_by(reading => reading.id) == expected
+}
