@@ -133,7 +133,9 @@ lists them without times, as in `6-7 damaged`.
 committed size, and carries on from the first that begins a record with a right checksum. It keeps a
 record unless its id or time contradicts the manifest, a log or a different record. Two records that
 contradict each other are both given up, unless just one of them has an unbroken run of records to
-its segment's start or end. That one stays.
+its segment's start or end. That one stays. This goes for every pair, so a record that's given up
+over one rival still counts against the others. One that contradicts the manifest or a log, or whose
+reading has left the spool, is no rival.
 
 **The limit** is that other bytes can have a right checksum too: noise, about once in four billion
 tries, another spool's records, or a payload that itself holds a record, once the record around it

@@ -71,6 +71,14 @@ fn fits_between(reading: Reading, known: [Span]) -> Bool {
   reading.id < after.first and reading.time < after.first_time
 }
 
+fn possible_among(found: [Reading], logs: Backlog, known: [Span], added: Added) -> List<Reading> {
+  found.filter(
+    reading => logs.holds(reading)
+      and could_be_among(reading, added)
+      and fits_between(reading, known)
+  )
+}
+
 spec fn agree(a: Reading, b: Reading) -> Bool {
   a == b or readings.is_earlier(a, b) or readings.is_earlier(b, a)
 }
@@ -105,27 +113,30 @@ fn undisputed(take list: List<Reading>) -> List<Reading> {
   agreed
 }
 
+// Anchored records overrule stranded ones. A record that's given up still counts against the rest.
+fn prevailing(take anchored: List<Reading>, stranded: [Reading]) -> List<Reading> {
+  spec given = old anchored
+  claim every reading: Reading {
+    result.has(reading)
+      == ((given + stranded).has(reading) and every other in given + stranded {
+        agree(reading, other) or (given.has(reading) and not given.has(other))
+      })
+  }
+
+  if stranded.is_empty() { return undisputed(anchored) }
+  unopposed = undisputed(anchored + stranded)
+  undisputed(anchored) + unopposed
+}
+
 // A right checksum doesn't show that the spool wrote a record there. So each has to agree with the
-// manifest, the logs and the other records, except that anchored ones overrule stranded ones.
+// manifest and the logs, and then prevail over the others that do.
 fn believed(remains: [Remains], logs: Backlog, added: Added?) -> Map<readings.Id, Reading> {
   var by_id = Map<readings.Id, Reading>(), known = logs.acknowledged.list + logs.lost.list
   all = added else return by_id
-  anchored = remains.flat_map(segment => segment.anchored)
-  stranded = remains.flat_map(segment => segment.stranded)
-  for found in [anchored, stranded] {
-    known.sort_by_int(span => span.first)
-    possible = found.filter(
-      reading => logs.holds(reading)
-        and could_be_among(reading, all)
-        and fits_between(reading, known)
-    )
-
-    for reading in undisputed(possible) {
-      known.push(Span.of(reading))
-      by_id[reading.id] = reading
-    }
-  }
-
+  known.sort_by_int(span => span.first)
+  anchored = remains.flat_map(segment => possible_among(segment.anchored, logs, known, all))
+  stranded = remains.flat_map(segment => possible_among(segment.stranded, logs, known, all))
+  for reading in take prevailing(anchored, stranded) { by_id[reading.id] = reading }
   by_id
 }
 
