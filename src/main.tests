@@ -832,6 +832,18 @@ test "a damaged manifest or log stops a repair, which changes nothing" with scen
   })
 }
 
+test "one bad bit in a log doesn't silence the buoy" with scenarios {
+  with_tool(() => {
+    _ = output_of("init s --capacity 1000")
+    _ = output_of("add s", List.filled_by(10, i => "{i + 1}0 abc\n").join(""))
+    all_ten = output_of("list s")
+    _ = output_of("ack s", receipts.line("1-3"))
+    flip_bit("00000000.ack", 2)
+    expect output_of("repair s") == "" and output_of("list s") == all_ten
+    expect contact(20) == "10 100 abc\n5 50 abc\n"
+  })
+}
+
 test "an unreadable segment stops a repair, which changes nothing" with scenarios {
   with_damaged_spool(() => {
     if each(true, false) {
@@ -1002,6 +1014,17 @@ test "receipts that are saved in the spool's folder stay there" with scenarios {
   with_saved_receipts(() => {
     expect read_file_bytes("r/20270106.ack") == "1-3,5*bc207b1d\n".bytes
     expect read_file_bytes("r/20270107.ack") == "9*1a2cc12c\n".bytes
+  })
+}
+
+test "a buoy carries on after its log of acknowledgments is destroyed" with scenarios {
+  with_saved_receipts(() => {
+    write_file("r/00000000.ack", "x".repeat(33))
+    expect output_of("repair r") == "damaged 1-3\n"
+    expect output_of("list r") == [4, 5, 6, 7, 8, 9].map(id => "{id} 2{id}0 calm\n").join("")
+    expect output_of("ack r r/20270106.ack") == "acknowledged 5\n"
+    expect run_command("batch r --bytes 49 --text")
+      == CommandResult { stdout: "BxKiAmNhbG1NuVMYBwjwAWNhbG3KnJRHBw6OAmNhbG2MQsI4\n" }
   })
 }
 
