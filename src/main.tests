@@ -819,16 +819,48 @@ fn expect_repair_to_stop_at(name: Str) {
   expect all_files() == before
 }
 
-test "a damaged manifest or log stops a repair, which changes nothing" with scenarios {
-  name = each("manifest", "00000000.ack", "00000000.loss", "00000000.dmg")
+type Harm = flip | empty | remove
+
+fn inflict(harm: Harm, name: Str) {
+  match harm {
+    :flip => flip_bit(name, 2)
+    :empty => write_file("s/{name}", "")
+    :remove => remove_file("s/{name}")
+  }
+}
+
+test "a damaged manifest stops a repair, which changes nothing" with scenarios {
   with_damaged_spool(() => {
-    match each(0..3) {
-      0 => flip_bit(name, 2)
-      1 => write_file("s/{name}", "")
-      else => remove_file("s/{name}")
+    inflict(each(Harm.all), "manifest")
+    expect_repair_to_stop_at("manifest")
+  })
+}
+
+test "whatever fails, the next repair gets past three damaged logs" with scenarios {
+  set_time_limit(120s)
+  harm = each(Harm.all)
+  with_nine_readings(capacity: 130, () => {
+    _ = output_of("add s", "91 abc\n92 abc\n93 abc\n94 abc\n95 abc\n")
+    _ = output_of("add s", "96 abc\n")
+    _ = output_of("ack s", receipts.line("5,7"))
+    for at in [0, 20] { flip_bit("00000003.seg", at) }
+    expect output_of("repair s") == "damaged 9,11\n"
+
+    // Each log has two entries, and a flip destroys just the first.
+    for name in ["00000000.ack", "00000000.loss", "00000000.dmg"] { inflict(harm, name) }
+    flip_bit("00000002.seg", 10)
+    outcome = simulate(() => run_command("repair s"))
+    if each(false, true) { power_loss() }
+    if outcome.exit_code != 0 { _ = output_of("repair s") }
+
+    (held, first_losses) = if harm is :flip {
+      ("3 4 5 8 10 12 13 14 15", "1 damaged\n2 from 20 to 20\n")
+    } else {
+      ("3 4 5 7 8 10 12 13 14 15", "1-2 damaged\n")
     }
 
-    expect_repair_to_stop_at(name)
+    expect output_of("list s").lines().map(line => line.cut(' ').0).join(" ") == held
+    expect output_of("losses s") == "{first_losses}6 damaged\n9 damaged\n11 damaged\n"
   })
 }
 

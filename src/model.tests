@@ -94,9 +94,16 @@ pub fn acknowledge(edit history: List<Entry>, ids: [Int]) {
   }
 }
 
-// The records of these readings were destroyed, and the spool was repaired.
-pub fn repair(edit history: List<Entry>, ids: [Int]) {
+// The spool was repaired, once the log entries of the `forgotten` ids had been destroyed, and all
+// records but the `intact` ones. Returns the readings that are given up.
+pub fn repair(edit history: List<Entry>, forgotten: [Int], intact: [Int]) -> List<Reading> {
+  var given_up = List<Reading>()
   for edit entry in history {
-    if entry.fate is :held and ids.has(entry.reading.id) { entry.fate = :damaged }
+    if entry.fate is :held or forgotten.has(entry.reading.id) {
+      entry.fate = if intact.has(entry.reading.id) { :held } else { :damaged }
+      if entry.fate is :damaged { given_up.push(entry.reading) }
+    }
   }
+
+  given_up
 }

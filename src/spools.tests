@@ -17,8 +17,8 @@ type Step =
   | contact(allowance: u8, arrivals: u16)
   // A range that may be repeated, or name readings that have been lost.
   | late_receipt(from_end: Few, length: Few)
-  // Each of these harms a segment, and then the spool is repaired.
-  | repair(harms: List<(Few, Harm)>)
+  // Each of these harms a segment or a log, and then the spool is repaired.
+  | repair(to_segments: List<(Few, Harm)>, to_logs: List<(Few, Harm)>)
   | set(manifests.WhenFull)
 
 type Harm = overwrite(at: u8, with_bytes: List<u8>) | flip(at: u8, bits: u8) | cut(at: u8) | remove
@@ -53,26 +53,44 @@ fn inflict(harm: Harm, path: Str) {
   Fs.files[path] = bytes
 }
 
-fn repair_both(edit history: List<Entry>, harms: [(Few, Harm)]) {
-  sound = copy Fs.files
-  paths = sound.keys().filter(path => path.ends_with(".seg"))
+fn inflict_among(paths: [Text], harms: [(Few, Harm)]) {
   if paths.is_empty() { return }
   for (choice, harm) in harms { inflict(harm, paths[choice % paths.size]) }
+}
 
-  var destroyed = List<Int>()
+// The records that the file had when it was sound, and whether each is still there.
+fn records_of(path: Str, sound: [u8]) -> List<(List<u8>, Bool)> {
+  var found = List<(List<u8>, Bool)>(), at = 0
+  while at < sound.size {
+    start = at
+    _ = records.read_body(sound, edit at) else panic("it was sound")
+    record = copy sound[start..at]
+    found.push((record, Fs.files.get(path)?.slice(start, at) == record))
+  }
+
+  found
+}
+
+fn repair_both(edit history: List<Entry>, to_segments: [(Few, Harm)], to_logs: [(Few, Harm)]) {
+  sound = copy Fs.files
+  paths = sound.keys().filter(path => path != "s/manifest")
+  inflict_among(paths.filter(path => path.ends_with(".seg")), to_segments)
+  inflict_among(paths.filter(path => not path.ends_with(".seg")), to_logs)
+
+  var intact = List<Reading>(), forgotten = List<Int>()
   for path in paths {
-    var stored = List<Reading>(), at = 0
-    readings.decode_into(sound[path], edit stored)
-    for reading in stored {
-      record = reading.encode()
-      if Fs.files.get(path)?.slice(at, at + record.size) != record { destroyed.push(reading.id) }
-      at += record.size
+    for (record, is_intact) in records_of(path, sound[path]) {
+      if path.ends_with(".seg") {
+        if is_intact { readings.decode_into(record, edit intact) }
+      } else if not is_intact {
+        entry = spans.decode(record).list[0]
+        for id in entry.first..=entry.last { forgotten.push(id) }
+      }
     }
   }
 
-  given_up = model.with_fate(history, :held).filter(reading => destroyed.has(reading.id))
+  given_up = model.repair(edit history, forgotten, intact.map(reading => Int(reading.id)))
   expect repair("s").ranges_text() == Spans.of_readings(given_up).ranges_text()
-  model.repair(edit history, destroyed)
 }
 
 fn take_step(edit history: List<Entry>, step: Step, edit chosen: Settings) {
@@ -102,7 +120,7 @@ fn take_step(edit history: List<Entry>, step: Step, edit chosen: Settings) {
       ids = List.filled_by(length, i => history.size + 1 - from_end - i)
       acknowledge_in_both(edit history, ids.filter(id => id >= 1))
     }
-    :repair(harms) => repair_both(edit history, harms)
+    :repair(to_segments, to_logs) => repair_both(edit history, to_segments, to_logs)
     :set(when_full) => {
       set_when_full("s", when_full)
       chosen.when_full = when_full
