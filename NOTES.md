@@ -24,6 +24,8 @@ None.
     ordinary one could go. It loses nothing once the rest fit.
 12. No command changes any spool but the one that it began on. README.md gives the limit.
 13. No command changes a user's file in the spool's folder. README.md says which names aren't safe.
+14. Damage to a log never costs a held reading whose record is intact.
+15. `repair` keeps just the records that README.md's rule keeps, however many contradict each other.
 
 ## Other rules
 - The shore has seen what it has acknowledged, and what's earlier in the same batch. Making a batch
@@ -86,10 +88,14 @@ None.
 - If a reading is missing, held twice or out of order in time, though every record is intact, a
   command that reads the whole spool exits with 3. It can't name a file.
 - A command that needs a damaged file stops and names it. Only `repair` repairs anything, and only
-  segments. It lists the held readings that have no intact record as damaged, and keeps one copy of
-  a record that's there twice. If the logs contradict each other, it exits with 3.
-- `repair` prints only what it has newly given up. It logs that before it replaces any segment, so
-  after an interrupted one, the next may print nothing. `losses` has them all.
+  segments and logs. It keeps one copy of a record that's there twice.
+- Log entries contradict each other if they give a reading two fates or two times, or their times
+  don't rise with their ids. `repair` also exits with 3 if an intact entry contradicts the manifest.
+- A reading that's held again after its log entry was destroyed is like any other, and takes room.
+  If the held readings then exceed the capacity, they all stay until the next `add`.
+- `repair` prints only what it has newly given up, or has to list again because the log of damage
+  was harmed. It logs that before it replaces any segment, so after an interrupted one, the next may
+  print nothing. `losses` has them all.
 - A full disk is a failure, and never a reason to lose a reading. Each `add`, `ack` or `set` first
   frees whatever an earlier one wrote and didn't commit.
 - A command that's killed or exits with 3 may have been saved. It's safe to run again: if an `add`

@@ -29,7 +29,7 @@ Build it with `stet release -o out/spool`, and put out/ on your PATH.
 | `add FOLDER [FILE]` | Adds lines of `TIME PAYLOAD`, or `TIME! PAYLOAD` for an extreme, and prints their ids and any losses. Times are whole numbers that rise, in any unit. With `--max-step N`, a time that's more than N after the one before refuses the whole input |
 | `batch FOLDER --bytes BYTES` | Writes the batch for a contact, to standard output or `--out FILE`. With `--text`, it's one line of base64 |
 | `ack FOLDER [FILE]` | Logs receipts such as `3,5,9*8db5373a`, and compacts the segments. With `--unchecked` it also takes bare ranges, such as `1-5,9` |
-| `repair FOLDER` | Saves what's intact in damaged segments, and prints the other held readings, as in `damaged 4,6-7` |
+| `repair FOLDER` | Saves what's intact in damaged segments and logs, and prints the readings that it gives up, as in `damaged 4,6-7` |
 | `list`, `losses` or `status FOLDER` | Prints the held readings, the loss records, or the totals with the `--when-full` setting and the widest hole |
 | `decode [BATCH]`, `receipt [BATCH]` | On shore, prints a batch's readings, or the receipt that acknowledges them. With `--text`, reads a line of base64 |
 
@@ -124,10 +124,15 @@ getting it to the right buoy is the link's job.
 
 ## Repair
 Have the buoy's script run `repair` after an exit 3. No other command repairs anything. It deals
-with segments that are changed, cut short or missing, and leaves a sound spool as it is. If it's
-interrupted, run it again. A damaged manifest or log, or a segment that's there but can't be read,
-makes it exit with 3 and give up nothing. `status` counts damaged readings as lost, and `losses`
-lists them without times, as in `6-7 damaged`.
+with segments and logs that are changed, cut short or missing, in any mix, and leaves a sound spool
+as it is. If it's interrupted, run it again. A damaged manifest, a file that's there but can't be
+read, or intact log entries that contradict each other make it exit with 3 and give up nothing.
+`status` counts damaged readings as lost, and `losses` lists them without times, as in `6-7 damaged`.
+
+**A damaged log** keeps its intact entries, including those after the damage. A reading that none of
+them names is held if the segments have its intact record, even if it's then sent twice. Otherwise
+it's listed as damaged. So **the shore may already have a reading that's listed as damaged,** and
+since one entry can stand for months of acknowledgments, the range can be long.
 
 **What counts as a record.** After damage, `repair` tries each later byte up to the segment's
 committed size, and carries on from the first that begins a record with a right checksum. It keeps a
@@ -141,7 +146,8 @@ reading has left the spool, is no rival.
 tries, another spool's records, or a payload that itself holds a record, once the record around it
 is damaged. Such bytes pass for a reading if they have a destroyed reading's id and a time that
 fits, and can cost the intact readings that they contradict or overlap. So encode any payload that
-carries records, say as base64.
+carries records, say as base64. A log's entries are found in the same way and have the same limit, so
+another spool's log can pass for this one's.
 
 ## Files
 A spool's folder has segments of readings (`.seg`), a log of acknowledgments (`.ack`), a log of

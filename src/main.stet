@@ -19,7 +19,7 @@ type Command =
   | add(folder: cli.File, file: cli.File?, Pace)   // add "TIME PAYLOAD" or "TIME! PAYLOAD" lines
   | batch(folder: cli.File, Contact)               // write the batch for a contact
   | ack(folder: cli.File, file: cli.File?, Trust)  // log receipts, such as 3,5,9*8db5373a
-  | repair(folder: cli.File)                       // save what's intact in damaged segments
+  | repair(folder: cli.File)                       // save what's intact in damaged files
   | list(folder: cli.File)                         // print the readings that are held
   | losses(folder: cli.File)                       // print the ranges that were lost or damaged
   | status(folder: cli.File)                       // check every file, and print the totals

@@ -876,20 +876,21 @@ test "one bad bit in a log doesn't silence the buoy" with scenarios {
   })
 }
 
-test "an unreadable segment stops a repair, which changes nothing" with scenarios {
+test "an unreadable segment or log stops a repair, which changes nothing" with scenarios {
+  name = each("00000003.seg", "00000000.ack", "00000000.loss", "00000000.dmg")
   with_damaged_spool(() => {
     if each(true, false) {
-      main_host().edit_disk(disk => { disk.denied = ["s/00000003.seg"] })
+      main_host().edit_disk(disk => { disk.denied = ["s/{name}"] })
     } else {
-      remove_file("s/00000003.seg")
+      on_disk(() => io.remove("s/{name}"))
       if each(true, false) {
-        link("s/00000003.seg", "unmounted")
+        link("s/{name}", "unmounted")
       } else {
-        write_file("s/00000003.seg/inner", "")
+        write_file("s/{name}/inner", "")
       }
     }
 
-    expect_repair_to_stop_at("00000003.seg")
+    expect_repair_to_stop_at(name)
   })
 }
 

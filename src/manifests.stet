@@ -59,7 +59,9 @@ pub fn number_in(name: Str) -> Size? {
   if extent.file_name() == name { number } else { none }
 }
 
-pub fn Manifest.files(self) -> List<Extent> { @segments + [@acknowledgments, @losses, @damage] }
+pub fn Manifest.logs(self) -> List<Extent> { [@acknowledgments, @losses, @damage] }
+
+pub fn Manifest.files(self) -> List<Extent> { @segments + @logs() }
 
 // No two segments share a file, and a new file can't be one of them.
 pub spec fn are_well_numbered(segments: [Extent], next_file_number: Int) -> Bool {
@@ -80,9 +82,13 @@ pub fn Manifest.check_numbers(self) -> Bool {
     and every i in 1..@segments.size { @segments[i - 1].number < @segments[i].number }
 }
 
-pub fn Manifest.new_file(edit self, kind: FileKind) -> Extent {
+pub fn Manifest.new_number(edit self) -> Size {
   @next_file_number += 1
-  Extent { kind, number: @next_file_number - 1 }
+  @next_file_number - 1
+}
+
+pub fn Manifest.new_file(edit self, kind: FileKind) -> Extent {
+  Extent { kind, number: @new_number() }
 }
 
 pub spec fn size_of(extents: [Extent]) -> Int { extents.sum(extent => extent.size) }

@@ -1,4 +1,4 @@
-// Works out which readings are intact in segments that may be damaged.
+// Works out what's intact in segments and logs that may be damaged.
 import ./backlogs { Backlog, Segment }
 import ./manifests { Added, Extent }
 import ./readings { Reading }
@@ -54,6 +54,57 @@ pub fn scan(extent: Extent, bytes: [u8]) -> Remains {
   stranded = copy found[first..last]
   found.remove_range(first, last)
   Remains { extent, anchored: found, stranded, is_whole: breaks.is_empty() }
+}
+
+// The entries in a log whose checksums are right.
+pub data LogRemains { entries: List<Span>, is_whole: Bool }
+
+// An earlier entry with a right checksum reaches past this offset.
+spec fn is_inside_an_entry(log: [u8], offset: Int) -> Bool {
+  any start in 0..offset {
+    spans.entry_at(log, start) is some((_, end)) and offset < end
+  }
+}
+
+pub fn scan_log(extent: Extent, log: [u8]) -> LogRemains {
+  // Whatever surrounds it, an intact entry is found.
+  claim every entry: Span, offset: Int {
+    if offset < extent.size and spans.is_intact_at(log, entry, offset) {
+      result.entries.has(entry) or is_inside_an_entry(log, offset)
+    }
+  }
+
+  var entries = List<Span>(), is_whole = true, at = 0
+  while at < extent.size {
+    invariant at >= 0
+    invariant every entry: Span, offset: Int {
+      if offset < at and spans.is_intact_at(log, entry, offset) {
+        entries.has(entry) or is_inside_an_entry(log, offset)
+      }
+    }
+
+    if spans.entry_at(log, at) is some((entry, end)) {
+      entries.push(entry)
+      at = end
+    } else {
+      is_whole = false
+      at += 1
+    }
+  }
+
+  LogRemains { entries, is_whole }
+}
+
+// Whether the entries give each id one time, and those rise. Merging them could hide it if not.
+pub fn LogRemains.has_rising_times(self) -> Bool {
+  var ends = List<(readings.Id, readings.Time)>()
+  for entry in @entries {
+    ends.extend([(entry.first, entry.first_time), (entry.last, entry.last_time)])
+  }
+
+  ends.sort_by_int(((id, _)) => id)
+  ends.dedup()
+  every i in 1..ends.size { ends[i - 1].0 < ends[i].0 and ends[i - 1].1 < ends[i].1 }
 }
 
 fn could_be_among(reading: Reading, added: Added) -> Bool {

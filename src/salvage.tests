@@ -57,6 +57,18 @@ test "a record in a payload is hidden, and stranded once its carrier is damaged"
     == Remains { extent, anchored: [taken(2)], stranded: [taken(7)], is_whole: false }
 }
 
+test "however one byte of a log changes, only its own entry is gone" {
+  logged = Spans.of_readings([taken(1), taken(3), taken(4), taken(6), taken(9)])
+  for at in 0..36 {
+    for flipped_bits in 1..=255 {
+      var log = logged.encode()
+      log[at] ^= u8(flipped_bits)
+      entries = logged.list[..at / 9] + logged.list[at / 9 + 1..]
+      expect scan_log(extent_of(log), log) == LogRemains { entries, is_whole: false }
+    }
+  }
+}
+
 type Few = Int where 1 <= it <= 9
 
 test "a reading is undisputed just if it agrees with every other" (

@@ -267,6 +267,25 @@ fn read_record(log: [u8], edit at: Int) -> Span? {
   decode_body(try records.read_body(log, edit at))
 }
 
+pub spec fn is_intact_at(log: [u8], entry: Span, at: Int) -> Bool {
+  appears_at(log, record_of(entry), at)
+}
+
+// The entry that begins at `at`, if one does, and where it ends.
+pub fn entry_at(log: [u8], at: Int) -> (Span, Int)? {
+  claim every entry: Span {
+    if is_intact_at(log, entry, at) {
+      result is some((found, end)) and found == entry and end == at + record_of(entry).size
+    }
+  }
+
+  // Noise often looks like the size of a huge record, whose checksum would be slow to work out.
+  if (try records.peek_body(log, at)).size > 4 * leb128.max_size { return none }
+  var end = at
+  entry = try read_record(log, edit end)
+  (entry, end)
+}
+
 // Decodes a log, which is any number of encodings, one after another.
 pub fn decode(log: [u8]) -> Spans {
   // Every entry comes back with its ids and its times, and is then merged.

@@ -5,7 +5,7 @@ import ./batches { Batch }
 import ./compactor { compact }
 import ./contacts
 import ./intake
-import ./manifests { Extent, Manifest, WhenFull }
+import ./manifests { Extent, FileKind, Manifest, WhenFull }
 import ./packing
 import ./readings { Id, Reading }
 import ./receipts
@@ -43,22 +43,17 @@ fn load_log(store: Store, extent: Extent) -> Spans {
   }
 }
 
-// A backlog that has no segments yet.
-fn load_logs(store: Store) -> Backlog {
-  Backlog {
-    segments: [],
-    acknowledged: load_log(store, store.manifest.acknowledgments),
-    lost: load_log(store, store.manifest.losses),
-    damaged: load_log(store, store.manifest.damage),
-  }
-}
-
 fn load(store: Store) -> Backlog {
   claim if succeeds { result.is_consistent(store.manifest.added) }
   claim if succeeds { result.extents() == store.manifest.segments }
 
-  segments = load_segments(store, store.manifest.segments)
-  backlog = Backlog { ..load_logs(store), segments }
+  backlog = Backlog {
+    segments: load_segments(store, store.manifest.segments),
+    acknowledged: load_log(store, store.manifest.acknowledgments),
+    lost: load_log(store, store.manifest.losses),
+    damaged: load_log(store, store.manifest.damage),
+  }
+
   if not backlog.accounts_for(store.manifest.added) { fail Inconsistent {} }
   backlog
 }
@@ -145,21 +140,60 @@ pub fn acknowledge(take spool: Spool, receipt: [u8], allows_unchecked: Bool = fa
   newly
 }
 
-// Logs the held readings that have no intact record, and returns them. Compaction then moves the
-// others out of the damaged segments. If that's interrupted, the next repair finishes it.
-pub fn repair(folder: Path) -> Spans {
-  var store = stores.open(folder, :to_repair), backlog = load_logs(store)
-  remains = store.read_remains().map(((extent, bytes)) => salvage.scan(extent, bytes))
-  prove remains.map(segment => segment.extent) == store.manifest.segments
-  backlog.segments = salvage.sift(remains, backlog, store.manifest.added)
-  newly = backlog.give_up_missing(store.manifest.added) else fail Inconsistent {}
-  if newly.list.is_empty() and not backlog.segments.any(segment => segment.is_damaged) {
-    return newly
+// What the logs' intact entries say, as a backlog with no segments yet, and which logs are broken.
+fn salvage_logs(store: Store) -> (Backlog, List<FileKind>) {
+  var logs = List<Spans>(), broken = List<FileKind>()
+  for (extent, bytes) in store.read_remains(store.manifest.logs()) {
+    remains = salvage.scan_log(extent, bytes)
+    if extent.kind is not :damage and not remains.has_rising_times() { fail Inconsistent {} }
+    if not remains.is_whole { broken.push(extent.kind) }
+    logs.push(Spans.of(remains.entries))
   }
+
+  [acknowledged, lost, damaged] = logs else panic("there are three logs")
+  (Backlog { segments: [], acknowledged, lost, damaged }, broken)
+}
+
+// Gives each broken log a new file. One that has no entries makes none, and a change mustn't skip a
+// number. So they share one, which has to be the last that the change takes.
+fn replace_logs(store: Store, edit next: Manifest, broken: [FileKind], backlog: Backlog) {
+  claim next.segments == old next.segments and next.next_file_number >= old next.next_file_number
+
+  if broken.is_empty() { return }
+  number = next.new_number()
+  for kind in broken {
+    file = Extent { kind, number }
+    match kind {
+      :acknowledgments => next.acknowledgments = store.append(file, backlog.acknowledged.encode())
+      :losses => next.losses = store.append(file, backlog.lost.encode())
+      :damage => next.damage = store.append(file, backlog.damaged.encode())
+      :segment => panic("a segment isn't a log")
+    }
+  }
+}
+
+// Logs the readings that have neither an intact entry nor an intact record, and returns them.
+// Compaction then moves the held ones out of the damaged segments. If that's interrupted, the next
+// repair finishes it.
+pub fn repair(folder: Path) -> Spans {
+  var store = stores.open(folder, :to_repair)
+  (logs, broken_logs) = salvage_logs(store)
+  remains = store.read_remains(store.manifest.segments)
+    .map(((extent, bytes)) => salvage.scan(extent, bytes))
+  prove remains.map(segment => segment.extent) == store.manifest.segments
+  segments = salvage.sift(remains, logs, store.manifest.added)
+  is_whole = broken_logs.is_empty() and not segments.any(segment => segment.is_damaged)
+  var backlog = Backlog { ..logs, segments }
+  newly = backlog.give_up_missing(store.manifest.added) else fail Inconsistent {}
+  if is_whole and newly.list.is_empty() { return newly }
 
   store.free_leftovers()
   var next = copy store.manifest
-  next.damage = append_to_log(store, edit next, store.manifest.damage, newly, backlog.damaged)
+  if not broken_logs.has(:damage) {
+    next.damage = append_to_log(store, edit next, store.manifest.damage, newly, backlog.damaged)
+  }
+
+  replace_logs(store, edit next, broken_logs, backlog)
   commit_and_compact(edit store, next, backlog)
   newly
 }

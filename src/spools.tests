@@ -259,6 +259,43 @@ test "a damaged reading that's also acknowledged, or was never added, is noticed
   expect batch("s", 1000) fails Inconsistent {}
 }
 
+test "intact entries that contradict each other stop a repair, which changes nothing" {
+  forge([(1, 10), (3, 30)], [second_reading])
+  var store = stores.open("s", :to_write), next = copy store.manifest
+  noise = each("", "noise")
+  again = concat([noise, Spans.of([second_reading]).encode()])
+  later = concat([noise, Spans.of_readings([Reading { id: 2, time: 21 }]).encode()])
+  match each(0..3) {
+    0 => next.acknowledgments = store.append(next.acknowledgments, later)
+    1 => next.losses = store.append(next.losses, again)
+    else => next.damage = store.append(next.damage, again)
+  }
+
+  store.commit(next)
+  _ = take store
+  before = copy Fs.files
+  expect repair("s") fails Inconsistent {}
+  expect Fs.files == before
+}
+
+test "a repair keeps every intact reading, even if they no longer fit" {
+  stores.create("s", Manifest { capacity: 20, segment_size: 10 })
+  _ = add(find("s"), "1 abc\n2 abc\n")
+
+  // An add commits its loss, and is killed before it compacts.
+  var store = stores.open("s", :to_write), next = copy store.manifest
+  third = Reading { id: 3, time: 3, payload: "abc".bytes }
+  next.note_added(third)
+  next.losses = store.append(next.losses, Spans.of_readings([Reading { id: 1, time: 1 }]).encode())
+  packing.append_readings(store, edit next, [third])
+  store.commit(next)
+  _ = take store
+
+  Fs.files["s/00000000.loss"] = []
+  expect repair("s").count() == 0 and read_held("s").size == 3
+  expect add(find("s"), each("", "4\n")).lost.has(1) and read_held("s").size == 2
+}
+
 // These files were written before there was a log of damage.
 const first_format: List<(Text, Text)> = [
   ("00000000.ack", "0403031e1e8c9a035a"),

@@ -83,13 +83,13 @@ pub fn Store.read(self, extent: Extent) -> List<u8> {
   @folder.open(file_name).read_exact(0, extent.size) else fail Damaged { file_name }
 }
 
-// As much of each segment as its file still has. Only a file whose very name has gone counts as
+// As much of each extent as its file still has. Only a file whose very name has gone counts as
 // empty, since one that can't be read today may be whole tomorrow.
-pub fn Store.read_remains(self) -> List<(Extent, List<u8>)> {
-  claim if succeeds { result.map(((extent, _)) => extent) == @manifest.segments }
+pub fn Store.read_remains(self, extents: [Extent]) -> List<(Extent, List<u8>)> {
+  claim if succeeds { result.map(((extent, _)) => extent) == extents }
 
   names = Set.of(@folder.list_names())
-  @manifest.segments.map(extent => {
+  extents.map(extent => {
     var bytes = List<u8>()
     if names.has(extent.file_name()) {
       file = @folder.open(extent.file_name())
