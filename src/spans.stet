@@ -184,6 +184,16 @@ pub fn Spans.has_near(self, id: Id, edit place: Size) -> Bool {
   place < @list.size and @list[place].first <= id
 }
 
+// The end of the run of ids from this one that are all in the set, or else all outside it.
+fn Spans.end_of_run(self, id: Id) -> Id {
+  claim id <= result
+  claim every other in id..=result { covers(@list, other) == covers(@list, id) }
+
+  span =
+    @list.get(@list.partition_point(each_span => each_span.last < id)) else return Int.max_value()
+  if span.first <= id { span.last } else { span.first - 1 }
+}
+
 // The ids that aren't in `other`, with no times.
 pub fn Spans.without(self, other: Spans) -> Spans {
   claim every id: Int {
@@ -192,13 +202,17 @@ pub fn Spans.without(self, other: Spans) -> Spans {
 
   var rest = List<Span>()
   for at, span in @list {
-    for next in span.first..span.last + 1 {
+    var done = span.first - 1
+    while done < span.last {
+      invariant span.first - 1 <= done <= span.last
       invariant every id: Int {
         covers(rest, id)
-          == ((covers(@list[..at], id) or span.first <= id < next) and not covers(other.list, id))
+          == ((covers(@list[..at], id) or span.first <= id <= done) and not covers(other.list, id))
       }
 
-      if not other.has(next) { rest.push(Span.untimed(next, next)) }
+      first = done + 1
+      done = min(other.end_of_run(first), span.last)
+      if not other.has(first) { rest.push(Span.untimed(first, done)) }
     }
   }
 

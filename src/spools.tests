@@ -296,6 +296,14 @@ test "a repair keeps every intact reading, even if they no longer fit" {
   expect add(find("s"), each("", "4\n")).lost.has(1) and read_held("s").size == 2
 }
 
+test "a repair is quick even if a destroyed entry stood for years of readings" {
+  last = 1_000_000_000
+  added = manifests.Added { first_time: 1, last_time: last, last_id: last }
+  acknowledgments = Extent { kind: :acknowledgments, number: 0, size: 17 }
+  stores.create("s", Manifest { capacity: 1000, segment_size: 1000, added, acknowledgments })
+  expect repair("s").ranges_text() == "1-{last}" and repair("s").count() == 0
+}
+
 // These files were written before there was a log of damage.
 const first_format: List<(Text, Text)> = [
   ("00000000.ack", "0403031e1e8c9a035a"),
