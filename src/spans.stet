@@ -225,7 +225,11 @@ pub fn Spans.count(self) -> Int { @list.sum(span => span.last - span.first + 1) 
 // As in "1-5,9,12-20".
 pub fn Spans.ranges_text(self) -> Text { @list.map(span => span.range_text()).join(",") }
 
+const max_body_size = 4 * leb128.max_size
+
 spec fn body_of(span: Span) -> List<u8> {
+  claim result.size <= max_body_size
+
   leb128.encoding(span.first)
     + leb128.encoding(span.last)
     + leb128.encoding(span.first_time)
@@ -294,7 +298,7 @@ pub fn entry_at(log: [u8], at: Int) -> (Span, Int)? {
   }
 
   // Noise often looks like the size of a huge record, whose checksum would be slow to work out.
-  if (try records.peek_body(log, at)).size > 4 * leb128.max_size { return none }
+  if (try records.peek_body(log, at)).size > max_body_size { return none }
   var end = at
   entry = try read_record(log, edit end)
   (entry, end)
