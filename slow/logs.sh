@@ -1,0 +1,41 @@
+#!/bin/sh
+# Three buoys whose logs grow in different ways, and have to stay in the room that README.md allows.
+# It takes two minutes. Run it in an empty folder, with the built program's path in PROGRAM.
+set -eu
+
+spool() { "$PROGRAM" "$@"; }
+
+# Takes the spool, and the readings that it holds when it's full.
+expect_room() {
+  size=$(cat "$1"/*.ack "$1"/*.loss 2> err | wc -c)
+  room=$((80 * $2))
+  [ "$size" -le "$room" ] || { echo "$1: the logs take $size bytes, against $room"; exit 1; }
+}
+
+contact() { spool batch "$1" --bytes "$2" | spool receipt | spool ack "$1" > /dev/null; }
+
+payload=$(printf '%027d' 0)
+
+# A log can reach the segment size, however small the spool.
+spool init small --capacity 4000 --when-full thin
+for minute in $(seq 2880); do
+  echo "$((1700000000 + 60 * minute)) $payload" | spool add small > /dev/null
+done
+expect_room small 102
+
+# Times in nanoseconds make larger entries.
+spool init fine --capacity 6000000 --when-full thin
+for start in $(seq 1700000000 3600 1700604799); do
+  seq -f "%.0f000000000 ${payload#0000}" "$start" $((start + 3599)) | spool add fine > /dev/null
+done
+for _ in $(seq 16); do contact fine 400000; done
+spool status fine | grep -q '^held 0 '
+expect_room fine 150025
+
+# Under oldest too, the logs keep growing while the link is slower than the sensor.
+spool init slow --capacity 100000
+for start in $(seq 1700000000 3600 $((1700000000 + 180 * 86400 - 1))); do
+  seq -f "%.0f $payload" "$start" 60 $((start + 3599)) | spool add slow > /dev/null
+  contact slow 340
+done
+expect_room slow 2500
