@@ -162,6 +162,57 @@ test "a spool matches the model" (
   }
 }
 
+// The most readings that a spool has had of each fate.
+data Peaks { held: Int = 0, acknowledged: Int = 0, lost: Int = 0, damaged: Int = 0 }
+
+fn Peaks.note(edit self, history: [Entry]) {
+  @held = max(@held, model.with_fate(history, :held).size)
+  @acknowledged = max(@acknowledged, model.with_fate(history, :acknowledged).size)
+  @lost = max(@lost, model.with_fate(history, :lost).size)
+  @damaged = max(@damaged, model.with_fate(history, :damaged).size)
+}
+
+// README.md's rule.
+fn room_for_logs(_last: Reading, _segment_size: Int, peaks: Peaks) -> Int { 80 * peaks.held }
+
+type TimeBits = Int where 0 <= it <= 62
+
+test "the logs stay in the room that README.md says to allow" (
+  capacity: Capacity,
+  segment_size: SegmentSize?,
+  time_bits: TimeBits,
+  steps: List<Step>,
+) {
+  set_time_limit(120s)
+  var chosen = Settings { capacity: max(capacity, 30), when_full: each(manifests.WhenFull.all) }
+  settings = Manifest {
+    capacity: chosen.capacity,  // It has room for a reading with the largest time.
+    segment_size: segment_size else 65_536,
+    when_full: chosen.when_full,
+  }
+
+  stores.create("s", settings)
+  var history = List<Entry>(), peaks = Peaks {}
+  add_to_both(edit history, [Reading { id: 1, time: 1 << time_bits }], chosen)
+  peaks.note(history)
+
+  // The steps repeat, as they do in long service.
+  if steps.is_empty() { return }
+  for turn in 0..40 {
+    // A log that the step rewrites is on the disk twice.
+    var logs = stores.open("s", :to_read).manifest.logs()
+    take_step(edit history, steps[turn % steps.size], edit chosen)
+    for log in stores.open("s", :to_read).manifest.logs() {
+      logs.retain(earlier => earlier.file_name() != log.file_name())
+      logs.push(log)
+    }
+
+    peaks.note(history)
+    expect logs.sum(log => Int(log.size))
+      <= room_for_logs(history[history.size - 1].reading, settings.segment_size, peaks)
+  }
+}
+
 test "an add that fills the disk and fails doesn't stop an ack from freeing it" {
   stores.create("s", Manifest { capacity: 1000, segment_size: 1000 })
   _ = add(find("s"), "1 abc\n2 abc\n")
