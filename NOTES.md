@@ -26,6 +26,7 @@ None.
 13. No command changes a user's file in the spool's folder. README.md says which names aren't safe.
 14. Damage to a log never costs a held reading whose record is intact.
 15. `repair` keeps just the records that README.md's rule keeps, however many contradict each other.
+16. The logs never take more room than README.md says to allow.
 
 ## Other rules
 - The shore has seen what it has acknowledged, and what's earlier in the same batch. Making a batch
@@ -81,10 +82,9 @@ None.
 - A segment is compacted when more than half of its bytes have left the spool, or sooner if the
   room is needed.
 - The capacity covers the segments, once a command has finished. The disk also needs room for the
-  logs, two copies of the manifest, one `add`'s records and one more segment. Each log takes about
-  20 bytes for each separate range, and before it's merged can grow to twice that or to the segment
-  size, whichever is more. Loss records are kept for good. No room is reserved, so if the disk fills
-  first, `ack` and `repair` fail too, since they write before they free anything.
+  logs, two copies of the manifest, one `add`'s records and one more segment. README.md gives the
+  logs' room. No room is reserved, so if the disk fills first, `ack` and `repair` fail too, since
+  they write before they free anything.
 - If a reading is missing, held twice or out of order in time, though every record is intact, a
   command that reads the whole spool exits with 3. It can't name a file.
 - A command that needs a damaged file stops and names it. Only `repair` repairs anything, and only

@@ -86,8 +86,7 @@ arrived before that point, or their receipt, and exit with 1.
 Ordinary readings give way first, then extremes, and never the newest. `--when-full` says which:
 
 - **`oldest`** keeps the latest stretch in full detail, and leaves nothing but extremes from before
-  it. Choose it if only recent readings matter, if they're of no use without their neighbors, or if
-  the disk has little room beyond the capacity.
+  it. Choose it if only recent readings matter, or if they're of no use without their neighbors.
 - **`thin`** loses the reading that leaves the narrowest hole, one at a time, so the whole outage
   survives in less detail. Five days at a reading a minute, with room for 55%, have no hole wider
   than two minutes. Choose it if the shore needs the whole storm. Readings that are close together
@@ -96,15 +95,37 @@ Ordinary readings give way first, then extremes, and never the newest. `--when-f
 A hole is a run of lost or damaged readings, and reaches from the time of the reading before it to
 that of the one after. `status` ends with the worst, as in `widest hole from 230 to 270`.
 
-**Room for the logs.** They lie outside the capacity, and thinning can make them larger than it.
-Nearly every reading that survives has a loss record beside it, and later an acknowledgment of its
-own. **Allow 80 bytes for each reading that the spool holds when it's full,** which is twice the
-capacity if readings take 40 bytes. That's for each storm that's thinned, since the logs are kept
-for good, and commands slow down as they grow.
+## Room for the logs
+The logs lie outside the capacity, and are kept for good. **Under either setting, they grow for as
+long as readings are being lost,** and commands slow down as they do. Once the disk fills, `ack` fails,
+so size it for the spool's whole service, or drain and replace the spool in time.
 
-These are the logs of a week of such readings, one a second with times in seconds since 1970. They
-were added an hour at a time, and drained in about 20 contacts. The peak includes both copies of a
-log that's being rewritten.
+An entry takes at most E = 5 + 2 × (the bytes of the last id + the bytes of the last time). A number
+takes a byte for each 7 bits, so an id takes 3 up to 2 million, and 4 up to 268 million. A time since
+1970 takes 5 in seconds, 6 in milliseconds, 8 in microseconds and 9 in nanoseconds. E is never over 41.
+
+**Allow 2 × E bytes for each reading that will ever be added.** That's enough for any setting, segment
+size, link or damage, since no reading is in two entries, and a log that's being rewritten is on the
+disk twice.
+
+If few readings will be acknowledged, or few lost, a second figure is smaller, and is always enough
+too: **the segment size + 5 × E × R.** For R, add up the most readings that will ever be held, the
+damaged ones, and the fewer of those acknowledged and those lost to full storage, and add 1. No log
+has more separate ranges than that, and one is merged if it grows past both the segment size and
+twice their room. To either figure, add six of the disk's blocks, since files are rounded up to those.
+
+Take a buoy with `oldest`, a capacity of 100,000 and the default segment size. For 180 days it takes
+a 40-byte reading each minute, timed in seconds, and has a 340-byte contact each hour.
+
+- It adds 259,200 readings, so E is 5 + 2 × (3 + 5) = 21.
+- Whatever happens, 2 × 21 × 259,200 bytes are enough, which is 10.9 MB.
+- It holds 2,500 readings, and its contacts carry 8 each, or 34,560 in all. If none is damaged, R is
+  37,061, so 65,536 + 5 × 21 × 37,061 bytes are enough, which is 4.0 MB. Its logs ended at 1.5 MB.
+
+Thinning one storm can make the logs larger than the capacity. These are the logs of a week of
+readings that average 39.3 bytes, one a second with times in seconds since 1970. They were added an
+hour at a time, and drained in about 20 contacts. The peak includes both copies of a log that's being
+rewritten. The widest hole doubles just below 25% and 50% kept.
 
 | Capacity | Readings kept | Widest hole | Logs once thinned | Once drained | At their peak |
 |-|-|-|-|-|-|

@@ -172,8 +172,12 @@ fn Peaks.note(edit self, history: [Entry]) {
   @damaged = max(@damaged, model.with_fate(history, :damaged).size)
 }
 
-// README.md's rule.
-fn room_for_logs(_last: Reading, _segment_size: Int, peaks: Peaks) -> Int { 80 * peaks.held }
+// The smaller of README.md's two figures.
+fn room_for_logs(last: Reading, segment_size: Int, peaks: Peaks) -> Int {
+  entry_size = 5 + 2 * records.varint_size(u64(last.id)) + 2 * records.varint_size(u64(last.time))
+  ranges = peaks.held + peaks.damaged + min(peaks.acknowledged, peaks.lost) + 1
+  min(2 * entry_size * last.id, segment_size + 5 * entry_size * ranges)
+}
 
 type TimeBits = Int where 0 <= it <= 62
 

@@ -32,7 +32,7 @@ done
 spool status buoy | grep -qx "used 0 of $capacity bytes in 0 segments"
 spool status buoy | tail -n 1 | cmp - hole
 
-# This is the room that README.md says to allow.
+# One such storm takes far less than the room that README.md says to allow.
 [ "$(cat buoy/*.loss buoy/*.ack | wc -c)" -le $((80 * $(wc -l < shore))) ]
 
 spool losses buoy > losses
