@@ -34,3 +34,13 @@ awk 'BEGIN {
 dd if=noise of=one/00000001.seg bs=1000000 seek=1 conv=notrunc 2> err
 spool repair one > /dev/null
 expect_the_rest one 200001
+
+# Every other reading is acknowledged, which compacts nothing. Then noise covers half of that log, so
+# the readings of just those entries are held again.
+spool init logged --capacity 30000000 --segment-size 30000000
+spool add logged week > /dev/null
+seq 20000 2 604800 | spool ack logged --unchecked > /dev/null
+dd if=noise of=logged/00000000.ack bs=21000 seek=100 count=150 conv=notrunc 2> err
+[ -z "$(timeout 30 "$PROGRAM" repair logged || echo failed)" ]
+awk 'NR < 20000 || NR % 2 || (NR >= 220000 && NR < 520000) { print NR, $0 }' week > expected
+spool list logged | cmp - expected
