@@ -1,7 +1,9 @@
 # Notes
 
 ## Open questions
-None.
+1. Another spool's log has right checksums, so if it's copied over one of this spool's, its entries
+   count as intact, and can cost held readings despite rule 14. README.md gives that limit, as it
+   does for segments. Should entries name their spool? That would change the logs' format.
 
 ## Rules that must always hold
 1. A reading leaves the spool only when it's acknowledged, or listed in a loss record. That holds

@@ -50,8 +50,8 @@ Move the whole folder aside, and make a new one. That's safe even while other co
 
 A command finds its spool as it starts, before it waits for its input or its turn, and changes no
 other. If the folder is moved, or a link to it is changed, the command finishes on the old spool. If
-the folder is removed, or emptied for another `init`, it exits with 3. But one that's already writing
-can refill an emptied folder, and that `init` is then refused.
+the folder is removed, or emptied for another `init`, it exits with 3. But one that's already
+writing can refill an emptied folder, and that `init` is then refused.
 
 **The limit** is other programs, which don't wait their turn. If you copy or move a spool's files
 into the folder of a running command, as in restoring a backup, it can overwrite them and lose their
@@ -97,22 +97,24 @@ that of the one after. `status` ends with the worst, as in `widest hole from 230
 
 ## Room for the logs
 The logs lie outside the capacity, and are kept for good. **Under either setting, they grow for as
-long as readings are being lost,** and commands slow down as they do. Once the disk fills, `ack` fails,
-so size it for the spool's whole service, or drain and replace the spool in time.
+long as readings are being lost,** and commands slow down as they do. Once the disk fills, `ack`
+fails, so size it for the spool's whole service, or drain and replace the spool in time.
 
 An entry takes at most E = 5 + 2 × (the bytes of the last id + the bytes of the last time). A number
-takes a byte for each 7 bits, so an id takes 3 up to 2 million, and 4 up to 268 million. A time since
-1970 takes 5 in seconds, 6 in milliseconds, 8 in microseconds and 9 in nanoseconds. E is never over 41.
+takes a byte for each 7 bits, so an id takes 3 up to 2 million, and 4 up to 268 million. A time
+since 1970 takes 5 in seconds, 6 in milliseconds, 8 in microseconds and 9 in nanoseconds. E is never
+over 41.
 
-**Allow 2 × E bytes for each reading that will ever be added.** That's enough for any setting, segment
-size, link or damage, since no reading is in two entries, and a log that's being rewritten is on the
-disk twice.
+**Allow 2 × E bytes for each reading that will ever be added.** That's enough for any setting,
+segment size, link or damage, since no reading is in two entries, and a log that's being rewritten
+is on the disk twice.
 
 If few readings will be acknowledged, or few lost, a second figure is smaller, and is always enough
 too: **the segment size + 5 × E × R.** For R, add up the most readings that will ever be held, the
 damaged ones, and the fewer of those acknowledged and those lost to full storage, and add 1. No log
 has more separate ranges than that, and one is merged if it grows past both the segment size and
-twice their room. To either figure, add six of the disk's blocks, since files are rounded up to those.
+twice their room. To either figure, add six of the disk's blocks, since files are rounded up to
+those.
 
 Take a buoy with `oldest`, a capacity of 100,000 and the default segment size. For 180 days it takes
 a 40-byte reading each minute, timed in seconds, and has a 340-byte contact each hour.
@@ -124,8 +126,8 @@ a 40-byte reading each minute, timed in seconds, and has a 340-byte contact each
 
 Thinning one storm can make the logs larger than the capacity. These are the logs of a week of
 readings that average 39.3 bytes, one a second with times in seconds since 1970. They were added an
-hour at a time, and drained in about 20 contacts. The peak includes both copies of a log that's being
-rewritten. The widest hole doubles just below 25% and 50% kept.
+hour at a time, and drained in about 20 contacts. The peak includes both copies of a log that's
+being rewritten. The widest hole doubles just below 25% and 50% kept.
 
 | Capacity | Readings kept | Widest hole | Logs once thinned | Once drained | At their peak |
 |-|-|-|-|-|-|
@@ -148,7 +150,8 @@ Have the buoy's script run `repair` after an exit 3. No other command repairs an
 with segments and logs that are changed, cut short or missing, in any mix, and leaves a sound spool
 as it is. If it's interrupted, run it again. A damaged manifest, a file that's there but can't be
 read, or intact log entries that contradict each other make it exit with 3 and give up nothing.
-`status` counts damaged readings as lost, and `losses` lists them without times, as in `6-7 damaged`.
+`status` counts damaged readings as lost, and `losses` lists them without times, as in `6-7
+damaged`.
 
 **A damaged log** keeps its intact entries, including those after the damage. A reading that none of
 them names is held if the segments have its intact record, even if it's then sent twice. Otherwise
@@ -167,8 +170,8 @@ reading has left the spool, is no rival.
 tries, another spool's records, or a payload that itself holds a record, once the record around it
 is damaged. Such bytes pass for a reading if they have a destroyed reading's id and a time that
 fits, and can cost the intact readings that they contradict or overlap. So encode any payload that
-carries records, say as base64. A log's entries are found in the same way and have the same limit, so
-another spool's log can pass for this one's.
+carries records, say as base64. A log's entries are found in the same way and have the same limit,
+so another spool's log can pass for this one's.
 
 ## Files
 A spool's folder has segments of readings (`.seg`), a log of acknowledgments (`.ack`), a log of
@@ -183,11 +186,11 @@ front to make eight digits, as in `00000012.seg`. A file with such a name and an
 extensions is the spool's if its number has been used, or follows the last one used with no break,
 as an interrupted command's files do. Every command leaves any other file alone, and ignores it.
 
-So **a name isn't safe if it's eight or more digits and one of those extensions, and the spool's count
-can reach it.** The file is then deleted or overwritten. The count rises with each new segment or
-rewritten log, which is once or twice for each `add` of a reading to a full spool. So `20270106.ack`
-lasts for many years at an `add` a minute, but only for months at one a second. A name with a letter
-or a dash before its extension, such as `2027-01-06.ack`, is always safe.
+So **a name isn't safe if it's eight or more digits and one of those extensions, and the spool's
+count can reach it.** The file is then deleted or overwritten. The count rises with each new segment
+or rewritten log, which is once or twice for each `add` of a reading to a full spool. So
+`20270106.ack` lasts for many years at an `add` a minute, but only for months at one a second. A
+name with a letter or a dash before its extension, such as `2027-01-06.ack`, is always safe.
 
 A segment and a batch are both a run of records. Each has a varint for the size of its body, the
 body, and a little-endian CRC-32C of both. A reading's body is a varint for twice its id, plus one
@@ -234,11 +237,14 @@ acknowledged or listed as lost is proved in the parts below, and only tested as 
 - **The widest hole.** If there's a hole, the widest is found, with the times on either side of it.
   The earliest wins a tie. That the search is given all the held and acknowledged ranges is only
   tested.
-- **Repair.** The search of a segment finds every intact record, unless it begins inside earlier
-  bytes that pass for a record too. Only readings that were found are kept, and just the other held
-  readings are given up. Two records are found to contradict each other just when they do. The rest
-  of choosing which to keep is only tested, and so is the rule that `repair` never gives up an intact
-  reading or keeps an altered one.
+- **Repair.** The search of a segment or a log finds every intact record or entry, unless it begins
+  inside earlier bytes that pass for one too. Among rival records, just those that the rule under
+  Repair keeps are chosen, however many there are. Only readings that were found are kept, and just
+  the others that no entry names are given up. Checking records against the manifest and the logs is
+  only tested, as are checking entries against each other and rewriting a damaged log. So is the
+  whole rule that `repair` never gives up an intact reading or keeps an altered one.
+- **The right spool.** Apart from `--out`, files are changed only through an open folder, and never
+  by a path. That it's the spool that the command began on is only tested.
 - **Compaction.** Each step leaves every held reading in the segments exactly once, provided that the
   files keep what's written to them. At the end, the segments fit the capacity if the held readings
   do. That a reading is in a saved log before it's dropped is only tested. So are which files and
@@ -257,7 +263,13 @@ acknowledged or listed as lost is proved in the parts below, and only tested as 
 ## What's tested
 - Batches, thinning, and whole histories of adds, contacts, receipts, damage, repairs and changes of
   setting, are compared with a slow model. That covers the code between the proofs, the widest hole
-  and the size of the files.
+  and the size of the files. The damage is to segments and logs alike. Such histories are also held
+  to the rule for the logs' room, with times of any size, and slow/logs.sh holds three long ones to
+  it.
+- A spool is replaced in four ways, before each file operation of `add`, `ack`, `set` and `repair`,
+  and while a command waits for its input. The new spool never changes.
+- Each command is run among generated files that are named like the spool's. It leaves them as they
+  are, and answers as it does without them.
 - Sample receipts have each byte changed to every other value, and never name another reading.
 - Lines of text are cut at every place. Samples also have each byte that isn't a base64 digit put in
   at every place before the newline. Just what arrived whole comes back.
@@ -268,8 +280,9 @@ acknowledged or listed as lost is proved in the parts below, and only tested as 
 - Through the same faults, `set` and an `add` that thins happen completely or not at all. `set` takes
   turns with `add` and `ack`.
 - Through the same faults, `repair` keeps just the intact readings, and the next one finishes its
-  work. It takes turns with `add`, `ack`, `batch` and another `repair`.
+  work, even with all three logs damaged. It takes turns with `add`, `ack`, `batch` and another
+  `repair`.
 - A script overflows the built program with a week's readings, and drains it over a link that drops.
-  Another damages and repairs a week's readings. A third thins a week to a tenth and drains it, and
-  checks the widest hole and the size of the logs. A fourth sends a week as text, in one line and
-  then over a link that drops.
+  Another repairs a week's readings and their log. A third thins a week to a tenth and drains it,
+  and checks the widest hole and the size of the logs. A fourth sends a week as text, in one line
+  and then over a link that drops.
