@@ -34,7 +34,6 @@ pub fn scan(extent: Extent, bytes: [u8]) -> Remains {
   // The breaks are positions in `found`.
   var found = List<Reading>(), breaks = List<Size>(), at = 0
   while at < extent.size {
-    invariant at >= 0
     invariant every reading: Reading, offset: Int {
       if offset < at and readings.is_intact_at(bytes, reading, offset) {
         found.has(reading) or is_inside_a_record(bytes, offset)
@@ -76,7 +75,7 @@ pub fn scan_log(extent: Extent, log: [u8]) -> LogRemains {
 
   var entries = List<Span>(), is_whole = true, at = 0
   while at < extent.size {
-    invariant at >= 0
+    // No intact entry has been passed over, except inside one that was found.
     invariant every entry: Span, offset: Int {
       if offset < at and spans.is_intact_at(log, entry, offset) {
         entries.has(entry) or is_inside_an_entry(log, offset)

@@ -204,7 +204,6 @@ pub fn Spans.without(self, other: Spans) -> Spans {
   for at, span in @list {
     var done = span.first - 1
     while done < span.last {
-      invariant span.first - 1 <= done <= span.last
       invariant every id: Int {
         covers(rest, id)
           == ((covers(@list[..at], id) or span.first <= id <= done) and not covers(other.list, id))
