@@ -150,8 +150,8 @@ Have the buoy's script run `repair` after an exit 3. No other command repairs an
 with segments and logs that are changed, cut short or missing, in any mix, and leaves a sound spool
 as it is. If it's interrupted, run it again. A damaged manifest, a file that's there but can't be
 read, or intact log entries that contradict each other make it exit with 3 and give up nothing.
-`status` counts damaged readings as lost, and `losses` lists them without times, as in `6-7
-damaged`.
+`status` counts damaged readings as lost, and `losses` lists them without times, as in
+`6-7 damaged`.
 
 **A damaged log** keeps its intact entries, including those after the damage. A reading that none of
 them names is held if the segments have its intact record, even if it's then sent twice. Otherwise
@@ -187,9 +187,9 @@ extensions is the spool's if its number has been used, or follows the last one u
 as an interrupted command's files do. Every command leaves any other file alone, and ignores it.
 
 So **a name isn't safe if it's eight or more digits and one of those extensions, and the spool's
-count can reach it.** The file is then deleted or overwritten. The count rises with each new segment
-or rewritten log, which is once or twice for each `add` of a reading to a full spool. So
-`20270106.ack` lasts for many years at an `add` a minute, but only for months at one a second. A
+count has passed it or ever could.** The file is then deleted or overwritten. The count rises with
+each new segment or rewritten log, which is about once for each `add` of a reading to a full spool.
+So `20270106.ack` lasts for many years at an `add` a minute, but only for months at one a second. A
 name with a letter or a dash before its extension, such as `2027-01-06.ack`, is always safe.
 
 A segment and a batch are both a run of records. Each has a varint for the size of its body, the
@@ -240,9 +240,10 @@ acknowledged or listed as lost is proved in the parts below, and only tested as 
 - **Repair.** The search of a segment or a log finds every intact record or entry, unless it begins
   inside earlier bytes that pass for one too. Among rival records, just those that the rule under
   Repair keeps are chosen, however many there are. Only readings that were found are kept, and just
-  the others that no entry names are given up. Checking records against the manifest and the logs is
-  only tested, as are checking entries against each other and rewriting a damaged log. So is the
-  whole rule that `repair` never gives up an intact reading or keeps an altered one.
+  the others that no entry names are given up. It's only tested which records have an unbroken run or
+  contradict the manifest or a log, which entries contradict each other, and that a damaged log is
+  rewritten. So is the whole rule that `repair` never gives up an intact reading or keeps an altered
+  one.
 - **The right spool.** Apart from `--out`, files are changed only through an open folder, and never
   by a path. That it's the spool that the command began on is only tested.
 - **Compaction.** Each step leaves every held reading in the segments exactly once, provided that the
@@ -266,8 +267,8 @@ acknowledged or listed as lost is proved in the parts below, and only tested as 
   and the size of the files. The damage is to segments and logs alike. Such histories are also held
   to the rule for the logs' room, with times of any size, and slow/logs.sh holds three long ones to
   it.
-- A spool is replaced in four ways, before each file operation of `add`, `ack`, `set` and `repair`,
-  and while a command waits for its input. The new spool never changes.
+- Once `add`, `ack`, `set` or `repair` has found its spool, that's replaced in four ways, before each
+  file operation or while the command waits for its input. The new spool never changes.
 - Each command is run among generated files that are named like the spool's. It leaves them as they
   are, and answers as it does without them.
 - Sample receipts have each byte changed to every other value, and never name another reading.
