@@ -1121,3 +1121,37 @@ test "whatever fails as leftover files are made or freed, the next writer frees 
     expect files_in_s().keys() == listed + ["manifest"]
   })
 }
+
+test "a buoy carries on past a large reading, a cut batch and an emptied log of losses"
+    with scenarios {
+  with_tool(() => {
+    expect output_of("init u --capacity 100") == ""
+    lines = "10! wave=43\n20 wave=27\n30 wave=68\n40 wave=46\n"
+      + "50 spectrum=3,9,27,41,38,22,11,40\n60 wave=55\n70 wave=22\n"
+    expect output_of("add u", lines) == "added 1-7\nlost 2-3\n"
+    expect output_of("losses u") == "2-3 from 20 to 30\n"
+
+    (first_two, third) = ("\t\x0eFwave=22rK(#\t\x03\nwave=43*2(S", "\t\x08(wave=46_G}X")
+    expect run_command("batch u --bytes 45") == CommandResult {
+      stdout: "{first_two}{third}",
+      stderr: "spool: left out 1 reading too large for this contact\n",
+    }
+
+    // A batch has no end mark, so one that's cut between two records passes for whole.
+    expect output_of("decode", first_two) == "7 70 wave=22\n1 10! wave=43\n"
+    expect run_command("ack u", "1,7-8*5331a11b\n") == refused("reading 8 was never added")
+
+    write_file("u/00000000.loss", "")
+    expect output_of("repair u") == "damaged 2-3\n"
+    expect output_of("status u") == """
+      added 7
+      acknowledged 0
+      lost 2
+      held 5 in 93 bytes
+      used 93 of 100 bytes in 1 segment
+      when full oldest
+      widest hole from 10 to 40
+
+      """
+  })
+}
