@@ -2,6 +2,7 @@
 import ./compaction { Usage }
 import ./eviction
 import ./holes { Hole }
+import ./logs { Logs }
 import ./manifests { Added, Extent, WhenFull }
 import ./outlines { Outline }
 import ./readings { Reading, Time, size_of }
@@ -12,8 +13,7 @@ import ./thinning
 // damaged, they're just the ones that could be saved, and its file has to go.
 pub data Segment { extent: Extent, readings: List<Reading>, is_damaged: Bool = false }
 
-// `lost` gave way to full storage. `damaged` were destroyed on the disk, and have no times.
-pub data Backlog { segments: List<Segment>, acknowledged: Spans, lost: Spans, damaged: Spans }
+pub data Backlog { segments: List<Segment>, logs: Logs }
 
 pub spec fn stored_in(segments: [Segment]) -> List<Reading> {
   segments.flat_map(segment => segment.readings)
@@ -21,12 +21,8 @@ pub spec fn stored_in(segments: [Segment]) -> List<Reading> {
 
 pub spec fn Backlog.extents(self) -> List<Extent> { @segments.map(segment => segment.extent) }
 
-pub spec fn Backlog.has_left(self, id: Int) -> Bool {
-  covers(@acknowledged.list, id) or covers(@lost.list, id) or covers(@damaged.list, id)
-}
-
 pub spec fn Backlog.held_among(self, list: [Reading]) -> List<Reading> {
-  list.filter(reading => not @has_left(reading.id))
+  list.filter(reading => not @logs.cover(reading.id))
 }
 
 // The readings that are still in the spool, in the order in which they're stored.
@@ -41,29 +37,13 @@ pub spec fn Backlog.is_consistent(self, added: Added?) -> Bool {
   }
 }
 
-pub fn Backlog.holds(self, reading: Reading) -> Bool {
-  claim result == not @has_left(reading.id)
-
-  not @acknowledged.has(reading.id) and not @lost.has(reading.id) and not @damaged.has(reading.id)
-}
-
-// The same, for each of a segment's readings in turn. Thinning leaves a loss between most of them,
-// and searching that log for each would take most of an add's time.
-fn Backlog.holds_next(self, reading: Reading, edit place: Size) -> Bool {
-  claim result == not @has_left(reading.id)
-
-  not @acknowledged.has(reading.id)
-    and not @lost.has_near(reading.id, edit place)
-    and not @damaged.has(reading.id)
-}
-
 // The segment's readings that are still in the spool.
 fn Backlog.held_in(self, segment: Segment) -> List<Reading> {
   claim result == @held_among(segment.readings)
 
   var held = List<Reading>(), place: Size = 0
   for reading in segment.readings {
-    if @holds_next(reading, edit place) { held.push(reading) }
+    if not @logs.have_near(reading.id, edit place) { held.push(reading) }
   }
 
   held
@@ -99,7 +79,7 @@ fn Backlog.held_spans(self) -> List<Span> {
     for j, reading in segment.readings {
       invariant found == before + @held_among(segment.readings[..j]).map(held => Span.of(held))
 
-      if @holds_next(reading, edit place) { found.push(Span.of(reading)) }
+      if not @logs.have_near(reading.id, edit place) { found.push(Span.of(reading)) }
     }
   }
 
@@ -114,7 +94,7 @@ fn Backlog.missing(self, added: Added?) -> Spans? {
   claim if result is not none { @is_consistent(added) }
   claim if result is not none {
     every id: Int {
-      not (covers(@acknowledged.list, id) and covers(@lost.list, id))
+      not (covers(@logs.acknowledgments.list, id) and covers(@logs.losses.list, id))
     }
   }
 
@@ -122,13 +102,15 @@ fn Backlog.missing(self, added: Added?) -> Spans? {
     every id: Int {
       covers(ids.list, id)
         == (1 <= id <= (added?.last_id else 0)
-          and not (@is_held(id) or covers(@acknowledged.list, id) or covers(@lost.list, id)))
+          and not (@is_held(id)
+            or covers(@logs.acknowledgments.list, id)
+            or covers(@logs.losses.list, id)))
     }
   }
 
   var parts = @held_spans()
-  parts.extend(@acknowledged.list)
-  parts.extend(@lost.list)
+  parts.extend(@logs.acknowledgments.list)
+  parts.extend(@logs.losses.list)
 
   Added { first_time, last_time, last_id } = added else {
     return if parts.is_empty() { Spans.of([]) } else { none }
@@ -141,9 +123,9 @@ fn Backlog.missing(self, added: Added?) -> Spans? {
 pub spec fn Backlog.has_one_fate_each(self, added: Added?) -> Bool {
   every id in 1..=(added?.last_id else 0) {
     Int(@is_held(id))
-        + Int(covers(@acknowledged.list, id))
-        + Int(covers(@lost.list, id))
-        + Int(covers(@damaged.list, id))
+        + Int(covers(@logs.acknowledgments.list, id))
+        + Int(covers(@logs.losses.list, id))
+        + Int(covers(@logs.damage.list, id))
       == 1
   }
 }
@@ -152,11 +134,11 @@ pub spec fn Backlog.has_one_fate_each(self, added: Added?) -> Bool {
 pub fn Backlog.accounts_for(self, added: Added?) -> Bool {
   claim if result { @is_consistent(added) and @has_one_fate_each(added) }
 
-  @missing(added) == @damaged
+  @missing(added) == @logs.damage
 }
 
 pub fn Backlog.widest_hole(self, added: Added?) -> Hole? {
-  holes.widest(Spans.of(@held_spans() + @acknowledged.list), try added)
+  holes.widest(Spans.of(@held_spans() + @logs.acknowledgments.list), try added)
 }
 
 pub fn Backlog.usage(self, segment: Segment) -> Usage {
@@ -183,28 +165,30 @@ pub fn Backlog.acknowledge(edit self, ranges: Spans) -> Spans {
 
   // Its times become the edges of the next batch's gaps.
   claim every span in result.list { spans.has_times_from(span, (old self).all_held()) }
-  claim every span in @acknowledged.list {
-    spans.has_ends_from(span, result.list + old @acknowledged.list)
+  claim every span in @logs.acknowledgments.list {
+    spans.has_ends_from(span, result.list + old @logs.acknowledgments.list)
   }
 
   // A lost or damaged reading never comes to count as seen, and nothing is acknowledged twice.
   claim every id: Int {
     if covers(result.list, id) {
-      not covers(@lost.list, id)
-        and not covers(@damaged.list, id)
-        and not covers(old @acknowledged.list, id)
+      not covers(@logs.losses.list, id)
+        and not covers(@logs.damage.list, id)
+        and not covers(old @logs.acknowledgments.list, id)
     }
   }
 
   // No earlier acknowledgment is forgotten, and nothing else changes.
-  claim @segments == old @segments and @lost == old @lost and @damaged == old @damaged
+  claim @segments == old @segments
+    and @logs.losses == old @logs.losses
+    and @logs.damage == old @logs.damage
   claim every id: Int {
-    covers(@acknowledged.list, id)
-      == (covers(old @acknowledged.list, id) or covers(result.list, id))
+    covers(@logs.acknowledgments.list, id)
+      == (covers(old @logs.acknowledgments.list, id) or covers(result.list, id))
   }
 
   newly = Spans.of_readings(@held().filter(reading => ranges.has(reading.id)))
-  @acknowledged.add_all(newly)
+  @logs.acknowledgments.add_all(newly)
   newly
 }
 
@@ -233,7 +217,9 @@ pub fn Backlog.make_room(
   }
 
   claim if when_full is :thin {
-    Outline { held: pool, acknowledged: @acknowledged.list, start }.is_thinned_by(result, capacity)
+    Outline { held: pool, acknowledged: @logs.acknowledgments.list, start }.is_thinned_by(
+      result, capacity,
+    )
   }
 
   claim if not incoming.is_empty() { size_of(eviction.without(pool, result)) <= capacity }
@@ -243,23 +229,25 @@ pub fn Backlog.make_room(
 
   // A loss record says when its readings were taken.
   claim every span in result.list { spans.has_times_from(span, pool) }
-  claim every span in @lost.list { spans.has_ends_from(span, result.list + old @lost.list) }
+  claim every span in @logs.losses.list {
+    spans.has_ends_from(span, result.list + old @logs.losses.list)
+  }
 
   // No earlier loss is forgotten, and nothing else changes.
   claim @segments == old @segments
-    and @acknowledged == old @acknowledged
-    and @damaged == old @damaged
+    and @logs.acknowledgments == old @logs.acknowledgments
+    and @logs.damage == old @logs.damage
   claim every id: Int {
-    covers(@lost.list, id) == (covers(old @lost.list, id) or covers(result.list, id))
+    covers(@logs.losses.list, id) == (covers(old @logs.losses.list, id) or covers(result.list, id))
   }
 
   held = @held() + incoming
   newly = match when_full {
     :oldest => eviction.ids_to_lose(held, capacity)
-    :thin => thinning.ids_to_lose(held, @acknowledged, start, capacity)
+    :thin => thinning.ids_to_lose(held, @logs.acknowledgments, start, capacity)
   }
 
-  @lost.add_all(newly)
+  @logs.losses.add_all(newly)
   newly
 }
 
@@ -273,20 +261,22 @@ pub fn Backlog.give_up_missing(edit self, added: Added?) -> Spans? {
     every id: Int {
       covers(ids.list, id)
         == (1 <= id <= (added?.last_id else 0)
-          and not (old self).has_left(id)
+          and not (old self).logs.cover(id)
           and not (old self).is_held(id))
     }
   }
 
   // No earlier damage is forgotten, and nothing else changes.
-  claim @segments == old @segments and @acknowledged == old @acknowledged and @lost == old @lost
+  claim @segments == old @segments
+    and @logs.acknowledgments == old @logs.acknowledgments
+    and @logs.losses == old @logs.losses
   claim if result is some(ids) {
     every id: Int {
-      covers(@damaged.list, id) == (covers(old @damaged.list, id) or covers(ids.list, id))
+      covers(@logs.damage.list, id) == (covers(old @logs.damage.list, id) or covers(ids.list, id))
     }
   }
 
-  newly = (try @missing(added)).without(@damaged)
-  @damaged.add_all(newly)
+  newly = (try @missing(added)).without(@logs.damage)
+  @logs.damage.add_all(newly)
   if @accounts_for(added) { newly } else { none }
 }

@@ -1,5 +1,6 @@
 // Works out what's intact in segments and logs that may be damaged.
-import ./backlogs { Backlog, Segment }
+import ./backlogs { Segment }
+import ./logs { Logs }
 import ./manifests { Added, Extent }
 import ./readings { Reading }
 import ./spans { Span }
@@ -121,9 +122,9 @@ fn fits_between(reading: Reading, known: [Span]) -> Bool {
   reading.id < after.first and reading.time < after.first_time
 }
 
-fn possible_among(found: [Reading], logs: Backlog, known: [Span], added: Added) -> List<Reading> {
+fn possible_among(found: [Reading], logs: Logs, known: [Span], added: Added) -> List<Reading> {
   found.filter(
-    reading => logs.holds(reading)
+    reading => not logs.have(reading.id)
       and could_be_among(reading, added)
       and fits_between(reading, known)
   )
@@ -180,8 +181,8 @@ fn prevailing(take anchored: List<Reading>, stranded: [Reading]) -> List<Reading
 
 // A right checksum doesn't show that the spool wrote a record there. So each has to agree with the
 // manifest and the logs, and then prevail over the others that do.
-fn believed(remains: [Remains], logs: Backlog, added: Added?) -> Map<readings.Id, Reading> {
-  var by_id = Map<readings.Id, Reading>(), known = logs.acknowledged.list + logs.lost.list
+fn believed(remains: [Remains], logs: Logs, added: Added?) -> Map<readings.Id, Reading> {
+  var by_id = Map<readings.Id, Reading>(), known = logs.acknowledgments.list + logs.losses.list
   all = added else return by_id
   known.sort_by_int(span => span.first)
   anchored = remains.flat_map(segment => possible_among(segment.anchored, logs, known, all))
@@ -190,8 +191,8 @@ fn believed(remains: [Remains], logs: Backlog, added: Added?) -> Map<readings.Id
   by_id
 }
 
-// The segments, with one record for each held reading that's intact. `logs` has what has left.
-pub fn sift(remains: [Remains], logs: Backlog, added: Added?) -> List<Segment> {
+// The segments, with one record for each held reading that's intact.
+pub fn sift(remains: [Remains], logs: Logs, added: Added?) -> List<Segment> {
   claim result.map(segment => segment.extent) == remains.map(segment => segment.extent)
   claim every i, segment in result {
     every reading in segment.readings { (remains[i].anchored + remains[i].stranded).has(reading) }
@@ -203,7 +204,7 @@ pub fn sift(remains: [Remains], logs: Backlog, added: Added?) -> List<Segment> {
     for reading in anchored + stranded {
       if unplaced.get(reading.id) == reading {
         _ = unplaced.swap_remove(reading.id)
-      } else if logs.holds(reading) {
+      } else if not logs.have(reading.id) {
         segment.is_damaged = true
         continue
       }

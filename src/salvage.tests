@@ -83,11 +83,9 @@ test "a reading is undisputed just if it agrees with every other" (
 
 // Sifts a segment of a spool to which readings 1 to 9 were added. 4 is acknowledged, and 8 is lost.
 fn sifted(anchored: [Reading], stranded: [Reading] = []) -> Segment {
-  logs = Backlog {
-    segments: [],
-    acknowledged: Spans.of_readings([taken(4)]),
-    lost: Spans.of_readings([taken(8)]),
-    damaged: Spans.of([]),
+  logs = Logs {
+    acknowledgments: Spans.of_readings([taken(4)]),
+    losses: Spans.of_readings([taken(8)]),
   }
 
   remains = Remains { extent: extent_of([]), anchored, stranded, is_whole: stranded.is_empty() }

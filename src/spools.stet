@@ -5,6 +5,7 @@ import ./batches { Batch }
 import ./compactor { compact }
 import ./contacts
 import ./intake
+import ./logs { Logs }
 import ./manifests { Extent, FileKind, Manifest, WhenFull }
 import ./packing
 import ./readings { Id, Reading }
@@ -37,46 +38,17 @@ fn load_segments(store: Store, extents: [Extent]) -> List<Segment> {
   extents.map(extent => load_segment(store, extent))
 }
 
-fn load_log(store: Store, extent: Extent) -> Spans {
-  spans.decode(store.read(extent)) catch records.BadRecord(_) {
-    fail Damaged { file_name: extent.file_name() }
-  }
-}
-
 fn load(store: Store) -> Backlog {
   claim if succeeds { result.is_consistent(store.manifest.added) }
   claim if succeeds { result.extents() == store.manifest.segments }
 
   backlog = Backlog {
     segments: load_segments(store, store.manifest.segments),
-    acknowledged: load_log(store, store.manifest.acknowledgments),
-    lost: load_log(store, store.manifest.losses),
-    damaged: load_log(store, store.manifest.damage),
+    logs: logs.load_all(store),
   }
 
   if not backlog.accounts_for(store.manifest.added) { fail Inconsistent {} }
   backlog
-}
-
-// Adds `newly` to a log, and returns its new extent. `merged` is all that the log then says. Spans
-// merge as the gaps between them fill, so a long log starts afresh once that would halve it.
-fn append_to_log(
-  store: Store,
-  edit next: Manifest,
-  log: Extent,
-  newly: Spans,
-  merged: Spans,
-) -> Extent {
-  claim next.segments == old next.segments and next.next_file_number >= old next.next_file_number
-
-  entries = newly.encode()
-  grown_size = log.size + entries.size
-  if grown_size > next.segment_size {
-    checkpoint = merged.encode()
-    if checkpoint.size * 2 < grown_size { return store.append(next.new_file(log.kind), checkpoint) }
-  }
-
-  store.append(log, entries)
 }
 
 fn commit_and_compact(edit store: Store, take next: Manifest, backlog: Backlog) {
@@ -116,7 +88,7 @@ pub fn add(take spool: Spool, input: [u8], max_step: intake.MaxStep? = none) -> 
   var backlog = load(store)
   start = next.added?.first_time else panic("a spool that's full has had a reading")
   lost = backlog.make_room(incoming, next.capacity, next.when_full, start)
-  next.losses = append_to_log(store, edit next, store.manifest.losses, lost, backlog.lost)
+  backlog.logs.append(store, edit next, :losses, lost)
   packing.append_readings(store, edit next, incoming.filter(reading => not lost.has(reading.id)))
 
   // Of the segments that were loaded, only the last can have grown.
@@ -134,14 +106,13 @@ pub fn acknowledge(take spool: Spool, receipt: [u8], allows_unchecked: Bool = fa
   ranges = receipts.parse(receipt, store.manifest.last_id(), allows_unchecked)
   var backlog = load(store), next = copy store.manifest
   newly = backlog.acknowledge(ranges)
-  next.acknowledgments =
-    append_to_log(store, edit next, store.manifest.acknowledgments, newly, backlog.acknowledged)
+  backlog.logs.append(store, edit next, :acknowledgments, newly)
   commit_and_compact(edit store, next, backlog)
   newly
 }
 
-// What the logs' intact entries say, as a backlog with no segments yet, and which logs are broken.
-fn salvage_logs(store: Store) -> (Backlog, List<FileKind>) {
+// What the logs' intact entries say, and which logs are broken.
+fn salvage_logs(store: Store) -> (Logs, List<FileKind>) {
   var logs = List<Spans>(), broken = List<FileKind>()
   for (extent, bytes) in store.read_remains(store.manifest.logs()) {
     remains = salvage.scan_log(extent, bytes)
@@ -150,8 +121,8 @@ fn salvage_logs(store: Store) -> (Backlog, List<FileKind>) {
     logs.push(Spans.of(remains.entries))
   }
 
-  [acknowledged, lost, damaged] = logs else panic("there are three logs")
-  (Backlog { segments: [], acknowledged, lost, damaged }, broken)
+  [acknowledgments, losses, damage] = logs else panic("there are three logs")
+  (Logs { acknowledgments, losses, damage }, broken)
 }
 
 // Gives each broken log a new file. One that has no entries makes none, and a change mustn't skip a
@@ -164,9 +135,10 @@ fn replace_logs(store: Store, edit next: Manifest, broken: [FileKind], backlog: 
   for kind in broken {
     file = Extent { kind, number }
     match kind {
-      :acknowledgments => next.acknowledgments = store.append(file, backlog.acknowledged.encode())
-      :losses => next.losses = store.append(file, backlog.lost.encode())
-      :damage => next.damage = store.append(file, backlog.damaged.encode())
+      :acknowledgments =>
+        next.acknowledgments = store.append(file, backlog.logs.acknowledgments.encode())
+      :losses => next.losses = store.append(file, backlog.logs.losses.encode())
+      :damage => next.damage = store.append(file, backlog.logs.damage.encode())
       :segment => panic("a segment isn't a log")
     }
   }
@@ -183,15 +155,13 @@ pub fn repair(folder: Path) -> Spans {
   prove remains.map(segment => segment.extent) == store.manifest.segments
   segments = salvage.sift(remains, logs, store.manifest.added)
   is_whole = broken_logs.is_empty() and not segments.any(segment => segment.is_damaged)
-  var backlog = Backlog { ..logs, segments }
+  var backlog = Backlog { segments, logs }
   newly = backlog.give_up_missing(store.manifest.added) else fail Inconsistent {}
   if is_whole and newly.list.is_empty() { return newly }
 
   store.free_leftovers()
   var next = copy store.manifest
-  if not broken_logs.has(:damage) {
-    next.damage = append_to_log(store, edit next, store.manifest.damage, newly, backlog.damaged)
-  }
+  if not broken_logs.has(:damage) { backlog.logs.append(store, edit next, :damage, newly) }
 
   replace_logs(store, edit next, broken_logs, backlog)
   commit_and_compact(edit store, next, backlog)
@@ -207,8 +177,8 @@ pub fn read_status(folder: Path) -> Text {
   segment_count = store.manifest.segments.size.with_noun("segment", "segments")
   var status = """
     added {store.manifest.last_id()}
-    acknowledged {backlog.acknowledged.count()}
-    lost {backlog.lost.count() + backlog.damaged.count()}
+    acknowledged {backlog.logs.acknowledgments.count()}
+    lost {backlog.logs.losses.count() + backlog.logs.damage.count()}
     held {held.size} in {readings.total_size(held)} bytes
     used {store.manifest.used_size()} of {store.manifest.capacity} bytes in {segment_count}
     when full {store.manifest.when_full.name}
@@ -225,11 +195,11 @@ pub fn read_status(folder: Path) -> Text {
 pub fn read_losses(folder: Path) -> Text {
   store = stores.open(folder, :to_read)
   var lines = List<(Id, Text)>()
-  for span in load_log(store, store.manifest.losses).list {
+  for span in logs.load(store, :losses).list {
     lines.push((span.first, "{span.range_text()} from {span.first_time} to {span.last_time}\n"))
   }
 
-  for span in load_log(store, store.manifest.damage).list {
+  for span in logs.load(store, :damage).list {
     lines.push((span.first, "{span.range_text()} damaged\n"))
   }
 
@@ -245,8 +215,12 @@ pub fn batch(folder: Path, allowance: Size) -> Batch {
     any stores.open(_, _) returned store {
       if store.manifest.added is some(added) {
         any load(_) returned backlog {
-          contact =
-            contacts.begin(backlog.held(), backlog.acknowledged.list, added.first_time, allowance)
+          contact = contacts.begin(
+            backlog.held(),
+            backlog.logs.acknowledgments.list,
+            added.first_time,
+            allowance,
+          )
           contact.is_in_turn(result.chosen) and contact.after(result.chosen).is_over(allowance)
         }
       }
@@ -256,5 +230,5 @@ pub fn batch(folder: Path, allowance: Size) -> Batch {
   store = stores.open(folder, :to_read)
   added = store.manifest.added else return Batch.empty(allowance)
   backlog = load(store)
-  batches.compose(backlog.held(), backlog.acknowledged, added.first_time, allowance)
+  batches.compose(backlog.held(), backlog.logs.acknowledgments, added.first_time, allowance)
 }

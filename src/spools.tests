@@ -132,9 +132,9 @@ fn expect_files_to_match(history: [Entry], capacity: Int) {
   store = stores.open("s", :to_read)
   backlog = load(store)
   expect backlog.held() == model.with_fate(history, :held)
-  expect backlog.acknowledged == Spans.of_readings(model.with_fate(history, :acknowledged))
-  expect backlog.lost == Spans.of_readings(model.with_fate(history, :lost))
-  expect backlog.damaged.ranges_text()
+  expect backlog.logs.acknowledgments == Spans.of_readings(model.with_fate(history, :acknowledged))
+  expect backlog.logs.losses == Spans.of_readings(model.with_fate(history, :lost))
+  expect backlog.logs.damage.ranges_text()
     == Spans.of_readings(model.with_fate(history, :damaged)).ranges_text()
 
   hole = backlog.widest_hole(store.manifest.added)
