@@ -6,13 +6,18 @@ import ./records
 import ./spans { Spans, covers }
 import ./stores { Damaged, Store }
 
-pub type LogKind = acknowledgments | losses | damage
+// An entry has the times of the readings at its ends, unless they were destroyed with the readings.
+pub table LogKind | has_times: Bool {
+  acknowledgments | true   // The shore has these readings.
+  losses          | true   // These gave way to full storage.
+  damage          | false  // These were destroyed on the disk.
+}
 
 // What the logs say.
 pub data Logs {
-  acknowledgments: Spans = Spans.of([]),  // The shore has these.
-  losses: Spans = Spans.of([]),           // These gave way to full storage.
-  damage: Spans = Spans.of([]),           // These were destroyed on the disk, and have no times.
+  acknowledgments: Spans = Spans.of([]),
+  losses: Spans = Spans.of([]),
+  damage: Spans = Spans.of([]),
 }
 
 pub fn Logs.spans(self, kind: LogKind) -> edit Spans {
@@ -83,4 +88,21 @@ pub fn Logs.append(self, store: Store, edit next: Manifest, kind: LogKind, newly
   }
 
   extent_in(edit next, kind) = store.append(extent, entries)
+}
+
+// Writes each of these logs afresh, in a new file, and lists that in `next`. The change mustn't
+// make any other file after this.
+//
+// If a change is never committed, the next writer finds its files because their numbers have no
+// break. But an empty log has no file, so a number of its own would be a break, and would hide the
+// files after it. That's why the logs share one number, and why it has to be the last.
+pub fn Logs.replace(self, store: Store, edit next: Manifest, kinds: [LogKind]) {
+  claim next.segments == old next.segments and next.next_file_number >= old next.next_file_number
+
+  if kinds.is_empty() { return }
+  number = next.new_number()
+  for kind in kinds {
+    edit extent = extent_in(edit next, kind)
+    extent = store.append(Extent { kind: extent.kind, number }, @spans(kind).encode())
+  }
 }

@@ -1,12 +1,14 @@
 // The spool's operations. Each holds the folder's lock from its start to its end.
+part repair
+
 import io
 import ./backlogs { Backlog, Segment }
 import ./batches { Batch }
 import ./compactor { compact }
 import ./contacts
 import ./intake
-import ./logs { Logs }
-import ./manifests { Extent, FileKind, Manifest, WhenFull }
+import ./logs { LogKind, Logs }
+import ./manifests { Extent, Manifest, WhenFull }
 import ./packing
 import ./readings { Id, Reading }
 import ./receipts
@@ -107,63 +109,6 @@ pub fn acknowledge(take spool: Spool, receipt: [u8], allows_unchecked: Bool = fa
   var backlog = load(store), next = copy store.manifest
   newly = backlog.acknowledge(ranges)
   backlog.logs.append(store, edit next, :acknowledgments, newly)
-  commit_and_compact(edit store, next, backlog)
-  newly
-}
-
-// What the logs' intact entries say, and which logs are broken.
-fn salvage_logs(store: Store) -> (Logs, List<FileKind>) {
-  var logs = List<Spans>(), broken = List<FileKind>()
-  for (extent, bytes) in store.read_remains(store.manifest.logs()) {
-    remains = salvage.scan_log(extent, bytes)
-    if extent.kind is not :damage and not remains.has_rising_times() { fail Inconsistent {} }
-    if not remains.is_whole { broken.push(extent.kind) }
-    logs.push(Spans.of(remains.entries))
-  }
-
-  [acknowledgments, losses, damage] = logs else panic("there are three logs")
-  (Logs { acknowledgments, losses, damage }, broken)
-}
-
-// Gives each broken log a new file. One that has no entries makes none, and a change mustn't skip a
-// number. So they share one, which has to be the last that the change takes.
-fn replace_logs(store: Store, edit next: Manifest, broken: [FileKind], backlog: Backlog) {
-  claim next.segments == old next.segments and next.next_file_number >= old next.next_file_number
-
-  if broken.is_empty() { return }
-  number = next.new_number()
-  for kind in broken {
-    file = Extent { kind, number }
-    match kind {
-      :acknowledgments =>
-        next.acknowledgments = store.append(file, backlog.logs.acknowledgments.encode())
-      :losses => next.losses = store.append(file, backlog.logs.losses.encode())
-      :damage => next.damage = store.append(file, backlog.logs.damage.encode())
-      :segment => panic("a segment isn't a log")
-    }
-  }
-}
-
-// Logs the readings that have neither an intact entry nor an intact record, and returns them.
-// Compaction then moves the held ones out of the damaged segments. If that's interrupted, the next
-// repair finishes it.
-pub fn repair(folder: Path) -> Spans {
-  var store = stores.open(folder, :to_repair)
-  (logs, broken_logs) = salvage_logs(store)
-  remains = store.read_remains(store.manifest.segments)
-    .map(((extent, bytes)) => salvage.scan(extent, bytes))
-  prove remains.map(segment => segment.extent) == store.manifest.segments
-  segments = salvage.sift(remains, logs, store.manifest.added)
-  is_whole = broken_logs.is_empty() and not segments.any(segment => segment.is_damaged)
-  var backlog = Backlog { segments, logs }
-  newly = backlog.give_up_missing(store.manifest.added) else fail Inconsistent {}
-  if is_whole and newly.list.is_empty() { return newly }
-
-  store.free_leftovers()
-  var next = copy store.manifest
-  if not broken_logs.has(:damage) { backlog.logs.append(store, edit next, :damage, newly) }
-
-  replace_logs(store, edit next, broken_logs, backlog)
   commit_and_compact(edit store, next, backlog)
   newly
 }

@@ -83,21 +83,18 @@ pub fn Store.read(self, extent: Extent) -> List<u8> {
   @folder.open(file_name).read_exact(0, extent.size) else fail Damaged { file_name }
 }
 
-// As much of each extent as its file still has. Only a file whose very name has gone counts as
-// empty, since one that can't be read today may be whole tomorrow.
-pub fn Store.read_remains(self, extents: [Extent]) -> List<(Extent, List<u8>)> {
-  claim if succeeds { result.map(((extent, _)) => extent) == extents }
+pub fn Store.file_names(self) -> Set<Text> { Set.of(@folder.list_names()) }
 
-  names = Set.of(@folder.list_names())
-  extents.map(extent => {
-    var bytes = List<u8>()
-    if names.has(extent.file_name()) {
-      file = @folder.open(extent.file_name())
-      file.read_with(max_bytes: extent.size, chunk => bytes.extend(chunk))
-    }
+// As much of the extent as its file still has. Only a file whose very name isn't `present` counts
+// as empty, since one that can't be read today may be whole tomorrow.
+pub fn Store.read_remains(self, extent: Extent, present: Set<Text>) -> List<u8> {
+  var bytes = List<u8>()
+  if present.has(extent.file_name()) {
+    file = @folder.open(extent.file_name())
+    file.read_with(max_bytes: extent.size, chunk => bytes.extend(chunk))
+  }
 
-    (extent, bytes)
-  })
+  bytes
 }
 
 // Returns the longer extent, which counts only once a manifest that lists it is committed.
