@@ -6,7 +6,7 @@ import ./compaction { Usage }
 import ./manifests { Manifest }
 import ./packing { Known, extents_of, readings_in }
 import ./readings { Reading, size_of }
-import ./stores { Store }
+import ./stores { LockedStore }
 
 // The segments have each of the backlog's held readings exactly as often as it does.
 spec fn keeps_held(known: [Known], backlog: Backlog) -> Bool {
@@ -20,7 +20,7 @@ spec fn differs_only_in_segments(next: Manifest, was: Manifest) -> Bool {
     and next.next_file_number >= was.next_file_number
 }
 
-pub fn compact(edit store: Store, backlog: Backlog) {
+pub fn compact(edit store: LockedStore, backlog: Backlog) {
   spec capacity = old store.manifest.capacity
   proved require backlog.extents() == store.manifest.segments
 
@@ -30,7 +30,11 @@ pub fn compact(edit store: Store, backlog: Backlog) {
   }
 
   // Whenever it's interrupted, the manifest is one that `commit` has allowed.
-  claim never uses files except [commit, packing.append_and_track, Store.remove_unlisted_files]
+  claim never uses files except [
+    commit,
+    packing.append_and_track,
+    LockedStore.remove_unlisted_files,
+  ]
 
   usages = backlog.segments.map(segment => backlog.usage(segment))
   rounds = compaction.plan(usages, store.manifest.capacity, store.manifest.segment_size)
@@ -55,7 +59,7 @@ pub fn compact(edit store: Store, backlog: Backlog) {
 
 // Retires the segments in `round`. Of those that are `planned`, earlier rounds retired `done`.
 fn compact_round(
-  edit store: Store,
+  edit store: LockedStore,
   backlog: Backlog,
   round: [Size],
   planned: Set<Size>,
@@ -93,7 +97,7 @@ fn compact_round(
 }
 
 fn copy_forward(
-  store: Store,
+  store: LockedStore,
   edit next: Manifest,
   survivors: [Reading],
   planned: Set<Size>,
@@ -127,7 +131,12 @@ fn copy_forward(
 }
 
 // No held reading vanishes or is doubled, and the logs stay as they are.
-fn commit(edit store: Store, take next: Manifest, backlog: Backlog, known: ProofOnly<List<Known>>) {
+fn commit(
+  edit store: LockedStore,
+  take next: Manifest,
+  backlog: Backlog,
+  known: ProofOnly<List<Known>>,
+) {
   proved require extents_of(known) == next.segments and keeps_held(known, backlog)
   proved require next.is_well_numbered() and differs_only_in_segments(next, store.manifest)
   claim if succeeds { store.manifest == old next }

@@ -4,7 +4,7 @@ import ./manifests { Extent, Manifest }
 import ./readings { Id }
 import ./records
 import ./spans { Spans, covers }
-import ./stores { Damaged, Store }
+import ./stores { Damaged, LockedStore }
 
 // An entry has the times of the readings at its ends, unless they were destroyed with the readings.
 pub table LogKind | has_times: Bool {
@@ -55,14 +55,14 @@ pub fn Logs.have_near(self, id: Id, edit place: Size) -> Bool {
   @acknowledgments.has(id) or @losses.has_near(id, edit place) or @damage.has(id)
 }
 
-pub fn load(store: Store, kind: LogKind) -> Spans {
+pub fn load(store: LockedStore, kind: LogKind) -> Spans {
   extent = extent_in(store.manifest, kind)
   spans.decode(store.read(extent)) catch records.BadRecord(_) {
     fail Damaged { file_name: extent.file_name() }
   }
 }
 
-pub fn load_all(store: Store) -> Logs {
+pub fn load_all(store: LockedStore) -> Logs {
   Logs {
     acknowledgments: load(store, :acknowledgments),
     losses: load(store, :losses),
@@ -72,7 +72,7 @@ pub fn load_all(store: Store) -> Logs {
 
 // Adds `newly`, which these logs already have, to one log's file, and lists that in `next`. Spans
 // merge as the gaps between them fill, so a long log starts afresh once that would halve it.
-pub fn Logs.append(self, store: Store, edit next: Manifest, kind: LogKind, newly: Spans) {
+pub fn Logs.append(self, store: LockedStore, edit next: Manifest, kind: LogKind, newly: Spans) {
   claim next.segments == old next.segments and next.next_file_number >= old next.next_file_number
 
   extent = extent_in(next, kind)
@@ -96,7 +96,7 @@ pub fn Logs.append(self, store: Store, edit next: Manifest, kind: LogKind, newly
 // If a change is never committed, the next writer finds its files because their numbers have no
 // break. But an empty log has no file, so a number of its own would be a break, and would hide the
 // files after it. That's why the logs share one number, and why it has to be the last.
-pub fn Logs.replace(self, store: Store, edit next: Manifest, kinds: [LogKind]) {
+pub fn Logs.replace(self, store: LockedStore, edit next: Manifest, kinds: [LogKind]) {
   claim next.segments == old next.segments and next.next_file_number >= old next.next_file_number
 
   if kinds.is_empty() { return }

@@ -169,16 +169,14 @@ fn run(command: Command) {
       stores.create(folder.path(), Manifest { capacity, segment_size, when_full })
     :set(folder, choice) => spools.set_when_full(folder.path(), choice.when_full)
     :add(folder, file, pace) => {
-      spool = stores.find(folder.path())  // This comes first, since the input can be slow.
-      addition = spools.add(spool, read_input(file), pace.max_step)
+      addition = spools.add(folder.path(), pace.max_step, () => read_input(file))
       print_ranges("added", addition.added)
       print_ranges("lost", addition.lost)
     }
     :batch(folder, contact) =>
       write_batch(folder.path(), contact.bytes, contact.out?.path(), contact.text)
     :ack(folder, file, trust) => {
-      spool = stores.find(folder.path())
-      released = spools.acknowledge(spool, read_input(file), trust.unchecked)
+      released = spools.acknowledge(folder.path(), trust.unchecked, () => read_input(file))
       print_ranges("acknowledged", released)
     }
     :repair(folder) => print_ranges("damaged", spools.repair(folder.path()))

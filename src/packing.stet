@@ -1,7 +1,7 @@
 // Packs readings into segments.
 import ./manifests { Extent, Manifest }
 import ./readings { Reading, size_of }
-import ./stores { Store }
+import ./stores { LockedStore }
 
 // For proofs: a segment, and the readings that this command has read from it or written to it.
 pub spec data Known { extent: Extent, readings: List<Reading> }
@@ -47,10 +47,15 @@ fn Head.add(edit self, reading: Reading) {
   @added = proof_only(@added + [reading])
 }
 
-fn Head.write(self, store: Store, edit segments: List<Extent>, edit known: ProofOnly<List<Known>>) {
+fn Head.write(
+  self,
+  store: LockedStore,
+  edit segments: List<Extent>,
+  edit known: ProofOnly<List<Known>>,
+) {
   // A reading only becomes known in a segment when its record is appended to that segment's file.
   claim if succeeds {
-    any Store.append(_, extent, bytes) returned longer {
+    any LockedStore.append(_, extent, bytes) returned longer {
       extent == @extent
         and bytes == readings.encoding(@added)
         and segments == old segments + [longer]
@@ -65,7 +70,7 @@ fn Head.write(self, store: Store, edit segments: List<Extent>, edit known: Proof
 
 // Writes the readings to the last segment, and to new ones as each fills up, and lists them in
 // `next`. A reading that's larger than a segment gets one to itself.
-pub fn append_readings(store: Store, edit next: Manifest, list: [Reading]) {
+pub fn append_readings(store: LockedStore, edit next: Manifest, list: [Reading]) {
   spec was = old next.segments
   proved require next.is_well_numbered()
   claim if succeeds { next.is_well_numbered() }
@@ -83,7 +88,7 @@ pub fn append_readings(store: Store, edit next: Manifest, list: [Reading]) {
 
 // The same, for a caller whose proof follows where each reading is.
 pub fn append_and_track(
-  store: Store,
+  store: LockedStore,
   edit next: Manifest,
   list: [Reading],
   edit known: ProofOnly<List<Known>>,

@@ -3,7 +3,7 @@ part of spools
 
 // Returns the readings that it gives up, which have neither an intact entry nor an intact record.
 pub fn repair(folder: Path) -> Spans {
-  var store = stores.open(folder, :to_repair)
+  var store = stores.open_locked(folder, :to_repair)
 
   // The logs come first, since a segment's record is only believed if it agrees with them.
   present = store.file_names()
@@ -31,7 +31,7 @@ pub fn repair(folder: Path) -> Spans {
 }
 
 // What the logs' intact entries say, and which logs have anything else in them or are cut short.
-fn salvage_logs(store: Store, present: Set<Text>) -> (Logs, List<LogKind>) {
+fn salvage_logs(store: LockedStore, present: Set<Text>) -> (Logs, List<LogKind>) {
   scanned = LogKind.all.map(kind => {
     extent = logs.extent_in(store.manifest, kind)
     (kind, salvage.scan_log(extent, store.read_remains(extent, present)))
@@ -48,7 +48,7 @@ fn salvage_logs(store: Store, present: Set<Text>) -> (Logs, List<LogKind>) {
 }
 
 // Each of the manifest's segments, with just the records that can be believed.
-fn salvage_segments(store: Store, present: Set<Text>, intact_logs: Logs) -> List<Segment> {
+fn salvage_segments(store: LockedStore, present: Set<Text>, intact_logs: Logs) -> List<Segment> {
   claim if succeeds {
     result.map(segment => segment.extent) == store.manifest.segments
   }

@@ -1,4 +1,4 @@
-// The spool's operations. Each holds the folder's lock from its start to its end.
+// The spool's operations. Each takes the folder's path, and holds its lock for all of its work.
 part repair
 
 import io
@@ -15,7 +15,7 @@ import ./receipts
 import ./records
 import ./salvage
 import ./spans { Spans }
-import ./stores { Damaged, Spool, Store }
+import ./stores { Damaged, LockedStore }
 
 // The command's own change was committed, and a later one will finish the compaction.
 pub data CompactionFailed { cause: io.Error }
@@ -23,7 +23,7 @@ pub data CompactionFailed { cause: io.Error }
 // Every record is intact, but some reading is missing, appears twice or has the wrong time.
 pub data Inconsistent {}
 
-fn load_segment(store: Store, extent: Extent) -> Segment {
+fn load_segment(store: LockedStore, extent: Extent) -> Segment {
   claim if succeeds { result.extent == extent }
 
   var found = List<Reading>()
@@ -34,13 +34,13 @@ fn load_segment(store: Store, extent: Extent) -> Segment {
   Segment { extent, readings: found }
 }
 
-fn load_segments(store: Store, extents: [Extent]) -> List<Segment> {
+fn load_segments(store: LockedStore, extents: [Extent]) -> List<Segment> {
   claim if succeeds { result.map(segment => segment.extent) == extents }
 
   extents.map(extent => load_segment(store, extent))
 }
 
-fn load(store: Store) -> Backlog {
+fn load(store: LockedStore) -> Backlog {
   claim if succeeds { result.is_consistent(store.manifest.added) }
   claim if succeeds { result.extents() == store.manifest.segments }
 
@@ -53,7 +53,7 @@ fn load(store: Store) -> Backlog {
   backlog
 }
 
-fn commit_and_compact(edit store: Store, take next: Manifest, backlog: Backlog) {
+fn commit_and_compact(edit store: LockedStore, take next: Manifest, backlog: Backlog) {
   proved require next.is_well_numbered(), backlog.extents() == next.segments
 
   store.commit(next)
@@ -61,16 +61,31 @@ fn commit_and_compact(edit store: Store, take next: Manifest, backlog: Backlog) 
 }
 
 pub fn set_when_full(folder: Path, when_full: WhenFull) {
-  var store = stores.open(folder, :to_write)
+  var store = stores.open_locked(folder, :to_write)
   store.commit(Manifest { ..store.manifest, when_full })
+}
+
+// The input can be slow. So the folder is opened before it, in case its name passes to another
+// spool. It's only locked afterward, since the input may come from a batch that needs the lock too.
+fn read_then_lock(
+  folder: Path,
+  read_input: fn() -> List<u8> fails io.Error,
+) -> (List<u8>, LockedStore) {
+  unlocked = stores.open_unlocked(folder)
+  input = read_input()
+  (input, unlocked.lock(:to_write))
 }
 
 // `lost` can include readings that were only just added.
 pub data Addition { added: Spans, lost: Spans }
 
 // Adds every line of the input, or none.
-pub fn add(take spool: Spool, input: [u8], max_step: intake.MaxStep? = none) -> Addition {
-  var store = spool.open(:to_write)
+pub fn add(
+  folder: Path,
+  max_step: intake.MaxStep?,
+  read_input: fn() -> List<u8> fails io.Error,
+) -> Addition {
+  var (input, store) = read_then_lock(folder, read_input)
 
   // An earlier add was interrupted. Even if this is its retry, and is refused, that has to finish.
   if store.manifest.used_size() > store.manifest.capacity { compact(edit store, load(store)) }
@@ -103,8 +118,12 @@ pub fn add(take spool: Spool, input: [u8], max_step: intake.MaxStep? = none) -> 
 }
 
 // Logs a receipt's ranges, or none of them, and returns the readings that this releases.
-pub fn acknowledge(take spool: Spool, receipt: [u8], allows_unchecked: Bool = false) -> Spans {
-  var store = spool.open(:to_write)
+pub fn acknowledge(
+  folder: Path,
+  allows_unchecked: Bool,
+  read_input: fn() -> List<u8> fails io.Error,
+) -> Spans {
+  var (receipt, store) = read_then_lock(folder, read_input)
   ranges = receipts.parse(receipt, store.manifest.last_id(), allows_unchecked)
   var backlog = load(store), next = copy store.manifest
   newly = backlog.acknowledge(ranges)
@@ -113,10 +132,12 @@ pub fn acknowledge(take spool: Spool, receipt: [u8], allows_unchecked: Bool = fa
   newly
 }
 
-pub fn read_held(folder: Path) -> List<Reading> { load(stores.open(folder, :to_read)).held() }
+pub fn read_held(folder: Path) -> List<Reading> {
+  load(stores.open_locked(folder, :to_read)).held()
+}
 
 pub fn read_status(folder: Path) -> Text {
-  store = stores.open(folder, :to_read)
+  store = stores.open_locked(folder, :to_read)
   backlog = load(store)
   held = backlog.held()
   segment_count = store.manifest.segments.size.with_noun("segment", "segments")
@@ -138,7 +159,7 @@ pub fn read_status(folder: Path) -> Text {
 
 // A line for each range that was lost to full storage or damaged, in order of id.
 pub fn read_losses(folder: Path) -> Text {
-  store = stores.open(folder, :to_read)
+  store = stores.open_locked(folder, :to_read)
   var lines = List<(Id, Text)>()
   for span in logs.load(store, :losses).list {
     lines.push((span.first, "{span.range_text()} from {span.first_time} to {span.last_time}\n"))
@@ -157,7 +178,7 @@ pub fn batch(folder: Path, allowance: Size) -> Batch {
 
   // Once a reading has been added, the batch follows the rule for what was loaded from the files.
   claim if succeeds {
-    any stores.open(_, _) returned store {
+    any stores.open_locked(_, _) returned store {
       if store.manifest.added is some(added) {
         any load(_) returned backlog {
           contact = contacts.begin(
@@ -172,7 +193,7 @@ pub fn batch(folder: Path, allowance: Size) -> Batch {
     }
   }
 
-  store = stores.open(folder, :to_read)
+  store = stores.open_locked(folder, :to_read)
   added = store.manifest.added else return Batch.empty(allowance)
   backlog = load(store)
   batches.compose(backlog.held(), backlog.logs.acknowledgments, added.first_time, allowance)

@@ -1,7 +1,6 @@
 import codec
 import system { FakeDisk }
 import ./model { Entry }
-import ./stores { find }
 
 with Fs, Disk, FileInfo, FileControl = FakeDisk.new()
 
@@ -23,16 +22,20 @@ type Step =
 
 type Harm = overwrite(at: u8, with_bytes: List<u8>) | flip(at: u8, bits: u8) | cut(at: u8) | remove
 
+fn add_lines(lines: [u8]) -> Addition { add("s", none, () => copy lines) }
+
+fn take_receipts(lines: [u8]) -> Spans { acknowledge("s", false, () => copy lines) }
+
 fn add_to_both(edit history: List<Entry>, incoming: [Reading], chosen: Settings) {
   lost_before = model.with_fate(history, :lost).size
-  addition = add(find("s"), incoming.flat_map(reading => copy (reading.line().cut(' ').1 else [])))
+  addition = add_lines(incoming.flat_map(reading => copy (reading.line().cut(' ').1 else [])))
   model.add(edit history, incoming, chosen.capacity, thins: chosen.when_full is :thin)
   expect addition.added.count() == incoming.size
   expect addition.lost.count() == model.with_fate(history, :lost).size - lost_before
 }
 
 fn acknowledge_in_both(edit history: List<Entry>, ids: [Int]) {
-  _ = acknowledge(find("s"), ids.map(id => receipts.line("{id}")).join(""))
+  _ = take_receipts(ids.map(id => receipts.line("{id}")).join(""))
   model.acknowledge(edit history, ids)
 }
 
@@ -129,7 +132,7 @@ fn take_step(edit history: List<Entry>, step: Step, edit chosen: Settings) {
 }
 
 fn expect_files_to_match(history: [Entry], capacity: Int) {
-  store = stores.open("s", :to_read)
+  store = stores.open_locked("s", :to_read)
   backlog = load(store)
   expect backlog.held() == model.with_fate(history, :held)
   expect backlog.logs.acknowledgments == Spans.of_readings(model.with_fate(history, :acknowledged))
@@ -204,9 +207,9 @@ test "the logs stay in the room that README.md says to allow" (
   if steps.is_empty() { return }
   for turn in 0..40 {
     // A log that the step rewrites is on the disk twice.
-    var logs = stores.open("s", :to_read).manifest.logs()
+    var logs = stores.open_locked("s", :to_read).manifest.logs()
     take_step(edit history, steps[turn % steps.size], edit chosen)
-    for log in stores.open("s", :to_read).manifest.logs() {
+    for log in stores.open_locked("s", :to_read).manifest.logs() {
       logs.retain(earlier => earlier.file_name() != log.file_name())
       logs.push(log)
     }
@@ -219,26 +222,23 @@ test "the logs stay in the room that README.md says to allow" (
 
 test "an add that fills the disk and fails doesn't stop an ack from freeing it" {
   stores.create("s", Manifest { capacity: 1000, segment_size: 1000 })
-  _ = add(find("s"), "1 abc\n2 abc\n")
+  _ = add_lines("1 abc\n2 abc\n")
   Fs.free_bytes = 200
-  expect add(find("s"), "3 {"x".repeat(180)}\n") fails io.Error { reason: :full, .. }
-  expect acknowledge(find("s"), receipts.line("1-2")).ranges_text() == "1-2"
+  expect add_lines("3 {"x".repeat(180)}\n") fails io.Error { reason: :full, .. }
+  expect take_receipts(receipts.line("1-2")).ranges_text() == "1-2"
 }
 
 test "compaction needs room on the disk for just one more segment" {
   stores.create("s", Manifest { capacity: 200_000, segment_size: 10_000 })
-  _ = add(find("s"), List.filled_by(60, i => "{i} {"x".repeat(3000)}\n").join(""))
+  _ = add_lines(List.filled_by(60, i => "{i} {"x".repeat(3000)}\n").join(""))
   Fs.free_bytes = 10_500  // The odd 500 are for the log and the manifest.
-  _ = acknowledge(
-    find("s"),
-    List.filled_by(20, i => receipts.line("{3 * i + 1}-{3 * i + 2}")).join(""),
-  )
+  _ = take_receipts(List.filled_by(20, i => receipts.line("{3 * i + 1}-{3 * i + 2}")).join(""))
   expect read_status("s").ends_with("used 60160 of 200000 bytes in 7 segments\nwhen full oldest\n")
 }
 
 test "a repair of every segment needs room on the disk for just one more" {
   stores.create("s", Manifest { capacity: 200_000, segment_size: 10_000 })
-  _ = add(find("s"), List.filled_by(60, i => "{i} {"x".repeat(3000)}\n").join(""))
+  _ = add_lines(List.filled_by(60, i => "{i} {"x".repeat(3000)}\n").join(""))
   for number in 1..=20 { Fs.files["s/{number.zero_pad(8)}.seg"][0] ^= 1 }
   Fs.free_bytes = 10_500
   expect repair("s").count() == 20 and read_held("s").size == 40
@@ -246,7 +246,7 @@ test "a repair of every segment needs room on the disk for just one more" {
 
 test "a repair doesn't take a record that was never committed" {
   stores.create("s", Manifest { capacity: 1000, segment_size: 1000 })
-  _ = add(find("s"), "1 abc\n2 abc\n")
+  _ = add_lines("1 abc\n2 abc\n")
   Fs.files["s/00000001.seg"][15] ^= 1
   Fs.files["s/00000001.seg"].extend(Reading { id: 2, time: 2, payload: "abandoned".bytes }.encode())
   expect repair("s").ranges_text() == "2"
@@ -261,7 +261,7 @@ fn forge(
   damaged: [readings.Id] = [],
 ) {
   stores.create("s", Manifest { capacity: 1000, segment_size: 1000 })
-  var store = stores.open("s", :to_write), next = copy store.manifest
+  var store = stores.open_locked("s", :to_write), next = copy store.manifest
   next.added = manifests.Added { first_time: 10, last_time: 30, last_id: 3 }
   segment = next.new_file(:segment)
   next.segments.push(
@@ -304,7 +304,7 @@ const second_reading = spans.Span { first: 2, last: 2, first_time: 20, last_time
 
 test "damaged readings count as lost, but are listed apart and without times" {
   forge([], lost: [second_reading], damaged: [1, 3])
-  expect acknowledge(find("s"), receipts.line("1-3")).count() == 0
+  expect take_receipts(receipts.line("1-3")).count() == 0
   expect read_losses("s") == "1 damaged\n2 from 20 to 20\n3 damaged\n"
   expect read_status("s").starts_with("added 3\nacknowledged 0\nlost 3\nheld 0 ")
 }
@@ -316,7 +316,7 @@ test "a damaged reading that's also acknowledged, or was never added, is noticed
 
 test "intact entries that contradict each other stop a repair, which changes nothing" {
   forge([(1, 10), (3, 30)], [second_reading])
-  var store = stores.open("s", :to_write), next = copy store.manifest
+  var store = stores.open_locked("s", :to_write), next = copy store.manifest
   noise = each("", "noise")
   again = concat([noise, Spans.of([second_reading]).encode()])
   later = concat([noise, Spans.of_readings([Reading { id: 2, time: 21 }]).encode()])
@@ -335,10 +335,10 @@ test "intact entries that contradict each other stop a repair, which changes not
 
 test "a repair keeps every intact reading, even if they no longer fit" {
   stores.create("s", Manifest { capacity: 20, segment_size: 10 })
-  _ = add(find("s"), "1 abc\n2 abc\n")
+  _ = add_lines("1 abc\n2 abc\n")
 
   // An add commits its loss, and is killed before it compacts.
-  var store = stores.open("s", :to_write), next = copy store.manifest
+  var store = stores.open_locked("s", :to_write), next = copy store.manifest
   third = Reading { id: 3, time: 3, payload: "abc".bytes }
   next.note_added(third)
   next.losses = store.append(next.losses, Spans.of_readings([Reading { id: 1, time: 1 }]).encode())
@@ -348,7 +348,7 @@ test "a repair keeps every intact reading, even if they no longer fit" {
 
   Fs.files["s/00000000.loss"] = []
   expect repair("s").count() == 0 and read_held("s").size == 3
-  expect add(find("s"), each("", "4\n")).lost.has(1) and read_held("s").size == 2
+  expect add_lines(each("", "4\n")).lost.has(1) and read_held("s").size == 2
 }
 
 test "a repair is quick even if a destroyed entry stood for years of readings" {
@@ -388,13 +388,13 @@ test "a spool in the first format still opens" {
 test "a spool from before --when-full loses its oldest readings" {
   write_first_format()
   expect read_status("s").ends_with("when full oldest\nwidest hole from 10 to 20\n")
-  expect add(find("s"), "51 abc\n52 abc\n").lost.ranges_text() == "2"
+  expect add_lines("51 abc\n52 abc\n").lost.ranges_text() == "2"
 }
 
 test "a spool from before --when-full can be set to thin" {
   write_first_format()
   set_when_full("s", :thin)
-  expect add(find("s"), "51 abc\n52 abc\n").lost.ranges_text() == "6"
+  expect add_lines("51 abc\n52 abc\n").lost.ranges_text() == "6"
 }
 
 test "a spool in the first format can be repaired" {

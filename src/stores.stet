@@ -12,10 +12,11 @@ pub data Damaged { file_name: Text }
 pub data Replaced {}
 
 // The spool that a command began on. Its folder is kept open, since the name may pass to another.
-pub type Spool { folder: io.Folder, identity: List<u8> }
+// All that can be done with it is to lock it.
+pub type UnlockedStore { folder: io.Folder, identity: List<u8> }
 
-// Holds the folder's lock until it's dropped.
-pub type Store { folder: io.Folder, lock: io.Lock, pub readonly manifest: Manifest }
+// Reads and changes the spool's files. It holds the folder's lock until it's dropped.
+pub type LockedStore { folder: io.Folder, lock: io.Lock, pub readonly manifest: Manifest }
   claim @manifest.is_well_numbered()
 
 // A repair is a writer that changes nothing until it has found something to mend.
@@ -50,18 +51,17 @@ fn read_manifest(folder: io.Folder) -> Manifest {
   manifest
 }
 
-// It takes no lock, so a command can go on to wait for input that comes from a batch.
-pub fn find(path: Path) -> Spool {
+pub fn open_unlocked(path: Path) -> UnlockedStore {
   folder = io.Folder.open_to_edit(path) catch io.Error { reason: :missing | :not_folder, .. } {
     fail FolderError.not_a_spool
   }
 
   if not has_spool(folder) { fail FolderError.not_a_spool }
   identity = read_manifest(folder).identity
-  Spool { folder, identity }
+  UnlockedStore { folder, identity }
 }
 
-pub fn Spool.open(take self, access: Access) -> Store {
+pub fn UnlockedStore.lock(take self, access: Access) -> LockedStore {
   lock = @folder.lock(shared: access is :to_read)
 
   // The last writer may have been killed before its manifest was durable. If a batch were made from
@@ -70,24 +70,24 @@ pub fn Spool.open(take self, access: Access) -> Store {
 
   manifest = read_manifest(@folder)
   if manifest.identity != @identity { fail Replaced {} }
-  store = Store { folder: take @folder, lock, manifest }
+  store = LockedStore { folder: take @folder, lock, manifest }
   if access is :to_write { store.free_leftovers() }
   store
 }
 
-pub fn open(path: Path, access: Access) -> Store { find(path).open(access) }
+pub fn open_locked(path: Path, access: Access) -> LockedStore { open_unlocked(path).lock(access) }
 
-pub fn Store.read(self, extent: Extent) -> List<u8> {
+pub fn LockedStore.read(self, extent: Extent) -> List<u8> {
   if extent.size == 0 { return [] }
   file_name = extent.file_name()
   @folder.open(file_name).read_exact(0, extent.size) else fail Damaged { file_name }
 }
 
-pub fn Store.file_names(self) -> Set<Text> { Set.of(@folder.list_names()) }
+pub fn LockedStore.file_names(self) -> Set<Text> { Set.of(@folder.list_names()) }
 
 // As much of the extent as its file still has. Only a file whose very name isn't `present` counts
 // as empty, since one that can't be read today may be whole tomorrow.
-pub fn Store.read_remains(self, extent: Extent, present: Set<Text>) -> List<u8> {
+pub fn LockedStore.read_remains(self, extent: Extent, present: Set<Text>) -> List<u8> {
   var bytes = List<u8>()
   if present.has(extent.file_name()) {
     file = @folder.open(extent.file_name())
@@ -98,7 +98,7 @@ pub fn Store.read_remains(self, extent: Extent, present: Set<Text>) -> List<u8> 
 }
 
 // Returns the longer extent, which counts only once a manifest that lists it is committed.
-pub fn Store.append(self, extent: Extent, bytes: [u8]) -> Extent {
+pub fn LockedStore.append(self, extent: Extent, bytes: [u8]) -> Extent {
   claim if succeeds {
     result.kind == extent.kind
       and result.number == extent.number
@@ -115,20 +115,20 @@ pub fn Store.append(self, extent: Extent, bytes: [u8]) -> Extent {
   Extent { ..extent, size: extent.size + bytes.size }
 }
 
-pub fn Store.commit(edit self, take next: Manifest) {
+pub fn LockedStore.commit(edit self, take next: Manifest) {
   proved require next.is_well_numbered()
 
   @folder.save(manifest_name, next.encode())
   @manifest = next
 }
 
-pub fn Store.free_leftovers(self) {
+pub fn LockedStore.free_leftovers(self) {
   @remove_unlisted_files()
   @cut_uncommitted_bytes()
 }
 
 // Frees the files that a commit has retired, and those of a change that was never committed.
-pub fn Store.remove_unlisted_files(self) {
+pub fn LockedStore.remove_unlisted_files(self) {
   for (number, name) in reverse unlisted_files(@manifest, @folder.list_names()) {
     // If a power cut brings a retired file back, the next writer removes it again. The others go
     // for good, and from the last, since it wouldn't find any beyond a break in their numbers.
@@ -158,7 +158,7 @@ fn unlisted_files(manifest: Manifest, names: [Text]) -> List<(Size, Text)> {
 
 // Frees what a change that was never committed added to listed files. On a disk that it filled, an
 // acknowledgment needs that room before it can free any more.
-fn Store.cut_uncommitted_bytes(self) {
+fn LockedStore.cut_uncommitted_bytes(self) {
   sizes = Map.of(@manifest.files(), extent => (extent.file_name(), extent.size))
   for entry in @folder.list() {
     if sizes.get(entry.name) is some(size) and entry.stat.kind is :file and entry.stat.size > size {
