@@ -33,7 +33,7 @@ pub data Manifest {
   losses: Extent = Extent { kind: :losses, number: 0 },
 
   // A number that has been committed is never used again. A change makes its files in order, and
-  // skips no number, which is how they're found if it's never committed.
+  // skips no number, which is how src/file_names.stet finds them if it's never committed.
   next_file_number: Size = 1,
 
   // The log of readings whose records were destroyed, and their times with them.
@@ -47,17 +47,6 @@ pub data Manifest {
 Manifest is Bytes { is_saved = true }
 
 pub fn Extent.file_name(self) -> Text { "{@number.zero_pad(8)}.{@kind.extension}" }
-
-pub fn kind_of(name: Str) -> FileKind? {
-  copy FileKind.all.first_where(kind => name.ends_with(".{kind.extension}"))
-}
-
-// It's none unless the name is exactly one that the spool could give a file.
-pub fn number_in(name: Str) -> Size? {
-  number = try Size.of(try name.cut('.').0.parse_digits(10))
-  extent = Extent { kind: try kind_of(name), number }
-  if extent.file_name() == name { number } else { none }
-}
 
 pub fn Manifest.logs(self) -> List<Extent> { [@acknowledgments, @losses, @damage] }
 

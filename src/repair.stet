@@ -6,7 +6,7 @@ pub fn repair(folder: Path) -> Spans {
   var store = stores.open_locked(folder, :to_repair)
 
   // The logs come first, since a segment's record is only believed if it agrees with them.
-  present = store.file_names()
+  present = store.list_names()
   (intact_logs, broken_logs) = salvage_logs(store, present)
   segments = salvage_segments(store, present, intact_logs)
   is_whole = broken_logs.is_empty() and not segments.any(segment => segment.is_damaged)

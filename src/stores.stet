@@ -1,9 +1,8 @@
 // The spool's folder. A change syncs its bytes past the committed ends of files, then replaces the
 // manifest, and only then removes files. So a crash leaves the old spool or the new one.
 import io
+import ./file_names { can_stay_for_init, is_sign_of_a_spool, manifest_name, unlisted_files }
 import ./manifests { Extent, Manifest }
-
-const manifest_name = "manifest"
 
 pub type FolderError = not_a_spool | not_empty
 pub data Damaged { file_name: Text }
@@ -21,16 +20,6 @@ pub type LockedStore { folder: io.Folder, lock: io.Lock, pub readonly manifest: 
 
 // A repair is a writer that changes nothing until it has found something to mend.
 pub type Access = to_read | to_write | to_repair
-
-// With no manifest to say how far the numbers have got, they're taken to still begin with 0.
-fn is_sign_of_a_spool(name: Str) -> Bool {
-  name.starts_with("0") and manifests.number_in(name) is not none
-}
-
-// An earlier try that was killed may have left a hidden file, and the user may have saved receipts.
-fn can_stay_for_init(name: Str) -> Bool {
-  name.starts_with(".") or (manifests.kind_of(name) is not none and not is_sign_of_a_spool(name))
-}
 
 pub fn create(path: Path, settings: Manifest) {
   folder = io.Folder.open_or_create(path)
@@ -83,7 +72,7 @@ pub fn LockedStore.read(self, extent: Extent) -> List<u8> {
   @folder.open(file_name).read_exact(0, extent.size) else fail Damaged { file_name }
 }
 
-pub fn LockedStore.file_names(self) -> Set<Text> { Set.of(@folder.list_names()) }
+pub fn LockedStore.list_names(self) -> Set<Text> { Set.of(@folder.list_names()) }
 
 // As much of the extent as its file still has. Only a file whose very name isn't `present` counts
 // as empty, since one that can't be read today may be whole tomorrow.
@@ -134,26 +123,6 @@ pub fn LockedStore.remove_unlisted_files(self) {
     // for good, and from the last, since it wouldn't find any beyond a break in their numbers.
     @folder.remove(name, durable: number >= @manifest.next_file_number)
   }
-}
-
-// The spool's own files that the manifest doesn't list, in order. Each has a number that has been
-// used, or that follows those with no break. Any other file is the user's.
-fn unlisted_files(manifest: Manifest, names: [Text]) -> List<(Size, Text)> {
-  listed = Set.of(manifest.files().map(extent => extent.file_name()))
-  numbered = names.filter_map(name => if listed.has(name) {
-    none
-  } else {
-    (try manifests.number_in(name), copy name)
-  })
-
-  var own = List<(Size, Text)>(), next_number = Int(manifest.next_file_number)
-  for (number, name) in numbered.sorted() {
-    if number > next_number { break }
-    if number == next_number { next_number += 1 }
-    own.push((number, name))
-  }
-
-  own
 }
 
 // Frees what a change that was never committed added to listed files. On a disk that it filled, an
