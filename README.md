@@ -233,7 +233,7 @@ acknowledged or listed as lost is proved in the parts below, and only tested as 
   first. Each lost range has the times of the readings at its ends. That `add` follows the spool's
   setting, logs the losses and stores all the other readings is only tested.
 - **Thinning.** Of the readings that may go, the one that's lost leaves the narrowest hole, given
-  every loss before it. The earliest wins a tie. src/outlines.stet states the rule.
+  every loss before it. The earliest wins a tie. src/thinning_rule.stet states the rule.
 - **The widest hole.** If there's a hole, the widest is found, with the times on either side of it.
   The earliest wins a tie. That the search is given all the held and acknowledged ranges is only
   tested.

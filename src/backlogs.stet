@@ -4,10 +4,11 @@ import ./eviction
 import ./holes { Hole }
 import ./logs { Logs }
 import ./manifests { Added, Extent, WhenFull }
-import ./outlines { Outline }
+import ./oldest_first
 import ./readings { Reading, Time, size_of }
 import ./spans { Span, Spans, covers }
 import ./thinning
+import ./thinning_rule { ThinningState }
 
 // `readings` includes those that have left the spool, until the segment is compacted. If it's
 // damaged, they're just the ones that could be saved, and its file has to go.
@@ -202,6 +203,7 @@ pub fn Backlog.make_room(
   start: Time,
 ) -> Spans {
   spec pool = (old self).held() + incoming
+  spec unthinned = ThinningState { held: pool, acknowledged: old @logs.acknowledgments.list, start }
   proved require readings.can_be_ordered(@all_held()), readings.is_in_order(incoming)
   proved require every held in @all_held(), new in incoming { readings.is_earlier(held, new) }
   proved require every new in incoming { size_of([new]) <= capacity }
@@ -213,14 +215,11 @@ pub fn Backlog.make_room(
 
   // Otherwise readings give way in their order, and only until the rest fit.
   claim if when_full is :oldest {
-    eviction.are_first_to_go(result, pool) and eviction.are_all_needed(result, pool, capacity)
+    oldest_first.are_first_to_go(result, pool)
+      and oldest_first.are_all_needed(result, pool, capacity)
   }
 
-  claim if when_full is :thin {
-    Outline { held: pool, acknowledged: @logs.acknowledgments.list, start }.is_thinned_by(
-      result, capacity,
-    )
-  }
+  claim if when_full is :thin { unthinned.is_thinned_by(result, capacity) }
 
   claim if not incoming.is_empty() { size_of(eviction.without(pool, result)) <= capacity }
 
@@ -243,7 +242,7 @@ pub fn Backlog.make_room(
 
   held = @held() + incoming
   newly = match when_full {
-    :oldest => eviction.ids_to_lose(held, capacity)
+    :oldest => oldest_first.ids_to_lose(held, capacity)
     :thin => thinning.ids_to_lose(held, @logs.acknowledgments, start, capacity)
   }
 

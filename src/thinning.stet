@@ -1,11 +1,12 @@
-// Chooses the readings that give way when a spool that thins is full.
+// Chooses the readings that a full spool loses under `--when-full thin`. src/thinning_rule.stet
+// states the rule that it follows.
 part proofs/thinning
 
 import ./chains { Chain, Link }
 import ./eviction
-import ./outlines { Outline, earliest_from, latest_before }
 import ./readings { Reading, Time, size_of }
 import ./spans { Spans, covers }
+import ./thinning_rule { ThinningState, earliest_from, latest_before }
 
 // The times that end a hole however many readings are lost. `start` is that of the first reading
 // ever added, and `seen` has those at the ends of the acknowledged ranges.
@@ -118,22 +119,22 @@ fn lose_next(
   edges: Edges,
   edit left: Chain,
   edit queue: Heap<Candidate>,
-  outline: ProofOnly<Outline>,
+  state: ProofOnly<ThinningState>,
 ) -> Size? {
-  proved require outline.held == held,
+  proved require state.held == held,
     readings.is_in_order(held),
-    edges.are_those_of(outline),
-    shows(left, outline)
+    edges.are_those_of(state),
+    shows(left, state)
   proved require is_heap(queue.items(), goes_first), has_all(queue.items(), held, edges, left)
   claim if result is none {
-    every reading in held[..held.size - 1] { outline.lost.has(reading) }
+    every reading in held[..held.size - 1] { state.lost.has(reading) }
   }
 
   claim if result is some(at) {
     at < held.size - 1
-      and not outline.lost.has(held[at])
-      and outline.is_next(held[at])
-      and shows(left, outline.after(outline.lost + [held[at]]))
+      and not state.lost.has(held[at])
+      and state.is_next(held[at])
+      and shows(left, state.after(state.lost + [held[at]]))
       and is_heap(queue.items(), goes_first)
       and has_all(queue.items(), held, edges, left)
   }
@@ -141,10 +142,10 @@ fn lose_next(
   next = try pop_next(edit queue, held, edges, left)
   prove every at in 0..held.size - 1 {
     if left.has(at) {
-      width_at(held, edges, left.links[at], at) == outline.width_without(held[at])
+      width_at(held, edges, left.links[at], at) == state.width_without(held[at])
     }
   } by {
-    if left.has(at) { width_follows_rule(outline, edges, left, at) }
+    if left.has(at) { width_follows_rule(state, edges, left, at) }
   }
 
   remove(next.at, held, edges, edit left, edit queue)
@@ -159,9 +160,9 @@ pub fn choose_losses(
   start: Time,
   capacity: Size,
 ) -> List<Reading> {
-  spec outline = Outline { held, acknowledged: acknowledged.list, start }
+  spec state = ThinningState { held, acknowledged: acknowledged.list, start }
   proved require readings.is_in_order(held)
-  claim outline.is_in_turn(result, capacity)
+  claim state.is_in_turn(result, capacity)
   claim result.all_distinct(loss => loss)
     and every loss in result { held[..held.size - 1].has(loss) }
 
@@ -179,9 +180,9 @@ pub fn choose_losses(
     invariant excess == size_of(held) - size_of(losses) - capacity
 
     // The chain mirrors the losses so far, so the queue's choice is the rule's next reading.
-    invariant shows(left, outline.after(losses)) and outline.is_in_turn(losses, capacity)
+    invariant shows(left, state.after(losses)) and state.is_in_turn(losses, capacity)
 
-    at = lose_next(held, edges, edit left, edit queue, proof_only(outline.after(losses))) else break
+    at = lose_next(held, edges, edit left, edit queue, proof_only(state.after(losses))) else break
     losses.push(held[at])
     excess -= held[at].stored_size()
   }
@@ -192,7 +193,9 @@ pub fn choose_losses(
 // The ids of the readings that have to go.
 pub fn ids_to_lose(held: [Reading], acknowledged: Spans, start: Time, capacity: Size) -> Spans {
   proved require readings.is_in_order(held)
-  claim Outline { held, acknowledged: acknowledged.list, start }.is_thinned_by(result, capacity)
+  claim ThinningState { held, acknowledged: acknowledged.list, start }.is_thinned_by(
+    result, capacity,
+  )
   claim if size_of(held) <= capacity {
     every id: Int { not covers(result.list, id) }
   }
@@ -207,7 +210,11 @@ pub fn ids_to_lose(held: [Reading], acknowledged: Spans, start: Time, capacity: 
   lost = Spans.of_readings(losses)
   prove every reading in held { covers(lost.list, reading.id) == losses.has(reading) }
   proof eviction.size_without(held, losses, lost)
-  proof extremes_go_last(Outline { held, acknowledged: acknowledged.list, start }, losses, capacity)
+  proof extremes_go_last(
+    ThinningState { held, acknowledged: acknowledged.list, start },
+    losses,
+    capacity,
+  )
   proof only_newest_is_left(held, losses)
   lost
 }

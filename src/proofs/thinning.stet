@@ -1,20 +1,18 @@
 // Why the chain and the queue give the rule's choice.
 part of thinning
 
-spec fn Edges.are_those_of(self, outline: Outline) -> Bool {
-  @start == outline.start and every time: Time {
+spec fn Edges.are_those_of(self, state: ThinningState) -> Bool {
+  @start == state.start and every time: Time {
     @seen.has(time)
-      == outline.acknowledged.any(span => time == span.first_time or time == span.last_time)
+      == state.acknowledged.any(span => time == span.first_time or time == span.last_time)
   }
 }
 
 // The chain has the positions of the readings that haven't been lost, including the newest.
-spec fn shows(left: Chain, outline: Outline) -> Bool {
-  left.links.size == outline.held.size
-    and left.has(outline.held.size - 1)
-    and every i in 0..outline.held.size {
-      left.links[i].is_removed == outline.lost.has(outline.held[i])
-    }
+spec fn shows(left: Chain, state: ThinningState) -> Bool {
+  left.links.size == state.held.size
+    and left.has(state.held.size - 1)
+    and every i in 0..state.held.size { left.links[i].is_removed == state.lost.has(state.held[i]) }
 }
 
 // It's 0 for the position before the first, which no time precedes.
@@ -47,14 +45,14 @@ spec fn has_all(queue: [Candidate], held: [Reading], edges: Edges, left: Chain) 
   }
 }
 
-proof fn width_follows_rule(outline: Outline, edges: Edges, left: Chain, at: Int) {
-  require readings.is_in_order(outline.held), edges.are_those_of(outline), shows(left, outline)
-  require left.has(at), at < outline.held.size - 1
-  claim width_at(outline.held, edges, left.links[at], at) == outline.width_without(outline.held[at])
+proof fn width_follows_rule(state: ThinningState, edges: Edges, left: Chain, at: Int) {
+  require readings.is_in_order(state.held), edges.are_those_of(state), shows(left, state)
+  require left.has(at), at < state.held.size - 1
+  claim width_at(state.held, edges, left.links[at], at) == state.width_without(state.held[at])
 
-  held = outline.held
+  held = state.held
   link = left.links[at]
-  times = outline.edges_without(held[at])
+  times = state.edges_without(held[at])
   prove chains.is_linked(left.links, at)
   prove link.after < held.size
   prove times.has(held[link.after].time)
@@ -73,16 +71,16 @@ proof fn width_follows_rule(outline: Outline, edges: Edges, left: Chain, at: Int
     == earliest_from(edges.seen, time, time_at(held, link.after))
 }
 
-proof fn extremes_go_last(outline: Outline, losses: [Reading], capacity: Int) {
-  require outline.is_in_turn(losses, capacity)
+proof fn extremes_go_last(state: ThinningState, losses: [Reading], capacity: Int) {
+  require state.is_in_turn(losses, capacity)
   claim every i, loss in losses {
-    every kept in outline.held {
+    every kept in state.held {
       if loss.is_extreme and not losses.has(kept) {
-        kept.is_extreme or kept == outline.held[outline.held.size - 1]
+        kept.is_extreme or kept == state.held[state.held.size - 1]
       }
     }
   } by {
-    prove outline.after(losses[..i]).is_next(loss)
+    prove state.after(losses[..i]).is_next(loss)
   }
 }
 

@@ -5,17 +5,19 @@ import ./spans { Span, Spans, covers }
 
 // An add that has lost `lost` so far. `held` is oldest first, and includes those and the incoming
 // readings. `start` is the time of the spool's first reading ever.
-pub spec data Outline {
+pub spec data ThinningState {
   held: List<Reading>,
   acknowledged: List<Span>,
   start: Time,
   lost: List<Reading> = [],
 }
 
-pub spec fn Outline.after(self, lost: [Reading]) -> Outline { Outline { ..self, lost } }
+pub spec fn ThinningState.after(self, lost: [Reading]) -> ThinningState {
+  ThinningState { ..self, lost }
+}
 
 // The times at which the shore has a reading or may yet get one, if this one is lost too.
-pub spec fn Outline.edges_without(self, reading: Reading) -> List<Time> {
+pub spec fn ThinningState.edges_without(self, reading: Reading) -> List<Time> {
   @acknowledged.map(span => span.first_time)
     + @acknowledged.map(span => span.last_time)
     + @held.filter(other => other != reading and not @lost.has(other)).map(other => other.time)
@@ -42,7 +44,7 @@ pub spec fn earliest_from(times: [Time], limit: Int, ceiling: Int) -> Int {
 }
 
 // The width of the hole that the reading would lie in.
-pub spec fn Outline.width_without(self, reading: Reading) -> Int {
+pub spec fn ThinningState.width_without(self, reading: Reading) -> Int {
   opaque
 
   edges = @edges_without(reading)
@@ -51,16 +53,16 @@ pub spec fn Outline.width_without(self, reading: Reading) -> Int {
 }
 
 // It's still held, and isn't the newest.
-pub spec fn Outline.can_lose(self, reading: Reading) -> Bool {
+pub spec fn ThinningState.can_lose(self, reading: Reading) -> Bool {
   @held.has(reading) and not @lost.has(reading) and reading != @held[@held.size - 1]
 }
 
 // Lowest for an ordinary reading, then the narrowest hole, and then the earliest.
-pub spec fn Outline.rank(self, reading: Reading) -> (Bool, Int, Int) {
+pub spec fn ThinningState.rank(self, reading: Reading) -> (Bool, Int, Int) {
   (reading.is_extreme, @width_without(reading), reading.time)
 }
 
-pub spec fn Outline.is_next(self, reading: Reading) -> Bool {
+pub spec fn ThinningState.is_next(self, reading: Reading) -> Bool {
   opaque
 
   @can_lose(reading) and every other in @held {
@@ -69,14 +71,14 @@ pub spec fn Outline.is_next(self, reading: Reading) -> Bool {
 }
 
 // Each loss is the next one after those before it, which hadn't made enough room.
-pub spec fn Outline.is_in_turn(self, losses: [Reading], capacity: Int) -> Bool {
+pub spec fn ThinningState.is_in_turn(self, losses: [Reading], capacity: Int) -> Bool {
   every i in 0..losses.size {
     @after(losses[..i]).is_next(losses[i]) and size_of(@held) - size_of(losses[..i]) > capacity
   }
 }
 
 // The ids are just those of some readings that gave way in turn.
-pub spec fn Outline.is_thinned_by(self, lost: Spans, capacity: Int) -> Bool {
+pub spec fn ThinningState.is_thinned_by(self, lost: Spans, capacity: Int) -> Bool {
   any losses: List<Reading> {
     @is_in_turn(losses, capacity)
       and every id: Int { covers(lost.list, id) == losses.any(loss => loss.id == id) }
