@@ -9,7 +9,7 @@ import ./readings { Reading }
 import ./receipts
 import ./spans { Spans }
 import ./spools
-import ./stores
+import ./stores { open_unlocked }
 import ./text_batches
 
 // Spools a buoy's readings, and sends a backlog outline first.
@@ -114,13 +114,14 @@ fn write_batch(folder: Path, allowance: Size, out: Path?, is_text: Bool) {
   claim write_within.calls.size <= 1
   claim before write_within(limit, _, _) { limit == allowance }
   claim never uses Stdout except [write_within]
-  claim never uses files except [files.read, spools.batch, write_within]
+  claim never uses files except [files.read, open_unlocked, spools.batch, write_within]
 
   if out is some(path) and leads_into(path, folder) {
     fail Refusal { message: "--out can't be in the spool's folder" }
   }
 
-  batch = spools.batch(folder, if is_text { text_batches.room_in(allowance) } else { allowance })
+  room = if is_text { text_batches.room_in(allowance) } else { allowance }
+  batch = spools.batch(open_unlocked(folder), room)
   if is_text {
     write_within(allowance, text_batches.encode(batch.bytes), out)
   } else {
@@ -167,22 +168,24 @@ fn run(command: Command) {
   match command {
     :init(folder, Limits { capacity, segment_size, when_full }) =>
       stores.create(folder.path(), Manifest { capacity, segment_size, when_full })
-    :set(folder, choice) => spools.set_when_full(folder.path(), choice.when_full)
+    :set(folder, choice) => spools.set_when_full(open_unlocked(folder.path()), choice.when_full)
     :add(folder, file, pace) => {
-      addition = spools.add(folder.path(), pace.max_step, () => read_input(file))
+      spool = open_unlocked(folder.path())  // This comes first, since the input can be slow.
+      addition = spools.add(spool, read_input(file), pace.max_step)
       print_ranges("added", addition.added)
       print_ranges("lost", addition.lost)
     }
     :batch(folder, contact) =>
       write_batch(folder.path(), contact.bytes, contact.out?.path(), contact.text)
     :ack(folder, file, trust) => {
-      released = spools.acknowledge(folder.path(), trust.unchecked, () => read_input(file))
+      spool = open_unlocked(folder.path())
+      released = spools.acknowledge(spool, read_input(file), trust.unchecked)
       print_ranges("acknowledged", released)
     }
-    :repair(folder) => print_ranges("damaged", spools.repair(folder.path()))
-    :list(folder) => print_readings(spools.read_held(folder.path()))
-    :losses(folder) => io.write_stdout(spools.read_losses(folder.path()))
-    :status(folder) => io.write_stdout(spools.read_status(folder.path()))
+    :repair(folder) => print_ranges("damaged", spools.repair(open_unlocked(folder.path())))
+    :list(folder) => print_readings(spools.read_held(open_unlocked(folder.path())))
+    :losses(folder) => io.write_stdout(spools.read_losses(open_unlocked(folder.path())))
+    :status(folder) => io.write_stdout(spools.read_status(open_unlocked(folder.path())))
     :decode(batch, form) => receive(read_input(batch), form.text, print_readings)
     :receipt(batch, form) => receive(read_input(batch), form.text, print_receipt)
   }

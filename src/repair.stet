@@ -2,8 +2,8 @@
 part of spools
 
 // Returns the readings that it gives up, which have neither an intact entry nor an intact record.
-pub fn repair(folder: Path) -> Spans {
-  var store = stores.open_locked(folder, :to_repair)
+pub fn repair(take spool: UnlockedStore) -> Spans {
+  var store = spool.lock(:to_repair)
 
   // The logs come first, since a segment's record is only believed if it agrees with them.
   present = store.list_names()

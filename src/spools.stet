@@ -1,4 +1,5 @@
-// The spool's operations. Each takes the folder's path, and holds its lock for all of its work.
+// The spool's operations. Each takes an unlocked store, and holds its lock from its start to its
+// end.
 part repair
 
 import io
@@ -15,7 +16,7 @@ import ./receipts
 import ./records
 import ./salvage
 import ./spans { Spans }
-import ./stores { Damaged, LockedStore }
+import ./stores { Damaged, LockedStore, UnlockedStore }
 
 // The command's own change was committed, and a later one will finish the compaction.
 pub data CompactionFailed { cause: io.Error }
@@ -60,32 +61,17 @@ fn commit_and_compact(edit store: LockedStore, take next: Manifest, backlog: Bac
   compact(edit store, backlog) catch io.Error(cause) { fail CompactionFailed { cause } }
 }
 
-pub fn set_when_full(folder: Path, when_full: WhenFull) {
-  var store = stores.open_locked(folder, :to_write)
+pub fn set_when_full(take spool: UnlockedStore, when_full: WhenFull) {
+  var store = spool.lock(:to_write)
   store.commit(Manifest { ..store.manifest, when_full })
-}
-
-// The input can be slow. So the folder is opened before it, in case its name passes to another
-// spool. It's only locked afterward, since the input may come from a batch that needs the lock too.
-fn read_then_lock(
-  folder: Path,
-  read_input: fn() -> List<u8> fails io.Error,
-) -> (List<u8>, LockedStore) {
-  unlocked = stores.open_unlocked(folder)
-  input = read_input()
-  (input, unlocked.lock(:to_write))
 }
 
 // `lost` can include readings that were only just added.
 pub data Addition { added: Spans, lost: Spans }
 
 // Adds every line of the input, or none.
-pub fn add(
-  folder: Path,
-  max_step: intake.MaxStep?,
-  read_input: fn() -> List<u8> fails io.Error,
-) -> Addition {
-  var (input, store) = read_then_lock(folder, read_input)
+pub fn add(take spool: UnlockedStore, input: [u8], max_step: intake.MaxStep? = none) -> Addition {
+  var store = spool.lock(:to_write)
 
   // An earlier add was interrupted. Even if this is its retry, and is refused, that has to finish.
   if store.manifest.used_size() > store.manifest.capacity { compact(edit store, load(store)) }
@@ -119,11 +105,11 @@ pub fn add(
 
 // Logs a receipt's ranges, or none of them, and returns the readings that this releases.
 pub fn acknowledge(
-  folder: Path,
-  allows_unchecked: Bool,
-  read_input: fn() -> List<u8> fails io.Error,
+  take spool: UnlockedStore,
+  receipt: [u8],
+  allows_unchecked: Bool = false,
 ) -> Spans {
-  var (receipt, store) = read_then_lock(folder, read_input)
+  var store = spool.lock(:to_write)
   ranges = receipts.parse(receipt, store.manifest.last_id(), allows_unchecked)
   var backlog = load(store), next = copy store.manifest
   newly = backlog.acknowledge(ranges)
@@ -132,12 +118,10 @@ pub fn acknowledge(
   newly
 }
 
-pub fn read_held(folder: Path) -> List<Reading> {
-  load(stores.open_locked(folder, :to_read)).held()
-}
+pub fn read_held(take spool: UnlockedStore) -> List<Reading> { load(spool.lock(:to_read)).held() }
 
-pub fn read_status(folder: Path) -> Text {
-  store = stores.open_locked(folder, :to_read)
+pub fn read_status(take spool: UnlockedStore) -> Text {
+  store = spool.lock(:to_read)
   backlog = load(store)
   held = backlog.held()
   segment_count = store.manifest.segments.size.with_noun("segment", "segments")
@@ -158,8 +142,8 @@ pub fn read_status(folder: Path) -> Text {
 }
 
 // A line for each range that was lost to full storage or damaged, in order of id.
-pub fn read_losses(folder: Path) -> Text {
-  store = stores.open_locked(folder, :to_read)
+pub fn read_losses(take spool: UnlockedStore) -> Text {
+  store = spool.lock(:to_read)
   var lines = List<(Id, Text)>()
   for span in logs.load(store, :losses).list {
     lines.push((span.first, "{span.range_text()} from {span.first_time} to {span.last_time}\n"))
@@ -173,12 +157,12 @@ pub fn read_losses(folder: Path) -> Text {
 }
 
 // It changes nothing, so a reading whose transmission failed is simply chosen again.
-pub fn batch(folder: Path, allowance: Size) -> Batch {
+pub fn batch(take spool: UnlockedStore, allowance: Size) -> Batch {
   claim if succeeds { result.bytes.size <= allowance }
 
   // Once a reading has been added, the batch follows the rule for what was loaded from the files.
   claim if succeeds {
-    any stores.open_locked(_, _) returned store {
+    any UnlockedStore.lock(_, _) returned store {
       if store.manifest.added is some(added) {
         any load(_) returned backlog {
           contact = contacts.begin(
@@ -193,7 +177,7 @@ pub fn batch(folder: Path, allowance: Size) -> Batch {
     }
   }
 
-  store = stores.open_locked(folder, :to_read)
+  store = spool.lock(:to_read)
   added = store.manifest.added else return Batch.empty(allowance)
   backlog = load(store)
   batches.compose(backlog.held(), backlog.logs.acknowledgments, added.first_time, allowance)

@@ -22,20 +22,18 @@ type Step =
 
 type Harm = overwrite(at: u8, with_bytes: List<u8>) | flip(at: u8, bits: u8) | cut(at: u8) | remove
 
-fn add_lines(lines: [u8]) -> Addition { add("s", none, () => copy lines) }
-
-fn take_receipts(lines: [u8]) -> Spans { acknowledge("s", false, () => copy lines) }
+fn spool() -> UnlockedStore { stores.open_unlocked("s") }
 
 fn add_to_both(edit history: List<Entry>, incoming: [Reading], chosen: Settings) {
   lost_before = model.with_fate(history, :lost).size
-  addition = add_lines(incoming.flat_map(reading => copy (reading.line().cut(' ').1 else [])))
+  addition = add(spool(), incoming.flat_map(reading => copy (reading.line().cut(' ').1 else [])))
   model.add(edit history, incoming, chosen.capacity, thins: chosen.when_full is :thin)
   expect addition.added.count() == incoming.size
   expect addition.lost.count() == model.with_fate(history, :lost).size - lost_before
 }
 
 fn acknowledge_in_both(edit history: List<Entry>, ids: [Int]) {
-  _ = take_receipts(ids.map(id => receipts.line("{id}")).join(""))
+  _ = acknowledge(spool(), ids.map(id => receipts.line("{id}")).join(""))
   model.acknowledge(edit history, ids)
 }
 
@@ -93,7 +91,7 @@ fn repair_both(edit history: List<Entry>, to_segments: [(Few, Harm)], to_logs: [
   }
 
   given_up = model.repair(edit history, forgotten, intact.map(reading => Int(reading.id)))
-  expect repair("s").ranges_text() == Spans.of_readings(given_up).ranges_text()
+  expect repair(spool()).ranges_text() == Spans.of_readings(given_up).ranges_text()
 }
 
 fn take_step(edit history: List<Entry>, step: Step, edit chosen: Settings) {
@@ -111,7 +109,7 @@ fn take_step(edit history: List<Entry>, step: Step, edit chosen: Settings) {
     }
     :contact(allowance, arrivals) => {
       sent = model.batch(history, allowance)
-      expect batch("s", allowance).bytes == sent.flat_map(reading => reading.encode())
+      expect batch(spool(), allowance).bytes == sent.flat_map(reading => reading.encode())
       var arrived = List<Int>()
       for at, reading in sent {
         if (arrivals >> (at % 16)) % 2 == 0 { arrived.push(reading.id) }
@@ -125,14 +123,14 @@ fn take_step(edit history: List<Entry>, step: Step, edit chosen: Settings) {
     }
     :repair(to_segments, to_logs) => repair_both(edit history, to_segments, to_logs)
     :set(when_full) => {
-      set_when_full("s", when_full)
+      set_when_full(spool(), when_full)
       chosen.when_full = when_full
     }
   }
 }
 
 fn expect_files_to_match(history: [Entry], capacity: Int) {
-  store = stores.open_locked("s", :to_read)
+  store = spool().lock(:to_read)
   backlog = load(store)
   expect backlog.held() == model.with_fate(history, :held)
   expect backlog.logs.acknowledgments == Spans.of_readings(model.with_fate(history, :acknowledged))
@@ -207,9 +205,9 @@ test "the logs stay in the room that README.md says to allow" (
   if steps.is_empty() { return }
   for turn in 0..40 {
     // A log that the step rewrites is on the disk twice.
-    var logs = stores.open_locked("s", :to_read).manifest.logs()
+    var logs = spool().lock(:to_read).manifest.logs()
     take_step(edit history, steps[turn % steps.size], edit chosen)
-    for log in stores.open_locked("s", :to_read).manifest.logs() {
+    for log in spool().lock(:to_read).manifest.logs() {
       logs.retain(earlier => earlier.file_name() != log.file_name())
       logs.push(log)
     }
@@ -222,34 +220,38 @@ test "the logs stay in the room that README.md says to allow" (
 
 test "an add that fills the disk and fails doesn't stop an ack from freeing it" {
   stores.create("s", Manifest { capacity: 1000, segment_size: 1000 })
-  _ = add_lines("1 abc\n2 abc\n")
+  _ = add(spool(), "1 abc\n2 abc\n")
   Fs.free_bytes = 200
-  expect add_lines("3 {"x".repeat(180)}\n") fails io.Error { reason: :full, .. }
-  expect take_receipts(receipts.line("1-2")).ranges_text() == "1-2"
+  expect add(spool(), "3 {"x".repeat(180)}\n") fails io.Error { reason: :full, .. }
+  expect acknowledge(spool(), receipts.line("1-2")).ranges_text() == "1-2"
 }
 
 test "compaction needs room on the disk for just one more segment" {
   stores.create("s", Manifest { capacity: 200_000, segment_size: 10_000 })
-  _ = add_lines(List.filled_by(60, i => "{i} {"x".repeat(3000)}\n").join(""))
+  _ = add(spool(), List.filled_by(60, i => "{i} {"x".repeat(3000)}\n").join(""))
   Fs.free_bytes = 10_500  // The odd 500 are for the log and the manifest.
-  _ = take_receipts(List.filled_by(20, i => receipts.line("{3 * i + 1}-{3 * i + 2}")).join(""))
-  expect read_status("s").ends_with("used 60160 of 200000 bytes in 7 segments\nwhen full oldest\n")
+  _ = acknowledge(
+    spool(),
+    List.filled_by(20, i => receipts.line("{3 * i + 1}-{3 * i + 2}")).join(""),
+  )
+  expect read_status(spool())
+    .ends_with("used 60160 of 200000 bytes in 7 segments\nwhen full oldest\n")
 }
 
 test "a repair of every segment needs room on the disk for just one more" {
   stores.create("s", Manifest { capacity: 200_000, segment_size: 10_000 })
-  _ = add_lines(List.filled_by(60, i => "{i} {"x".repeat(3000)}\n").join(""))
+  _ = add(spool(), List.filled_by(60, i => "{i} {"x".repeat(3000)}\n").join(""))
   for number in 1..=20 { Fs.files["s/{number.zero_pad(8)}.seg"][0] ^= 1 }
   Fs.free_bytes = 10_500
-  expect repair("s").count() == 20 and read_held("s").size == 40
+  expect repair(spool()).count() == 20 and read_held(spool()).size == 40
 }
 
 test "a repair doesn't take a record that was never committed" {
   stores.create("s", Manifest { capacity: 1000, segment_size: 1000 })
-  _ = add_lines("1 abc\n2 abc\n")
+  _ = add(spool(), "1 abc\n2 abc\n")
   Fs.files["s/00000001.seg"][15] ^= 1
   Fs.files["s/00000001.seg"].extend(Reading { id: 2, time: 2, payload: "abandoned".bytes }.encode())
-  expect repair("s").ranges_text() == "2"
+  expect repair(spool()).ranges_text() == "2"
 }
 
 // Makes a spool to which readings were added at the times 10, 20 and 30, and gives it these files.
@@ -261,7 +263,7 @@ fn forge(
   damaged: [readings.Id] = [],
 ) {
   stores.create("s", Manifest { capacity: 1000, segment_size: 1000 })
-  var store = stores.open_locked("s", :to_write), next = copy store.manifest
+  var store = spool().lock(:to_write), next = copy store.manifest
   next.added = manifests.Added { first_time: 10, last_time: 30, last_id: 3 }
   segment = next.new_file(:segment)
   next.segments.push(
@@ -276,47 +278,47 @@ fn forge(
 
 test "files that account for every reading are accepted, in any order" {
   forge([(3, 30), (1, 10)], [spans.Span { first: 2, last: 2, first_time: 20, last_time: 20 }])
-  expect read_held("s").map(reading => Int(reading.id)) == [1, 3]
+  expect read_held(spool()).map(reading => Int(reading.id)) == [1, 3]
 }
 
 test "a reading that's twice in one segment is noticed" {
   forge([(1, 10), (2, 20), (3, 30), (2, 20)])
-  expect batch("s", 1000) fails Inconsistent {}
+  expect batch(spool(), 1000) fails Inconsistent {}
 }
 
 test "a missing reading is noticed" {
   forge(each([(2, 20), (3, 30)], [(1, 10), (3, 30)], [(1, 10), (2, 20)]))
-  expect batch("s", 1000) fails Inconsistent {}
+  expect batch(spool(), 1000) fails Inconsistent {}
 }
 
 test "a stored time that's out of order is noticed" {
   forge(each([(1, 10), (2, 10), (3, 30)], [(1, 9), (2, 20), (3, 30)], [(1, 10), (2, 20), (3, 31)]))
-  expect batch("s", 1000) fails Inconsistent {}
+  expect batch(spool(), 1000) fails Inconsistent {}
 }
 
 test "a logged time that's out of order is noticed" {
   (first_time, last_time) = each((0, 0), (20, 30), (21, 19))
   forge([(1, 10), (3, 30)], [spans.Span { first: 2, last: 2, first_time, last_time }])
-  expect batch("s", 1000) fails Inconsistent {}
+  expect batch(spool(), 1000) fails Inconsistent {}
 }
 
 const second_reading = spans.Span { first: 2, last: 2, first_time: 20, last_time: 20 }
 
 test "damaged readings count as lost, but are listed apart and without times" {
   forge([], lost: [second_reading], damaged: [1, 3])
-  expect take_receipts(receipts.line("1-3")).count() == 0
-  expect read_losses("s") == "1 damaged\n2 from 20 to 20\n3 damaged\n"
-  expect read_status("s").starts_with("added 3\nacknowledged 0\nlost 3\nheld 0 ")
+  expect acknowledge(spool(), receipts.line("1-3")).count() == 0
+  expect read_losses(spool()) == "1 damaged\n2 from 20 to 20\n3 damaged\n"
+  expect read_status(spool()).starts_with("added 3\nacknowledged 0\nlost 3\nheld 0 ")
 }
 
 test "a damaged reading that's also acknowledged, or was never added, is noticed" {
   forge([(1, 10), (3, 30)], [second_reading], damaged: [each(2, 4)])
-  expect batch("s", 1000) fails Inconsistent {}
+  expect batch(spool(), 1000) fails Inconsistent {}
 }
 
 test "intact entries that contradict each other stop a repair, which changes nothing" {
   forge([(1, 10), (3, 30)], [second_reading])
-  var store = stores.open_locked("s", :to_write), next = copy store.manifest
+  var store = spool().lock(:to_write), next = copy store.manifest
   noise = each("", "noise")
   again = concat([noise, Spans.of([second_reading]).encode()])
   later = concat([noise, Spans.of_readings([Reading { id: 2, time: 21 }]).encode()])
@@ -329,16 +331,16 @@ test "intact entries that contradict each other stop a repair, which changes not
   store.commit(next)
   _ = take store
   before = copy Fs.files
-  expect repair("s") fails Inconsistent {}
+  expect repair(spool()) fails Inconsistent {}
   expect Fs.files == before
 }
 
 test "a repair keeps every intact reading, even if they no longer fit" {
   stores.create("s", Manifest { capacity: 20, segment_size: 10 })
-  _ = add_lines("1 abc\n2 abc\n")
+  _ = add(spool(), "1 abc\n2 abc\n")
 
   // An add commits its loss, and is killed before it compacts.
-  var store = stores.open_locked("s", :to_write), next = copy store.manifest
+  var store = spool().lock(:to_write), next = copy store.manifest
   third = Reading { id: 3, time: 3, payload: "abc".bytes }
   next.note_added(third)
   next.losses = store.append(next.losses, Spans.of_readings([Reading { id: 1, time: 1 }]).encode())
@@ -347,8 +349,8 @@ test "a repair keeps every intact reading, even if they no longer fit" {
   _ = take store
 
   Fs.files["s/00000000.loss"] = []
-  expect repair("s").count() == 0 and read_held("s").size == 3
-  expect add_lines(each("", "4\n")).lost.has(1) and read_held("s").size == 2
+  expect repair(spool()).count() == 0 and read_held(spool()).size == 3
+  expect add(spool(), each("", "4\n")).lost.has(1) and read_held(spool()).size == 2
 }
 
 test "a repair is quick even if a destroyed entry stood for years of readings" {
@@ -356,7 +358,7 @@ test "a repair is quick even if a destroyed entry stood for years of readings" {
   added = manifests.Added { first_time: 1, last_time: last, last_id: last }
   acknowledgments = Extent { kind: :acknowledgments, number: 0, size: 17 }
   stores.create("s", Manifest { capacity: 1000, segment_size: 1000, added, acknowledgments })
-  expect repair("s").ranges_text() == "1-{last}" and repair("s").count() == 0
+  expect repair(spool()).ranges_text() == "1-{last}" and repair(spool()).count() == 0
 }
 
 // These files were written before there was a log of damage.
@@ -381,26 +383,26 @@ fn write_first_format() {
 
 test "a spool in the first format still opens" {
   write_first_format()
-  expect read_held("s").map(reading => Int(reading.id)) == [2, 4, 5]
-  expect read_losses("s") == "1 from 10 to 10\n"
+  expect read_held(spool()).map(reading => Int(reading.id)) == [2, 4, 5]
+  expect read_losses(spool()) == "1 from 10 to 10\n"
 }
 
 test "a spool from before --when-full loses its oldest readings" {
   write_first_format()
-  expect read_status("s").ends_with("when full oldest\nwidest hole from 10 to 20\n")
-  expect add_lines("51 abc\n52 abc\n").lost.ranges_text() == "2"
+  expect read_status(spool()).ends_with("when full oldest\nwidest hole from 10 to 20\n")
+  expect add(spool(), "51 abc\n52 abc\n").lost.ranges_text() == "2"
 }
 
 test "a spool from before --when-full can be set to thin" {
   write_first_format()
-  set_when_full("s", :thin)
-  expect add_lines("51 abc\n52 abc\n").lost.ranges_text() == "6"
+  set_when_full(spool(), :thin)
+  expect add(spool(), "51 abc\n52 abc\n").lost.ranges_text() == "6"
 }
 
 test "a spool in the first format can be repaired" {
   write_first_format()
   Fs.files["s/00000001.seg"][0] ^= 1
-  expect repair("s").ranges_text() == "2"
-  expect read_held("s").map(reading => Int(reading.id)) == [4, 5]
-  expect read_losses("s") == "1 from 10 to 10\n2 damaged\n"
+  expect repair(spool()).ranges_text() == "2"
+  expect read_held(spool()).map(reading => Int(reading.id)) == [4, 5]
+  expect read_losses(spool()) == "1 from 10 to 10\n2 damaged\n"
 }

@@ -40,6 +40,7 @@ fn read_manifest(folder: io.Folder) -> Manifest {
   manifest
 }
 
+// It takes no lock, so a command can go on to wait for input that comes from a batch.
 pub fn open_unlocked(path: Path) -> UnlockedStore {
   folder = io.Folder.open_to_edit(path) catch io.Error { reason: :missing | :not_folder, .. } {
     fail FolderError.not_a_spool
@@ -63,8 +64,6 @@ pub fn UnlockedStore.lock(take self, access: Access) -> LockedStore {
   if access is :to_write { store.free_leftovers() }
   store
 }
-
-pub fn open_locked(path: Path, access: Access) -> LockedStore { open_unlocked(path).lock(access) }
 
 pub fn LockedStore.read(self, extent: Extent) -> List<u8> {
   if extent.size == 0 { return [] }

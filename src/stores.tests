@@ -4,9 +4,11 @@ with Fs, Disk, FileInfo, FileControl = FakeDisk.new()
 
 const segment_path = "s/00000001.seg"
 
+fn locked_store(access: Access) -> LockedStore { open_unlocked("s").lock(access) }
+
 fn store_with_segment(contents: Str) -> LockedStore {
   create("s", Manifest { capacity: 100, segment_size: 10 })
-  var store = open_locked("s", :to_write), next = copy store.manifest
+  var store = locked_store(:to_write), next = copy store.manifest
   empty = next.new_file(:segment)
   next.segments.push(store.append(empty, contents))
   store.commit(next)
@@ -25,9 +27,9 @@ test "bytes that weren't committed are never read, and are written over" {
 test "a writer removes abandoned files, and nobody else's" {
   _ = store_with_segment("one")
   for name in ["00000002.seg", "00000002.txt", "1.seg"] { Fs.files["s/{name}"] = [] }
-  _ = open_locked("s", :to_read)
+  _ = locked_store(:to_read)
   expect Fs.files.has("s/00000002.seg")
-  _ = open_locked("s", :to_write)
+  _ = locked_store(:to_write)
   expect io.list_names("s") == ["00000001.seg", "00000002.txt", "1.seg", "manifest"]
 }
 
@@ -42,7 +44,7 @@ test "a damaged manifest is refused, and nothing is removed" {
   _ = store_with_segment("one")
   at = each(0..io.read("s/manifest").size)
   Fs.files["s/manifest"][at] ^= 1
-  expect open_locked("s", :to_write) fails Damaged { file_name: "manifest" }
+  expect locked_store(:to_write) fails Damaged { file_name: "manifest" }
   expect Fs.files.has(segment_path)
 }
 
@@ -55,11 +57,11 @@ test "a manifest that would have two segments share a file is refused" {
   }
 
   io.save("s/manifest", manifest.encode())
-  expect open_locked("s", :to_write) fails Damaged { file_name: "manifest" }
+  expect locked_store(:to_write) fails Damaged { file_name: "manifest" }
 }
 
 test "a spool is only made in an empty folder" {
-  expect open_locked("s", :to_read) fails FolderError.not_a_spool
+  expect locked_store(:to_read) fails FolderError.not_a_spool
   _ = store_with_segment("one")
   expect create("s", Manifest { capacity: 1, segment_size: 1 }) fails FolderError.not_empty
 }
