@@ -121,8 +121,8 @@ pub spec fn is_intact_at(bytes: [u8], reading: Reading, at: Int) -> Bool {
   appears_at(bytes, record_of(reading), at) and not reading.payload.has('\n')
 }
 
-// Noise often looks like the size of a huge record, and a checksum for each would take quadratic
-// time. But noise soon has a line feed, and no payload does.
+// A payload can have any size, so that can't give noise away. But noise soon has a line feed, and
+// no payload does.
 fn is_noise(body: [u8]) -> Bool {
   claim every reading: Reading {
     if result and body == body_of(reading) { reading.payload.has('\n') }
@@ -140,10 +140,7 @@ pub fn record_at(bytes: [u8], at: Int) -> (Reading, Int)? {
     }
   }
 
-  if is_noise(try records.peek_body(bytes, at)) { return none }
-  var end = at
-  reading = try read_record(bytes, edit end)
-  (reading, end)
+  records.item_at(bytes, at, is_noise, decode_body)
 }
 
 // Decodes a segment or a batch. If it fails, `found` has the readings before the bad record.

@@ -50,15 +50,16 @@ pub fn frame(body: [u8]) -> List<u8> {
   record
 }
 
-// What the body would be if a record began at `at`. Its checksum isn't looked at.
-pub fn peek_body(bytes: [u8], at: Int) -> [u8]? {
-  claim every body: List<u8> {
-    if appears_at(bytes, framed(body), at) { result is some(found) and found == body }
-  }
-
-  var start = at
-  size = try Size.of(try leb128.read(bytes, edit start))
-  bytes.slice(start, start + size)
+// Returns the body of the record at `at`, and moves `at` past the record. It's none, and the
+// checksum isn't worked out, if `is_noise` rules the body out.
+inline fn read_body_unless(bytes: [u8], edit at: Int, is_noise: fn([u8]) -> Bool) -> [u8]? {
+  start = at
+  size = try Size.of(try leb128.read(bytes, edit at))
+  body = try bytes.slice(at, at + size)
+  end = at + size
+  if is_noise(body) or bytes.le32(end) != crc.crc32c(0, bytes[start..end]) { return none }
+  at = end + checksum_size
+  body
 }
 
 // Returns the body of the record at `at`, and moves `at` past the record.
@@ -69,11 +70,19 @@ pub fn read_body(bytes: [u8], edit at: Int) -> [u8]? {
     }
   }
 
-  start = at
-  size = try Size.of(try leb128.read(bytes, edit at))
-  body = try bytes.slice(at, at + size)
-  end = at + size
-  if bytes.le32(end) != crc.crc32c(0, bytes[start..end]) { return none }
-  at = end + checksum_size
-  body
+  read_body_unless(bytes, edit at, _ => false)
+}
+
+// For a search after damage: what the record at `at` holds, if one begins there, and where it ends.
+// Noise often looks like the size of a huge record, and a checksum for each would take quadratic
+// time. So `is_noise` has to rule most of those out more cheaply.
+pub inline fn item_at<T>(
+  bytes: [u8],
+  at: Int,
+  is_noise: fn([u8]) -> Bool,
+  decode_body: fn([u8]) -> T?,
+) -> (T, Int)? {
+  var end = at
+  item = try decode_body(try read_body_unless(bytes, edit end, is_noise))
+  (item, end)
 }

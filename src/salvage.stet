@@ -5,6 +5,52 @@ import ./manifests { Added, Extent }
 import ./readings { Reading }
 import ./spans { Span }
 
+// An earlier record with a right checksum reaches past this offset.
+spec fn is_inside_a_record<T: Exact>(
+  bytes: [u8],
+  offset: Int,
+  item_at: fn([u8], Int) -> (T, Int)?,
+) -> Bool {
+  any start in 0..offset { item_at(bytes, start) is some((_, end)) and offset < end }
+}
+
+// What a file's records hold. Each break is a position in `items` where bytes were passed over.
+data Found<T> { items: List<T>, breaks: List<Size> }
+
+// Finds the records that begin in a file's first `size` bytes, some of which may have been cut off.
+// A damaged record's size can't be trusted, so the next record is looked for at every later byte.
+fn search<T: Equal + Copy>(
+  bytes: [u8],
+  size: Size,
+  item_at: fn([u8], Int) -> (T, Int)?,
+) -> Found<T> {
+  claim every offset: Int {
+    if 0 <= offset < size and item_at(bytes, offset) is some((item, _)) {
+      result.items.has(item) or is_inside_a_record(bytes, offset, item_at)
+    }
+  }
+
+  var items = List<T>(), breaks = List<Size>(), at = 0
+  while at < size {
+    // No record has been passed over, except inside one that was found.
+    invariant every offset: Int {
+      if 0 <= offset < at and item_at(bytes, offset) is some((item, _)) {
+        items.has(item) or is_inside_a_record(bytes, offset, item_at)
+      }
+    }
+
+    if item_at(bytes, at) is some((item, end)) {
+      items.push(item)
+      at = end
+    } else {
+      if breaks.last() != items.size { breaks.push(items.size) }
+      at += 1
+    }
+  }
+
+  Found { items, breaks }
+}
+
 // The records in a segment whose checksums are right. Those that an unbroken run joins to its start
 // or its end are `anchored`. The rest are `stranded`, and could be part of a damaged payload.
 pub data Remains {
@@ -14,85 +60,38 @@ pub data Remains {
   is_whole: Bool,
 }
 
-// An earlier record with a right checksum reaches past this offset.
-spec fn is_inside_a_record(bytes: [u8], offset: Int) -> Bool {
-  any start in 0..offset {
-    readings.record_at(bytes, start) is some((_, end)) and offset < end
-  }
-}
-
-// A damaged record's size can't be trusted, so the next record is looked for at every later byte.
 pub fn scan(extent: Extent, bytes: [u8]) -> Remains {
   claim result.extent == extent
 
   // Whatever surrounds it, an intact record is found.
   claim every reading: Reading, offset: Int {
     if offset < extent.size and readings.is_intact_at(bytes, reading, offset) {
-      (result.anchored + result.stranded).has(reading) or is_inside_a_record(bytes, offset)
+      (result.anchored + result.stranded).has(reading)
+        or is_inside_a_record(bytes, offset, readings.record_at)
     }
   }
 
-  // The breaks are positions in `found`.
-  var found = List<Reading>(), breaks = List<Size>(), at = 0
-  while at < extent.size {
-    invariant every reading: Reading, offset: Int {
-      if offset < at and readings.is_intact_at(bytes, reading, offset) {
-        found.has(reading) or is_inside_a_record(bytes, offset)
-      }
-    }
-
-    if readings.record_at(bytes, at) is some((reading, end)) {
-      found.push(reading)
-      at = end
-    } else {
-      if breaks.last() != found.size { breaks.push(found.size) }
-      at += 1
-    }
-  }
-
-  (first, last) = (breaks.first() else 0, breaks.last() else 0)
-  stranded = copy found[first..last]
-  found.remove_range(first, last)
-  Remains { extent, anchored: found, stranded, is_whole: breaks.is_empty() }
+  var found = search(bytes, extent.size, readings.record_at)
+  (first, last) = (found.breaks.first() else 0, found.breaks.last() else 0)
+  stranded = copy found.items[first..last]
+  found.items.remove_range(first, last)
+  Remains { extent, anchored: take found.items, stranded, is_whole: found.breaks.is_empty() }
 }
 
 // The entries in a log whose checksums are right.
 pub data LogRemains { entries: List<Span>, is_whole: Bool }
 
-// An earlier entry with a right checksum reaches past this offset.
-spec fn is_inside_an_entry(log: [u8], offset: Int) -> Bool {
-  any start in 0..offset {
-    spans.entry_at(log, start) is some((_, end)) and offset < end
-  }
-}
-
+// It doesn't tell stranded entries apart as `scan` does, since they have no payloads to hide in.
 pub fn scan_log(extent: Extent, log: [u8]) -> LogRemains {
   // Whatever surrounds it, an intact entry is found.
   claim every entry: Span, offset: Int {
     if offset < extent.size and spans.is_intact_at(log, entry, offset) {
-      result.entries.has(entry) or is_inside_an_entry(log, offset)
+      result.entries.has(entry) or is_inside_a_record(log, offset, spans.entry_at)
     }
   }
 
-  var entries = List<Span>(), is_whole = true, at = 0
-  while at < extent.size {
-    // No intact entry has been passed over, except inside one that was found.
-    invariant every entry: Span, offset: Int {
-      if offset < at and spans.is_intact_at(log, entry, offset) {
-        entries.has(entry) or is_inside_an_entry(log, offset)
-      }
-    }
-
-    if spans.entry_at(log, at) is some((entry, end)) {
-      entries.push(entry)
-      at = end
-    } else {
-      is_whole = false
-      at += 1
-    }
-  }
-
-  LogRemains { entries, is_whole }
+  Found { items, breaks } = take search(log, extent.size, spans.entry_at)
+  LogRemains { entries: items, is_whole: breaks.is_empty() }
 }
 
 // Whether the entries give each id one time, and those rise. Merging them could hide it if not.

@@ -288,6 +288,9 @@ pub spec fn is_intact_at(log: [u8], entry: Span, at: Int) -> Bool {
   appears_at(log, record_of(entry), at)
 }
 
+// An entry's numbers can have any byte, even a line feed. But they're short, and noise seldom is.
+fn is_noise(body: [u8]) -> Bool { body.size > max_body_size }
+
 // The entry that begins at `at`, if one does, and where it ends.
 pub fn entry_at(log: [u8], at: Int) -> (Span, Int)? {
   claim every entry: Span {
@@ -296,11 +299,7 @@ pub fn entry_at(log: [u8], at: Int) -> (Span, Int)? {
     }
   }
 
-  // Noise often looks like the size of a huge record, whose checksum would be slow to work out.
-  if (try records.peek_body(log, at)).size > max_body_size { return none }
-  var end = at
-  entry = try read_record(log, edit end)
-  (entry, end)
+  records.item_at(log, at, is_noise, decode_body)
 }
 
 // Decodes a log, which is any number of encodings, one after another.

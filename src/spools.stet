@@ -1,5 +1,4 @@
-// The spool's operations. Each takes an unlocked store, and holds its lock from its start to its
-// end.
+// The spool's operations. Each takes an unlocked store, and keeps it locked for all of its work.
 part repair
 
 import io
