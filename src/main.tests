@@ -6,6 +6,7 @@ import server/scenarios {
   remove_file, run_command, start_command, write_file,
 }
 import sim
+import ./fixtures { Harm, inflict, numbered_lines }
 
 fn with_tool(scene: fn()) { scenarios.run(main, autostart: false, scene) }
 
@@ -24,7 +25,7 @@ fn output_of(arguments: Str, input: [u8] = []) -> Text {
 fn with_nine_readings(capacity: Int = 1000, options: Str = "", scene: fn()) {
   with_tool(() => {
     expect output_of("init s --capacity {capacity} --segment-size 40 {options}") == ""
-    expect output_of("add s", List.filled_by(9, i => "{i + 1}0 abc\n").join("")) == "added 1-9\n"
+    expect output_of("add s", numbered_lines(9)) == "added 1-9\n"
     scene()
   })
 }
@@ -392,25 +393,25 @@ test "a mostly acknowledged segment has the rest of its readings copied forward"
     _ = output_of("ack s", receipts.line("4"))
     expect size_of_file("00000001.seg") is none
     expect output_of("decode s/00000003.seg") == "9 90 abc\n2 20 abc\n"
-    expect output_of("list s").lines().map(line => line[..1]) == ["2", "5", "6", "7", "8", "9"]
+    expect ids_in(output_of("list s")) == "2 5 6 7 8 9"
   })
 }
 
-// After `thinning_receipt`, each segment keeps two readings. The fourth waits for the second round
+// After `scattered_receipt`, each segment keeps two readings. The fourth waits for the second round
 // of compaction, and has room for one more.
 fn with_four_segments(scene: fn()) {
   with_tool(() => {
     _ = output_of("init s --capacity 1000 --segment-size 60")
-    _ = output_of("add s", List.filled_by(23, i => "{i + 1} abc\n").join(""))
+    _ = output_of("add s", numbered_lines(23, first: 1, step: 1))
     scene()
   })
 }
 
-const thinning_receipt = receipts.line("3-6,9-12,15-18,21-23")
+const scattered_receipt = receipts.line("3-6,9-12,15-18,21-23")
 
 test "readings aren't copied into a segment that's about to be compacted" with scenarios {
   with_four_segments(() => {
-    _ = output_of("ack s", thinning_receipt)
+    _ = output_of("ack s", scattered_receipt)
     expect output_of("list s") == [1, 2, 7, 8, 13, 14, 19, 20].map(id => "{id} {id} abc\n").join("")
   })
 }
@@ -498,18 +499,26 @@ test "a segment with the wrong readings in it is noticed" with scenarios {
   })
 }
 
-fn flip_bit(name: Str, at: Int) {
-  var bytes = read_file_bytes("s/{name}") else panic("it was written")
-  bytes[at] ^= 1
-  write_file("s/{name}", bytes)
+// The machine's files, or just those whose paths begin with `prefix`.
+fn all_files(prefix: Str = "") -> Map<Text, List<u8>> {
+  var files = main_host().edit_disk(disk => copy disk.files)
+  files.retain((path, _) => path.starts_with(prefix))
+  files
 }
 
-fn all_files() -> Map<Text, List<u8>> { main_host().edit_disk(disk => copy disk.files) }
+fn damage(name: Str, harm: Harm) {
+  path = "s/{name}"
+  sound = read_file_bytes(path)
+  main_host().edit_disk(disk => inflict(harm, edit disk.files, path))
+  expect read_file_bytes(path) != sound
+}
+
+fn flip_bit(name: Str, at: u8) { damage(name, :flip(at, 1)) }
 
 test "a buoy survives a clock glitch, a garbled receipt and two bad segments" with scenarios {
   with_tool(() => {
     _ = output_of("init s --capacity 1000 --segment-size 1")
-    lines = List.filled_by(9, i => "1{i + 1}0 calm\n").join("")
+    lines = numbered_lines(9, "calm", first: 110)
     expect output_of("add s --max-step 10", lines) == "added 1-9\n"
     glitch = run_command("add s --max-step 10", "200 calm\n211 glitch\n")
     expect glitch.exit_code == 1 and glitch.stdout == "" and glitch.stderr.contains("line 2")
@@ -560,7 +569,7 @@ test "set doesn't need the segments" with scenarios {
 test "after a repair, every command works again" with scenarios {
   with_nine_readings(capacity: 90, () => {
     flip_bit("00000001.seg", 0)
-    write_file("s/00000002.seg", all_files()["s/00000002.seg"][..35])
+    damage("00000002.seg", :cut(35))
     remove_file("s/00000003.seg")
     for command in ["batch s --bytes 99", "ack s", "list s", "status s"] {
       expect run_command(command).exit_code == 3
@@ -618,7 +627,7 @@ test "a false record isn't kept because two others with its id were given up" wi
   with_tool(() => {
     for name in ["calm", "gale", "fake"] {
       _ = output_of("init {name} --capacity 1000 --segment-size 33")
-      _ = output_of("add {name}", List.filled_by(9, i => "{i + 1}0 {name}\n").join(""))
+      _ = output_of("add {name}", numbered_lines(9, name))
     }
 
     write_file("calm/00000002.seg", all_files()["gale/00000001.seg"])
@@ -717,13 +726,7 @@ test "set and another command at once act as if one ran after the other" with sc
 // The bytes in the spool's folder, other than the manifest and those that it counts.
 fn leftover_size() -> Int {
   manifest = saved_manifest()
-  var total = 0
-  main_host().edit_disk(
-    disk => for path, contents in disk.files {
-      if path.starts_with("s/") { total += contents.size }
-    }
-  )
-
+  total = all_files("s/").values().sum(contents => Int(contents.size))
   total - manifest.encode().size - manifest.files().sum(extent => Int(extent.size))
 }
 
@@ -741,7 +744,7 @@ test "whatever fails, the next writer gets all of the room back" with scenarios 
 
 test "whatever fails, two rounds that both copy readings lose none" with scenarios {
   set_time_limit(120s)
-  with_four_segments(() => check_all_or_nothing("ack s", thinning_receipt, reads: state_commands))
+  with_four_segments(() => check_all_or_nothing("ack s", scattered_receipt, reads: state_commands))
 }
 
 // A failed sync loses whole blocks of 4,096 bytes, and these readings cross them.
@@ -749,13 +752,15 @@ test "whatever fails, a round that fills several large segments loses nothing" w
   set_time_limit(120s)
   with_tool(() => {
     _ = output_of("init s --capacity 100000 --segment-size 6500")
-    _ = output_of("add s", List.filled_by(22, i => "{i} {"x".repeat(2100)}\n").join(""))
+    _ = output_of("add s", numbered_lines(22, "x".repeat(2100), first: 0, step: 1))
     receipt = receipts.line("1-2,4-5,7-8,10-11,13-14,16-17,19-20")
     check_all_or_nothing("ack s", receipt, reads: ["list s"])
   })
 }
 
-fn next_ids() -> Text { contact(1000).lines().map(line => line.cut(' ').0).join(" ") }
+fn ids_in(listing: Str) -> Text { listing.lines().map(line => line.cut(' ').0).join(" ") }
+
+fn next_ids() -> Text { ids_in(contact(1000)) }
 
 // This receipt moves an edge of each logged range, and has the log rewritten. If either edge kept
 // its old time, readings 3 to 5 would go in another order.
@@ -819,47 +824,40 @@ fn expect_repair_to_stop_at(name: Str) {
   expect all_files() == before
 }
 
-type Harm = flip | empty | remove
-
-fn inflict(harm: Harm, name: Str) {
-  match harm {
-    :flip => flip_bit(name, 2)
-    :empty => write_file("s/{name}", "")
-    :remove => remove_file("s/{name}")
-  }
-}
+const sample_harms: List<Harm> = [:flip(2, 1), :cut(0), :remove]
 
 test "a damaged manifest stops a repair, which changes nothing" with scenarios {
   with_damaged_spool(() => {
-    inflict(each(Harm.all), "manifest")
+    damage("manifest", each(sample_harms))
     expect_repair_to_stop_at("manifest")
   })
 }
 
 test "whatever fails, the next repair gets past three damaged logs" with scenarios {
   set_time_limit(120s)
-  harm = each(Harm.all)
+  harm = each(sample_harms)
   with_nine_readings(capacity: 130, () => {
     _ = output_of("add s", "91 abc\n92 abc\n93 abc\n94 abc\n95 abc\n")
     _ = output_of("add s", "96 abc\n")
     _ = output_of("ack s", receipts.line("5,7"))
-    for at in [0, 20] { flip_bit("00000003.seg", at) }
+    flip_bit("00000003.seg", 0)
+    flip_bit("00000003.seg", 20)
     expect output_of("repair s") == "damaged 9,11\n"
 
     // Each log has two entries, and a flip destroys just the first.
-    for name in ["00000000.ack", "00000000.loss", "00000000.dmg"] { inflict(harm, name) }
+    for name in ["00000000.ack", "00000000.loss", "00000000.dmg"] { damage(name, harm) }
     flip_bit("00000002.seg", 10)
     outcome = simulate(() => run_command("repair s"))
     if each(false, true) { power_loss() }
     if outcome.exit_code != 0 { _ = output_of("repair s") }
 
-    (held, first_losses) = if harm is :flip {
+    (held, first_losses) = if harm is :flip(_, _) {
       ("3 4 5 8 10 12 13 14 15", "1 damaged\n2 from 20 to 20\n")
     } else {
       ("3 4 5 7 8 10 12 13 14 15", "1-2 damaged\n")
     }
 
-    expect output_of("list s").lines().map(line => line.cut(' ').0).join(" ") == held
+    expect ids_in(output_of("list s")) == held
     expect output_of("losses s") == "{first_losses}6 damaged\n9 damaged\n11 damaged\n"
   })
 }
@@ -867,7 +865,7 @@ test "whatever fails, the next repair gets past three damaged logs" with scenari
 test "one bad bit in a log doesn't silence the buoy" with scenarios {
   with_tool(() => {
     _ = output_of("init s --capacity 1000")
-    _ = output_of("add s", List.filled_by(10, i => "{i + 1}0 abc\n").join(""))
+    _ = output_of("add s", numbered_lines(10))
     all_ten = output_of("list s")
     _ = output_of("ack s", receipts.line("1-3"))
     flip_bit("00000000.ack", 2)
@@ -946,7 +944,12 @@ test "an ack that's held up while its spool is replaced leaves the new one alone
 }
 
 // The ways to clear the name s for a new spool. For `relink`, s is a link to the spool's folder.
-type Clearing = move | remove | empty | relink
+table Clearing | new_folder: Str {
+  move         | "s/"
+  remove       | "s/"
+  empty        | "s/"
+  relink       | "new/"
+}
 
 fn with_spool_to_replace(how: Clearing, scene: fn()) {
   with_busy_spool(() => {
@@ -979,14 +982,15 @@ fn replace_spool(how: Clearing) -> Map<Text, List<u8>>? {
   made = run_command("init s --capacity 100 --segment-size 40")
   if how is :empty and made == refused("that folder isn't empty") { return none }
   expect made == CommandResult {}
-  expect output_of("add s", List.filled_by(9, i => "{i + 1}0 new\n").join("")) == "added 1-9\n"
-  files_in_s()
+  expect output_of("add s", numbered_lines(9, "new")) == "added 1-9\n"
+  files = all_files(how.new_folder)
+  expect files.has("{how.new_folder}manifest")
+  files
 }
 
-fn files_in_s() -> Map<Text, List<u8>> {
-  var files = Map<Text, List<u8>>()
-  on_disk(() => for name in io.list_names("s") { files[name] = io.read("s/{name}") })
-  files
+fn expect_new_spool_to_have(files: Map<Text, List<u8>>?, how: Clearing) {
+  expect all_files(how.new_folder) == files
+  expect output_of("list s").ends_with("9 90 new\n")
 }
 
 test "whenever its spool is replaced, and however, no command changes the new one" with scenarios {
@@ -1013,7 +1017,7 @@ test "whenever its spool is replaced, and however, no command changes the new on
 
     if operation == 200 { expect replaced is none }  // So no later operation is left out.
     expect outcome.exit_code is 0 | 3
-    if replaced is some(some(files)) { expect files_in_s() == files }
+    if replaced is some(some(files)) { expect_new_spool_to_have(files, how) }
   })
 }
 
@@ -1026,7 +1030,7 @@ test "a command that's waiting for its input keeps to its own spool, or else fai
     command.type_text(change.input)
     command.close_input()
     expect command.wait_for_exit(1s) == if how is :move | :relink { 0 } else { 3 }
-    expect files_in_s() == files
+    expect_new_spool_to_have(files, how)
   })
 }
 
@@ -1034,7 +1038,7 @@ test "a command that's waiting for its input keeps to its own spool, or else fai
 fn with_saved_receipts(scene: fn()) {
   with_tool(() => {
     expect output_of("init r --capacity 1000 --segment-size 36") == ""
-    expect output_of("add r", List.filled_by(9, i => "2{i + 1}0 calm\n").join("")) == "added 1-9\n"
+    expect output_of("add r", numbered_lines(9, "calm", first: 210)) == "added 1-9\n"
     write_file("r/20270106.ack", "1-3,5*bc207b1d\n")
     write_file("r/20270107.ack", "9*1a2cc12c\n")
     expect output_of("ack r r/20270106.ack") == "acknowledged 1-3,5\n"
@@ -1074,7 +1078,7 @@ test "every command leaves the user's files alone, and answers as if they weren'
 ) with scenarios {
   set_time_limit(120s)
   history: List<(Text, Text)> = [("list s", ""), ("init s --capacity 100 --segment-size 40", "")]
-    + [("add s", List.filled_by(9, i => "{i + 1}0 abc\n").join(""))]
+    + [("add s", numbered_lines(9))]
     + Run.all.map(run => (copy run.arguments, copy run.input))
     + [("set s --when-full thin", ""), ("repair s", ""), ("losses s", ""), ("status s", "")]
 
@@ -1105,7 +1109,7 @@ test "every command leaves the user's files alone, and answers as if they weren'
 test "whatever fails as leftover files are made or freed, the next writer frees them"
     with scenarios {
   set_time_limit(120s)
-  lines = List.filled_by(20, i => "{100 + i} abc\n").join("")
+  lines = numbered_lines(20, first: 100, step: 1)
   with_nine_readings(() => {
     if each(true, false) {
       _ = simulate(() => run_command("add s", lines))
@@ -1117,8 +1121,8 @@ test "whatever fails as leftover files are made or freed, the next writer frees 
     }
 
     _ = output_of("ack s")
-    listed = saved_manifest().segments.map(extent => extent.file_name())
-    expect files_in_s().keys() == listed + ["manifest"]
+    listed = saved_manifest().segments.map(extent => "s/{extent.file_name()}")
+    expect all_files("s/").keys().sorted() == listed + ["s/manifest"]
   })
 }
 

@@ -1,5 +1,6 @@
 import codec
 import system { FakeDisk }
+import ./fixtures { Harm, inflict, numbered_lines }
 import ./model { Entry }
 
 with Fs, Disk, FileInfo, FileControl = FakeDisk.new()
@@ -20,8 +21,6 @@ type Step =
   | repair(to_segments: List<(Few, Harm)>, to_logs: List<(Few, Harm)>)
   | set(manifests.WhenFull)
 
-type Harm = overwrite(at: u8, with_bytes: List<u8>) | flip(at: u8, bits: u8) | cut(at: u8) | remove
-
 fn spool() -> UnlockedStore { stores.open_unlocked("s") }
 
 fn add_to_both(edit history: List<Entry>, incoming: [Reading], chosen: Settings) {
@@ -37,26 +36,9 @@ fn acknowledge_in_both(edit history: List<Entry>, ids: [Int]) {
   model.acknowledge(edit history, ids)
 }
 
-fn inflict(harm: Harm, path: Str) {
-  var bytes = copy (Fs.files.get(path) else return)
-  if bytes.is_empty() { return }
-  size = bytes.size
-  match harm {
-    :overwrite(at, noise) => for i, byte in noise { bytes[(at + i) % size] = byte }
-    :flip(at, bits) => bytes[at % size] ^= bits
-    :cut(at) => bytes.truncate(at % size)
-    :remove => {
-      _ = Fs.files.swap_remove(path)
-      return
-    }
-  }
-
-  Fs.files[path] = bytes
-}
-
 fn inflict_among(paths: [Text], harms: [(Few, Harm)]) {
   if paths.is_empty() { return }
-  for (choice, harm) in harms { inflict(harm, paths[choice % paths.size]) }
+  for (choice, harm) in harms { inflict(harm, edit Fs.files, paths[choice % paths.size]) }
 }
 
 // The records that the file had when it was sound, and whether each is still there.
@@ -228,7 +210,7 @@ test "an add that fills the disk and fails doesn't stop an ack from freeing it" 
 
 test "compaction needs room on the disk for just one more segment" {
   stores.create("s", Manifest { capacity: 200_000, segment_size: 10_000 })
-  _ = add(spool(), List.filled_by(60, i => "{i} {"x".repeat(3000)}\n").join(""))
+  _ = add(spool(), numbered_lines(60, "x".repeat(3000), first: 0, step: 1))
   Fs.free_bytes = 10_500  // The odd 500 are for the log and the manifest.
   _ = acknowledge(
     spool(),
@@ -240,7 +222,7 @@ test "compaction needs room on the disk for just one more segment" {
 
 test "a repair of every segment needs room on the disk for just one more" {
   stores.create("s", Manifest { capacity: 200_000, segment_size: 10_000 })
-  _ = add(spool(), List.filled_by(60, i => "{i} {"x".repeat(3000)}\n").join(""))
+  _ = add(spool(), numbered_lines(60, "x".repeat(3000), first: 0, step: 1))
   for number in 1..=20 { Fs.files["s/{number.zero_pad(8)}.seg"][0] ^= 1 }
   Fs.free_bytes = 10_500
   expect repair(spool()).count() == 20 and read_held(spool()).size == 40
