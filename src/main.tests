@@ -1,28 +1,67 @@
-// These tests run the real main on a simulated machine.
-import codec
+// Helpers for the tests in src/commands/, which run the real main on a simulated machine.
 import file_details
+import sim
 import server/scenarios {
   CommandResult, check_all_or_nothing, check_concurrent, main_host, power_loss, read_file_bytes,
   remove_file, run_command, start_command, write_file,
 }
-import sim
 import ./fixtures { Harm, inflict, numbered_lines }
 
-fn with_tool(scene: fn()) { scenarios.run(main, autostart: false, scene) }
+pub fn with_tool(scene: fn()) { scenarios.run(main, autostart: false, scene) }
 
-fn refused(message: Str) -> CommandResult {
+pub fn refused(message: Str) -> CommandResult {
   CommandResult { exit_code: 1, stderr: "spool: {message}\n" }
 }
 
 // Runs a command that has to succeed, and returns what it prints.
-fn output_of(arguments: Str, input: [u8] = []) -> Text {
+pub fn output_of(arguments: Str, input: [u8] = []) -> Text {
   outcome = run_command(arguments, input)
   expect outcome == CommandResult { stdout: outcome.stdout }
   outcome.stdout
 }
 
+pub fn on_disk(change: fn() fails io.Error) {
+  main_host().run_function(() => change() catch e { panic("{e}") })
+}
+
+pub fn link(at: Path, target: Path) { on_disk(() => file_details.make_symlink(target, at)) }
+
+pub fn size_of_file(name: Str) -> Size? { read_file_bytes("s/{name}")?.size }
+
+pub fn saved_manifest() -> Manifest {
+  saved = read_file_bytes("s/manifest") else panic("there's a spool")
+  manifests.decode(saved) else panic("its manifest is whole")
+}
+
+// The machine's files, or just those whose paths begin with `prefix`.
+pub fn all_files(prefix: Str = "") -> Map<Text, List<u8>> {
+  var files = main_host().edit_disk(disk => copy disk.files)
+  files.retain((path, _) => path.starts_with(prefix))
+  files
+}
+
+pub fn damage(name: Str, harm: Harm) {
+  path = "s/{name}"
+  sound = read_file_bytes(path)
+  main_host().edit_disk(disk => inflict(harm, edit disk.files, path))
+  expect read_file_bytes(path) != sound
+}
+
+pub fn flip_bit(name: Str, at: u8) { damage(name, :flip(at, 1)) }
+
+// What the shore would print after a contact with this allowance.
+pub fn contact(allowance: Int) -> Text {
+  expect output_of("batch s --bytes {allowance} --out batch") == ""
+  expect read_file_bytes("batch") is some(sent) and sent.size <= allowance
+  output_of("decode batch")
+}
+
+pub fn ids_in(listing: Str) -> Text { listing.lines().map(line => line.cut(' ').0).join(" ") }
+
+pub fn next_ids() -> Text { ids_in(contact(1000)) }
+
 // A spool in the folder s, whose segments hold four of its nine readings of 10 bytes.
-fn with_nine_readings(capacity: Int = 1000, options: Str = "", scene: fn()) {
+pub fn with_nine_readings(capacity: Int = 1000, options: Str = "", scene: fn()) {
   with_tool(() => {
     expect output_of("init s --capacity {capacity} --segment-size 40 {options}") == ""
     expect output_of("add s", numbered_lines(9)) == "added 1-9\n"
@@ -30,97 +69,51 @@ fn with_nine_readings(capacity: Int = 1000, options: Str = "", scene: fn()) {
   })
 }
 
-fn size_of_file(name: Str) -> Size? { read_file_bytes("s/{name}")?.size }
-
-fn saved_manifest() -> Manifest {
-  saved = read_file_bytes("s/manifest") else panic("there's a spool")
-  manifests.decode(saved) else panic("its manifest is whole")
+pub fn with_busy_spool(scene: fn()) {
+  with_nine_readings(capacity: 100, () => {
+    _ = output_of("ack s", receipts.line("1,7"))
+    scene()
+  })
 }
 
-test "decode prints a batch, or as much of it as arrived" with scenarios {
-  batch = Reading { id: 9, time: 90, payload: "calm".bytes }.encode()
-    + Reading { id: 4, time: 40, is_extreme: true, payload: "gale".bytes }.encode()
-
+// After `scattered_receipt`, each segment keeps two readings. The fourth waits for the second round
+// of compaction, and has room for one more.
+pub fn with_four_segments(scene: fn()) {
   with_tool(() => {
-    expect run_command("decode", batch) == CommandResult { stdout: "9 90 calm\n4 40! gale\n" }
-    expect run_command("decode", batch[..15]) == CommandResult {
-      ..refused("the batch is cut short or damaged from byte 11"),
-      stdout: "9 90 calm\n",
-    }
-
-    expect run_command("decode") == CommandResult {}
-    expect run_command("decode x")
-      == CommandResult { exit_code: 3, stderr: "spool: x: no such file or folder\n" }
+    _ = output_of("init s --capacity 1000 --segment-size 60")
+    _ = output_of("add s", numbered_lines(23, first: 1, step: 1))
+    scene()
   })
 }
 
-test "a receipt has the ranges of just the readings that arrived whole" with scenarios {
-  ids: List<readings.Id> = [9, 2, 4, 3, 7]
-  batch = ids.flat_map(id => Reading { id, time: id }.encode())
+pub const scattered_receipt = receipts.line("3-6,9-12,15-18,21-23")
+
+// A spool in r, where the user has saved two receipts, and acknowledged each.
+pub fn with_saved_receipts(scene: fn()) {
   with_tool(() => {
-    expect run_command("receipt", batch) == CommandResult { stdout: receipts.line("2-4,7,9") }
-    cut = run_command("receipt", batch[..batch.size - 1])
-    expect cut.exit_code == 1 and cut.stdout == receipts.line("2-4,9")
+    expect output_of("init r --capacity 1000 --segment-size 36") == ""
+    expect output_of("add r", numbered_lines(9, "calm", first: 210)) == "added 1-9\n"
+    write_file("r/20270106.ack", "1-3,5*bc207b1d\n")
+    write_file("r/20270107.ack", "9*1a2cc12c\n")
+    expect output_of("ack r r/20270106.ack") == "acknowledged 1-3,5\n"
+    expect output_of("ack r r/20270107.ack") == "acknowledged 9\n"
+    scene()
   })
 }
 
-test "readings are numbered, kept and listed" with scenarios {
-  with_tool(() => {
-    expect output_of("init s --capacity 1000") == "" and output_of("list s") == ""
-    expect output_of("add s", "0 calm\n\n5! gale\n") == "added 1-2\n"
-    write_file("more", "7\n")
-    expect output_of("add s more") == "added 3\n" and output_of("add s") == ""
-    expect output_of("list s") == "1 0 calm\n2 5! gale\n3 7\n"
-  })
+// Between them, these append to and rewrite a log, drop readings, and compact in several rounds.
+pub table Run   | arguments: Str         | input: Str {
+  add_with_room | "add s"                | "100 abc\n"
+  add_when_full | "add s"                | "101 abc\n110! abc\n120 abc\n130 abc\n140 abc\n150 abc\n"
+  ack_one       | "ack s"                | receipts.line("2")
+  ack_most      | "ack s"                | receipts.line("1-4,6,8")
+  ack_edges     | "ack s"                | receipts.line("2,6,8")
+  list          | "list s"               | ""
+  batch         | "batch s --bytes 1000" | ""
 }
 
-test "a segment is filled before the next is begun" with scenarios {
-  with_nine_readings(() => {
-    expect output_of("add s", "100 abc\n110 {"x".repeat(50)}\n120 abc\n") == "added 10-12\n"
-    expect List.filled_by(5, i => size_of_file("0000000{i + 1}.seg") else 0) == [40, 40, 20, 57, 10]
-  })
-}
-
-test "one bad line refuses the whole input" with scenarios {
-  with_nine_readings(() => {
-    before = output_of("list s")
-    not_later = "its time isn't later than the reading before it"
-    expect run_command("add s", "90 again\n") == refused("line 1: {not_later}")
-    expect run_command("add s", "100 a\n99 b\n") == refused("line 2: {not_later}")
-    expect run_command("add s", "100 a\nnoon b\n")
-      == refused("line 2: expected TIME or TIME!, and then a space and the payload")
-    expect output_of("list s") == before
-  })
-}
-
-test "--max-step refuses the whole input if a time jumps ahead" with scenarios {
-  with_tool(() => {
-    too_late = "its time is more than --max-step after the reading before it"
-    _ = output_of("init s --capacity 1000")
-    expect run_command("add s --max-step 10", "110 calm\n\n121 glitch\n")
-      == refused("line 3: {too_late}")
-    expect output_of("add s --max-step 10", "110 calm\n120 calm\n130 calm\n") == "added 1-3\n"
-
-    // The last reading still counts once it has left.
-    _ = output_of("ack s", receipts.line("1-3"))
-    expect run_command("add s --max-step 10", "141 glitch\n") == refused("line 1: {too_late}")
-    expect output_of("add s --max-step 10", "140 calm\n") == "added 4\n"
-
-    expect run_command("add s --max-step {each("0", "-1", "x")}").exit_code == 2
-    expect output_of("add s", "9000 calm\n") == "added 5\n"
-    expect output_of("add s --max-step {Int.max_value()}", "{Int.max_value()}\n") == "added 6\n"
-  })
-}
-
-test "a reading whose line was cut short isn't stored, so it can be sent again" with scenarios {
-  with_tool(() => {
-    _ = output_of("init s --capacity 1000")
-    expect run_command("add s", "10 wave=12.5\n20 wave=1")
-      == refused("line 2: it doesn't end with a newline, so it may be cut short")
-    expect output_of("add s", "10 wave=12.5\n20 wave=13.5\n") == "added 1-2\n"
-    expect output_of("list s") == "1 10 wave=12.5\n2 20 wave=13.5\n"
-  })
-}
+// Only a batch shows the times in the log of acknowledgments, which decide its order.
+pub const state_commands: List<Text> = ["list s", "losses s", "batch s --bytes 1000"]
 
 test "the wrong folder and a damaged file are reported" with scenarios {
   with_nine_readings(() => {
@@ -143,276 +136,6 @@ test "a spool that has lost its manifest doesn't blame the input" with scenarios
     write_file("other/notes", "")
     expect run_command(each("add other", "add other/notes"), "100 abc\n")
       == refused("there's no spool in that folder")
-  })
-}
-
-// What the shore would print after a contact with this allowance.
-fn contact(allowance: Int) -> Text {
-  expect output_of("batch s --bytes {allowance} --out batch") == ""
-  expect read_file_bytes("batch") is some(sent) and sent.size <= allowance
-  output_of("decode batch")
-}
-
-test "a batch fits its allowance, and is the same until it's acknowledged" with scenarios {
-  with_nine_readings(() => {
-    for _ in 0..2 { expect contact(39) == "9 90 abc\n5 50 abc\n3 30 abc\n" }
-    expect output_of("init empty --capacity 1") == "" and output_of("batch empty --bytes 9") == ""
-  })
-}
-
-test "a reading that can't fit any such contact is mentioned" with scenarios {
-  with_nine_readings(() => {
-    expect run_command("batch s --bytes 9")
-      == CommandResult { stderr: "spool: left out 9 readings too large for this contact\n" }
-  })
-}
-
-test "a reading that only fits a contact by itself doesn't stall the backlog" with scenarios {
-  with_nine_readings(() => {
-    // It takes 45 bytes, and each contact has only 40 left after its newest reading.
-    _ = output_of("add s", "100! {"x".repeat(38)}\n")
-    for time in 101..=103 {
-      _ = output_of("add s", "{time} abc\n")
-      expect run_command("batch s --bytes 50 --out batch")
-        == CommandResult { stderr: "spool: left out 1 reading too large for this contact\n" }
-      _ = output_of("ack s", output_of("receipt batch"))
-    }
-
-    expect output_of("list s") == "10 100! {"x".repeat(38)}\n"
-  })
-}
-
-test "a line fits the allowance with its padding and its newline" with scenarios {
-  // One, two and three readings make lines of 17, 29 and 41 bytes.
-  (allowance, count) = each((17, 1), (28, 1), (29, 2), (40, 2), (41, 3), (1 << 56, 9))
-  with_nine_readings(() => {
-    sent = run_command("batch s --bytes {allowance} --text")
-    ids: List<readings.Id> = [9, 5, 3, 7, 2, 4, 6, 8, 1]
-    batch =
-      ids[..count].flat_map(id => Reading { id, time: id * 10, payload: "abc".bytes }.encode())
-    expect sent.exit_code == 0 and sent.stdout == "{codec.base64(batch)}\n"
-    expect sent.stdout.size <= allowance
-
-    expect run_command("batch s --bytes {allowance} --text --out line")
-      == CommandResult { stderr: sent.stderr }
-    expect read_file_bytes("line") == sent.stdout.bytes
-  })
-}
-
-test "if no reading fits as text, there's no line, and they're mentioned" with scenarios {
-  with_nine_readings(() => {
-    command = "batch s --bytes {each(0, 1, 16)} --text"
-    nothing = CommandResult { stderr: "spool: left out 9 readings too large for this contact\n" }
-    expect run_command(command) == nothing
-    write_file("line", "stale\n")
-    expect run_command("{command} --out line") == nothing and read_file_bytes("line")?.size == 0
-    _ = output_of("ack s", receipts.line("1-9"))
-    expect output_of(command) == ""
-  })
-}
-
-test "a buoy sends text over a link that garbles and drops it" with scenarios {
-  line = "DQqWAWVhc2luZyBvZmZ5Lq3mBgV4Z2FsZfAFdxQHBoIBY2FsbUMgL+wHCIwBY2FsbfrOm94GAm5jYWxtWpCAfA=="
-  with_tool(() => {
-    expect output_of("init m --capacity 1000") == ""
-    expect output_of("add m", "110 calm\n120! gale\n130 calm\n140 calm\n150 easing off\n")
-      == "added 1-5\n"
-    expect output_of("batch m --bytes 340 --text") == "{line}\n"
-    expect output_of("decode --text", "{line}\r\n")
-      == "5 150 easing off\n2 120! gale\n3 130 calm\n4 140 calm\n1 110 calm\n"
-
-    broken = refused("the batch is cut short or damaged from byte 29")
-    expect run_command("decode --text", "{line[..47]}?{line[48..]}\n")
-      == CommandResult { ..broken, stdout: "5 150 easing off\n2 120! gale\n" }
-    expect run_command("receipt --text", line[..39])
-      == CommandResult { ..broken, stdout: "2,5*17ea6b22\n" }
-    expect output_of("ack m", "2,5*17ea6b22\n") == "acknowledged 2,5\n"
-    expect output_of("batch m --bytes 340 --text")
-      == "BwaCAWNhbG1DIC/sBwiMAWNhbG36zpveBgJuY2FsbVqQgHw=\n"
-  })
-}
-
-test "wherever a line is cut or garbled, the shore gets the readings before that" with scenarios {
-  with_nine_readings(() => {
-    // Each reading has 80 bits, so between them they end at every place in a group.
-    line = output_of("batch s --bytes 57 --text")
-    for at in 1..line.size {
-      arrived = [9, 5, 3, 7].first_items(at * 6 / 80).map(id => "{id} {id}0 abc\n")
-      expected = CommandResult {
-        ..refused("the batch is cut short or damaged from byte {arrived.size * 10}"),
-        stdout: arrived.join(""),
-      }
-
-      expect run_command("decode --text", line[..at]) == expected
-      for stray in ["?", "="] {
-        garbled = "{line[..at]}{stray}{line[at + 1..]}"
-        expect garbled == line or run_command("decode --text", garbled) == expected
-      }
-    }
-
-    // This line is well formed, so it's the second reading's checksum that fails.
-    expect run_command("receipt --text", "{line[..20]}+{line[21..]}") == CommandResult {
-      ..refused("the batch is cut short or damaged from byte 10"),
-      stdout: receipts.line("9"),
-    }
-  })
-}
-
-test "the shore doesn't guess a batch's form, and takes empty input as either" with scenarios {
-  (command, nothing) = each(("decode", ""), ("receipt", "*00000000\n"))
-  with_nine_readings(() => {
-    _ = output_of("batch s --bytes 1000 --out raw")
-    _ = output_of("batch s --bytes 1000 --text --out line")
-    expect output_of("{command} --text line") == output_of("{command} raw")
-    expect run_command(each("{command} line", "{command} --text raw")) == CommandResult {
-      ..refused("the batch is cut short or damaged from byte 0"),
-      stdout: nothing,
-    }
-
-    expect output_of("{command} --text") == nothing and output_of(command) == nothing
-  })
-}
-
-test "a batch can't overwrite the spool" with scenarios {
-  with_nine_readings(() => {
-    expect run_command("batch s --bytes 99 --out s/manifest {each("", "--text")}")
-      == refused("--out can't be in the spool's folder")
-  })
-}
-
-fn on_disk(change: fn() fails io.Error) {
-  main_host().run_function(() => change() catch e { panic("{e}") })
-}
-
-fn link(at: Path, target: Path) { on_disk(() => file_details.make_symlink(target, at)) }
-
-test "a batch can't go through a link to a new file in the spool's folder" with scenarios {
-  with_nine_readings(() => {
-    write_file("other/notes", "")
-    link("direct", "s/new")
-    link("chained", "direct")
-    link("absolute", "/here/s/new")
-    link("other/relative", "../s/new")
-    link("alias", "s")
-    link("aliased", "alias/new")
-    out = each("direct", "chained", "absolute", "other/relative", "aliased", "alias/new")
-    expect run_command("batch {each("s", "alias")} --bytes 99 --out {out}")
-      == refused("--out can't be in the spool's folder")
-    expect size_of_file("new") is none
-  })
-}
-
-test "a batch can go through a link to a new file elsewhere" with scenarios {
-  with_nine_readings(() => {
-    link("outbox", "sent")
-    _ = output_of("batch s --bytes 20 --out outbox")
-    expect output_of("decode sent") == "9 90 abc\n5 50 abc\n"
-  })
-}
-
-test "the next contact fills the gaps that the acknowledgments leave" with scenarios {
-  with_nine_readings(() => {
-    expect contact(30) == "9 90 abc\n5 50 abc\n3 30 abc\n"
-
-    // Reading 5 never arrived, which leaves the widest gap from 30 to 90.
-    expect output_of("ack s", receipts.line("3,9")) == "acknowledged 3,9\n"
-    expect contact(20) == "6 60 abc\n4 40 abc\n"
-    expect output_of("ack s", receipts.line("3,9")) == ""
-    expect output_of("ack s", receipts.line("1-8")) == "acknowledged 1-2,4-8\n"
-    expect contact(100) == "" and output_of("add s", "95 abc\n") == "added 10\n"
-  })
-}
-
-test "one bad range refuses the whole receipt" with scenarios {
-  with_nine_readings(() => {
-    before = output_of("list s")
-    expect run_command("ack s", receipts.line("1,8-10")) == refused("reading 10 was never added")
-    expect run_command("ack s", receipts.line("1,5-2"))
-      == refused("\"5-2\" isn't a range such as 7 or 7-12")
-    expect run_command("ack s --unchecked", "1,2")
-      == refused("the ranges don't end with a newline, so they may be cut short")
-    expect output_of("list s") == before
-  })
-}
-
-test "bare ranges need --unchecked, which still refuses a wrong check" with scenarios {
-  with_nine_readings(() => {
-    mixed = "3,5,9*8db5373a\n1-2\n"
-    expect run_command("ack s", mixed) == refused("a receipt has no check")
-    expect run_command("ack s --unchecked", "1-2\n3,5-9*8db5373a\n")
-      == refused("a receipt doesn't match its check")
-    expect output_of("ack s --unchecked", mixed) == "acknowledged 1-3,5,9\n"
-  })
-}
-
-test "a receipt with a flipped bit is refused" with scenarios {
-  with_nine_readings(() => {
-    before = output_of("list s")
-    expect contact(30) == "9 90 abc\n5 50 abc\n3 30 abc\n"
-    outcome = run_command("ack s", output_of("receipt batch").replace("5,9", "5-9"))
-    expect outcome.exit_code == 1 and outcome.stderr.contains("check")
-    expect output_of("list s") == before
-  })
-}
-
-test "whichever byte of a receipt changes, it releases only what the shore named" (
-  arrivals: u16,
-  flipped_bits: u8,
-) with scenarios {
-  set_time_limit(120s)
-  ids = List.filled_by(9, i => i + 1)
-  arrived = ids.filter(id => (arrivals >> (id - 1)) % 2 == 1)
-  with_nine_readings(() => {
-    receipt = output_of("receipt", arrived.flat_map(id => Reading { id, time: id }.encode()))
-    for at in 0..receipt.size {
-      var garbled = copy receipt.bytes
-      garbled[at] ^= flipped_bits
-      _ = run_command("ack s", garbled)
-    }
-
-    _ = output_of("ack s", receipt)
-    unnamed = ids.filter(id => not arrived.has(id))
-    expect output_of("list s") == unnamed.map(id => "{id} {id}0 abc\n").join("")
-  })
-}
-
-test "the log of acknowledgments starts afresh once its ranges have merged" with scenarios {
-  with_nine_readings(() => {
-    _ = output_of("ack s", receipts.line("1,5,7,9"))
-    expect size_of_file("00000000.ack") == 36
-    _ = output_of("ack s", receipts.line("6,8"))
-    expect size_of_file("00000000.ack") is none and size_of_file("00000004.ack") == 18
-    expect output_of("list s") == "2 20 abc\n3 30 abc\n4 40 abc\n"
-  })
-}
-
-test "a mostly acknowledged segment has the rest of its readings copied forward" with scenarios {
-  with_nine_readings(() => {
-    _ = output_of("ack s", receipts.line("1,3"))
-    expect size_of_file("00000001.seg") == 40
-    _ = output_of("ack s", receipts.line("4"))
-    expect size_of_file("00000001.seg") is none
-    expect output_of("decode s/00000003.seg") == "9 90 abc\n2 20 abc\n"
-    expect ids_in(output_of("list s")) == "2 5 6 7 8 9"
-  })
-}
-
-// After `scattered_receipt`, each segment keeps two readings. The fourth waits for the second round
-// of compaction, and has room for one more.
-fn with_four_segments(scene: fn()) {
-  with_tool(() => {
-    _ = output_of("init s --capacity 1000 --segment-size 60")
-    _ = output_of("add s", numbered_lines(23, first: 1, step: 1))
-    scene()
-  })
-}
-
-const scattered_receipt = receipts.line("3-6,9-12,15-18,21-23")
-
-test "readings aren't copied into a segment that's about to be compacted" with scenarios {
-  with_four_segments(() => {
-    _ = output_of("ack s", scattered_receipt)
-    expect output_of("list s") == [1, 2, 7, 8, 13, 14, 19, 20].map(id => "{id} {id} abc\n").join("")
   })
 }
 
@@ -498,22 +221,6 @@ test "a segment with the wrong readings in it is noticed" with scenarios {
     }
   })
 }
-
-// The machine's files, or just those whose paths begin with `prefix`.
-fn all_files(prefix: Str = "") -> Map<Text, List<u8>> {
-  var files = main_host().edit_disk(disk => copy disk.files)
-  files.retain((path, _) => path.starts_with(prefix))
-  files
-}
-
-fn damage(name: Str, harm: Harm) {
-  path = "s/{name}"
-  sound = read_file_bytes(path)
-  main_host().edit_disk(disk => inflict(harm, edit disk.files, path))
-  expect read_file_bytes(path) != sound
-}
-
-fn flip_bit(name: Str, at: u8) { damage(name, :flip(at, 1)) }
 
 test "a buoy survives a clock glitch, a garbled receipt and two bad segments" with scenarios {
   with_tool(() => {
@@ -646,27 +353,6 @@ test "repair leaves a sound spool as it is, even what was never committed" with 
   })
 }
 
-// Between them, these append to and rewrite a log, drop readings, and compact in several rounds.
-table Run       | arguments: Str         | input: Str {
-  add_with_room | "add s"                | "100 abc\n"
-  add_when_full | "add s"                | "101 abc\n110! abc\n120 abc\n130 abc\n140 abc\n150 abc\n"
-  ack_one       | "ack s"                | receipts.line("2")
-  ack_most      | "ack s"                | receipts.line("1-4,6,8")
-  ack_edges     | "ack s"                | receipts.line("2,6,8")
-  list          | "list s"               | ""
-  batch         | "batch s --bytes 1000" | ""
-}
-
-// Only a batch shows the times in the log of acknowledgments, which decide its order.
-const state_commands: List<Text> = ["list s", "losses s", "batch s --bytes 1000"]
-
-fn with_busy_spool(scene: fn()) {
-  with_nine_readings(capacity: 100, () => {
-    _ = output_of("ack s", receipts.line("1,7"))
-    scene()
-  })
-}
-
 test "whichever file is missing, the spool is damaged and the file is named" with scenarios {
   with_busy_spool(() => {
     _ = output_of("add s", Run.add_when_full.input)
@@ -757,10 +443,6 @@ test "whatever fails, a round that fills several large segments loses nothing" w
     check_all_or_nothing("ack s", receipt, reads: ["list s"])
   })
 }
-
-fn ids_in(listing: Str) -> Text { listing.lines().map(line => line.cut(' ').0).join(" ") }
-
-fn next_ids() -> Text { ids_in(contact(1000)) }
 
 // This receipt moves an edge of each logged range, and has the log rewritten. If either edge kept
 // its old time, readings 3 to 5 would go in another order.
@@ -1031,19 +713,6 @@ test "a command that's waiting for its input keeps to its own spool, or else fai
     command.close_input()
     expect command.wait_for_exit(1s) == if how is :move | :relink { 0 } else { 3 }
     expect_new_spool_to_have(files, how)
-  })
-}
-
-// A spool in r, where the user has saved two receipts, and acknowledged each.
-fn with_saved_receipts(scene: fn()) {
-  with_tool(() => {
-    expect output_of("init r --capacity 1000 --segment-size 36") == ""
-    expect output_of("add r", numbered_lines(9, "calm", first: 210)) == "added 1-9\n"
-    write_file("r/20270106.ack", "1-3,5*bc207b1d\n")
-    write_file("r/20270107.ack", "9*1a2cc12c\n")
-    expect output_of("ack r r/20270106.ack") == "acknowledged 1-3,5\n"
-    expect output_of("ack r r/20270107.ack") == "acknowledged 9\n"
-    scene()
   })
 }
 
