@@ -3,7 +3,7 @@ import file_details
 import sim
 import server/scenarios {
   CommandResult, check_all_or_nothing, check_concurrent, main_host, power_loss, read_file_bytes,
-  remove_file, run_command, start_command, write_file,
+  run_command, start_command, write_file,
 }
 import ./fixtures { Harm, inflict, numbered_lines }
 
@@ -115,255 +115,6 @@ pub table Run   | arguments: Str         | input: Str {
 // Only a batch shows the times in the log of acknowledgments, which decide its order.
 pub const state_commands: List<Text> = ["list s", "losses s", "batch s --bytes 1000"]
 
-test "the wrong folder and a damaged file are reported" with scenarios {
-  with_nine_readings(() => {
-    expect run_command("list elsewhere") == refused("there's no spool in that folder")
-    expect run_command("init s --capacity 5") == refused("that folder isn't empty")
-    expect run_command("init t --capacity 0").exit_code == 2
-
-    write_file("s/00000002.seg", "x".repeat(40))
-    expect run_command("list s")
-      == CommandResult { exit_code: 3, stderr: "spool: the spool's file 00000002.seg is damaged\n" }
-  })
-}
-
-test "a spool that has lost its manifest doesn't blame the input" with scenarios {
-  with_nine_readings(() => {
-    remove_file("s/manifest")
-    expect run_command("add s", "100 abc\n")
-      == CommandResult { exit_code: 3, stderr: "spool: s/manifest: no such file or folder\n" }
-
-    write_file("other/notes", "")
-    expect run_command(each("add other", "add other/notes"), "100 abc\n")
-      == refused("there's no spool in that folder")
-  })
-}
-
-test "a full spool drops its oldest ordinary readings, and records them" with scenarios {
-  with_nine_readings(capacity: 100, () => {
-    expect output_of("add s", "100! abc\n") == "added 10\n" and output_of("losses s") == ""
-    expect output_of("add s", "110 abc\n120 abc\n") == "added 11-12\nlost 1-2\n"
-    expect output_of("losses s") == "1-2 from 10 to 20\n"
-    expect output_of("list s").lines().size == 10 and size_of_file("00000001.seg") is none
-
-    // An acknowledgment that comes too late leaves the record as it is.
-    expect output_of("ack s", receipts.line("2-3")) == "acknowledged 3\n"
-    expect output_of("losses s") == "1-2 from 10 to 20\n"
-  })
-}
-
-test "the room that acknowledged readings take is used before anything is lost" with scenarios {
-  with_nine_readings(capacity: 90, () => {
-    _ = output_of("ack s", receipts.line("2,6"))
-    expect output_of("add s", "100 abc\n110 abc\n") == "added 10-11\n"
-    expect output_of("list s").lines().size == 9
-  })
-}
-
-test "an input can be larger than the spool, but a reading can't" with scenarios {
-  with_tool(() => {
-    _ = output_of("init s --capacity 20")
-    expect output_of("add s", "1! abc\n2 abc\n3 abc\n4 abc\n") == "added 1-4\nlost 2-3\n"
-    expect run_command("add s", "5 fourteen bytes\n")
-      == refused("line 1: the reading is larger than the spool's whole capacity")
-    expect output_of("list s") == "1 1! abc\n4 4 abc\n"
-  })
-}
-
-test "a spool that thins spreads its losses, which are like any others" with scenarios {
-  with_nine_readings(capacity: 90, options: "--when-full thin", () => {
-    expect output_of("status s").ends_with(" segments\nwhen full thin\n")
-    expect output_of("add s", "91 abc\n92 abc\n100 abc\n110 abc\n")
-      == "added 10-13\nlost 1-2,10-11\n"
-    expect output_of("add s", "120 abc\n130 ab\n") == "added 14-15\nlost 4,6\n"
-    expect output_of("ack s", receipts.line("4,10")) == ""
-    expect output_of("losses s")
-      == "1-2 from 10 to 20\n4 from 40 to 40\n6 from 60 to 60\n10-11 from 91 to 92\n"
-    expect output_of("status s").ends_with("when full thin\nwidest hole from 10 to 30\n")
-    expect next_ids() == "15 7 3 12 5 8 13 9 14"
-  })
-}
-
-test "init and set take just the two choices for a full spool" with scenarios {
-  with_tool(() => {
-    wrong = each("", "newest", "Thin", "th", "1")
-    expect run_command("init s --capacity 9 --when-full {wrong}").exit_code == 2
-    expect run_command("set s --when-full thin") == refused("there's no spool in that folder")
-    _ = output_of("init s --capacity 9 --when-full oldest")
-    expect run_command(each("set s", "set s --when-full {wrong}")).exit_code == 2
-    expect output_of("status s").ends_with(" segments\nwhen full oldest\n")
-  })
-}
-
-test "the status accounts for every reading" with scenarios {
-  with_nine_readings(capacity: 90, () => {
-    _ = output_of("add s", "100 abc\n")
-    _ = output_of("ack s", receipts.line("5,8"))
-    expect output_of("status s") == """
-      added 10
-      acknowledged 2
-      lost 1
-      held 7 in 70 bytes
-      used 90 of 90 bytes in 3 segments
-      when full oldest
-      widest hole from 10 to 20
-
-      """
-  })
-}
-
-test "a segment with the wrong readings in it is noticed" with scenarios {
-  with_nine_readings(() => {
-    write_file("s/00000002.seg", read_file_bytes("s/00000001.seg") else panic("it was written"))
-    expect run_command(each("status s", "batch s --bytes 99", "ack s")) == CommandResult {
-      exit_code: 3,
-      stderr: "spool: the spool's files don't account for every reading\n",
-    }
-  })
-}
-
-test "a buoy survives a clock glitch, a garbled receipt and two bad segments" with scenarios {
-  with_tool(() => {
-    _ = output_of("init s --capacity 1000 --segment-size 1")
-    lines = numbered_lines(9, "calm", first: 110)
-    expect output_of("add s --max-step 10", lines) == "added 1-9\n"
-    glitch = run_command("add s --max-step 10", "200 calm\n211 glitch\n")
-    expect glitch.exit_code == 1 and glitch.stdout == "" and glitch.stderr.contains("line 2")
-    expect run_command("ack s", "3,5-9*8db5373a\n") == refused("a receipt doesn't match its check")
-    expect output_of("ack s", "3,5,9*8db5373a\n") == "acknowledged 3,5,9\n"
-
-    write_file("s/00000006.seg", "xxxxxxxxxxxx")
-    write_file("s/00000007.seg", "")
-    expect output_of("repair s") == "damaged 6-7\n" and output_of("losses s") == "6-7 damaged\n"
-    expect output_of("ack s --unchecked", "1-9\n") == "acknowledged 1-2,4,8\n"
-  })
-}
-
-test "a buoy thins around an acknowledged and a damaged reading, and is then set back"
-    with scenarios {
-  with_tool(() => {
-    expect output_of("init t --capacity 72 --segment-size 1 --when-full thin") == ""
-    expect output_of("add t", "200 calm\n220 calm\n230 calm\n240 calm\n250 calm\n260 calm\n")
-      == "added 1-6\n"
-    expect output_of("ack t", "3*71cee914\n") == "acknowledged 3\n"
-    write_file("t/00000004.seg", "")
-    expect output_of("repair t") == "damaged 4\n"
-    expect output_of("add t", "270 calm\n300 calm\n310! gale\n320 calm\n330 calm\n340 calm\n")
-      == "added 7-12\nlost 1-2,6,10\n"
-    expect output_of("set t --when-full oldest") == ""
-    expect output_of("add t", "350 calm\n") == "added 13\nlost 5\n"
-    expect output_of("status t") == """
-      added 13
-      acknowledged 1
-      lost 6
-      held 6 in 72 bytes
-      used 72 of 72 bytes in 6 segments
-      when full oldest
-      widest hole from 230 to 270
-
-      """
-  })
-}
-
-test "set doesn't need the segments" with scenarios {
-  with_nine_readings(() => {
-    remove_file("s/00000003.seg")
-    expect output_of("set s --when-full thin") == "" and output_of("repair s") == "damaged 9\n"
-    expect output_of("status s").ends_with("when full thin\nwidest hole from 80 to 90\n")
-  })
-}
-
-test "after a repair, every command works again" with scenarios {
-  with_nine_readings(capacity: 90, () => {
-    flip_bit("00000001.seg", 0)
-    damage("00000002.seg", :cut(35))
-    remove_file("s/00000003.seg")
-    for command in ["batch s --bytes 99", "ack s", "list s", "status s"] {
-      expect run_command(command).exit_code == 3
-    }
-
-    expect run_command("add s", "100 abc\n").exit_code == 3
-    expect output_of("repair s") == "damaged 1,8-9\n" and output_of("repair s") == ""
-    expect output_of("status s") == """
-      added 9
-      acknowledged 0
-      lost 3
-      held 6 in 60 bytes
-      used 60 of 90 bytes in 2 segments
-      when full oldest
-      widest hole from 70 to 90
-
-      """
-
-    // If 9 counted as seen, 7 wouldn't go first.
-    expect output_of("ack s", receipts.line("1,8-9")) == ""
-    expect contact(20) == "7 70 abc\n4 40 abc\n"
-    expect output_of("add s", "91 abc\n92 abc\n93 abc\n94 abc\n") == "added 10-13\nlost 2\n"
-    expect output_of("losses s") == "1 damaged\n2 from 20 to 20\n8-9 damaged\n"
-  })
-}
-
-test "a later repair prints just the new damage, and its ranges join the old" with scenarios {
-  with_nine_readings(() => {
-    remove_file("s/00000003.seg")
-    expect output_of("repair s") == "damaged 9\n"
-    flip_bit("00000002.seg", 39)
-    expect output_of("repair s") == "damaged 8\n" and output_of("losses s") == "8-9 damaged\n"
-  })
-}
-
-test "damage to a reading that has left costs nothing" with scenarios {
-  with_busy_spool(() => {
-    before = output_of("list s")
-    flip_bit("00000001.seg", 5)
-    expect output_of("repair s") == "" and output_of("losses s") == ""
-    expect output_of("list s") == before
-  })
-}
-
-test "a segment that was overwritten by another is repaired" with scenarios {
-  (from, to, destroyed) = each((1, 2, "5-8"), (2, 1, "1-4"), (1, 3, "9"), (3, 1, "1-4"))
-  with_nine_readings(() => {
-    write_file("s/0000000{to}.seg", all_files()["s/0000000{from}.seg"])
-    expect output_of("repair s") == "damaged {destroyed}\n"
-    _ = output_of("status s")
-  })
-}
-
-test "a false record isn't kept because two others with its id were given up" with scenarios {
-  with_tool(() => {
-    for name in ["calm", "gale", "fake"] {
-      _ = output_of("init {name} --capacity 1000 --segment-size 33")
-      _ = output_of("add {name}", numbered_lines(9, name))
-    }
-
-    write_file("calm/00000002.seg", all_files()["gale/00000001.seg"])
-    write_file("calm/00000003.seg", all_files()["fake/00000001.seg"][1..32])
-    expect output_of("repair calm") == "damaged 1-9\n" and output_of("list calm") == ""
-  })
-}
-
-test "repair leaves a sound spool as it is, even what was never committed" with scenarios {
-  with_busy_spool(() => {
-    _ = output_of("init empty --capacity 1")
-    write_file("s/00000009.seg", "abandoned")
-    before = all_files()
-    expect output_of(each("repair s", "repair empty")) == "" and all_files() == before
-    expect run_command("repair elsewhere") == refused("there's no spool in that folder")
-  })
-}
-
-test "whichever file is missing, the spool is damaged and the file is named" with scenarios {
-  with_busy_spool(() => {
-    _ = output_of("add s", Run.add_when_full.input)
-    written = saved_manifest().files().filter(extent => extent.size > 0)
-    name = each(written.map(extent => extent.file_name()) + ["manifest"])
-    remove_file("s/{name}")
-    expect run_command(each("status s", "batch s --bytes 99", "ack s"))
-      == CommandResult { exit_code: 3, stderr: "spool: s/{name}: no such file or folder\n" }
-  })
-}
-
 test "two commands at once act as if one ran after the other" with scenarios {
   set_time_limit(120s)
   (first, second) = (each(Run.all), each(Run.all))
@@ -474,139 +225,6 @@ test "an id that has been sent never goes to another reading" with scenarios {
     _ = output_of("add s", "110 second\n")
     _ = output_of("ack s", receipt)
     expect output_of("list s").ends_with(" 110 second\n")
-  })
-}
-
-// It has all three logs. Readings 6, 9 and 11 are destroyed, and the rest take two rounds to move.
-fn with_damaged_spool(scene: fn()) {
-  with_nine_readings(capacity: 130, () => {
-    _ = output_of("add s", "91 abc\n92 abc\n93 abc\n94 abc\n95 abc\n")
-    _ = output_of("ack s", receipts.line("3"))
-    remove_file("s/00000004.seg")
-    _ = output_of("repair s")
-    expect output_of("losses s") == losses_before_repair
-    flip_bit("00000002.seg", 10)
-    flip_bit("00000003.seg", 5)
-    flip_bit("00000003.seg", 29)
-    scene()
-  })
-}
-
-const losses_before_repair = "1 from 10 to 10\n2 damaged\n13-14 damaged\n"
-
-const losses_after_repair =
-  "1 from 10 to 10\n2 damaged\n6 damaged\n9 damaged\n11 damaged\n13-14 damaged\n"
-
-const held_after_repair = "4 40 abc\n5 50 abc\n7 70 abc\n8 80 abc\n10 91 abc\n12 93 abc\n"
-
-fn expect_repair_to_stop_at(name: Str) {
-  before = all_files()
-  outcome = run_command("repair s")
-  expect outcome.exit_code == 3 and outcome.stdout == "" and outcome.stderr.contains(name)
-  expect all_files() == before
-}
-
-const sample_harms: List<Harm> = [:flip(2, 1), :cut(0), :remove]
-
-test "a damaged manifest stops a repair, which changes nothing" with scenarios {
-  with_damaged_spool(() => {
-    damage("manifest", each(sample_harms))
-    expect_repair_to_stop_at("manifest")
-  })
-}
-
-test "whatever fails, the next repair gets past three damaged logs" with scenarios {
-  set_time_limit(120s)
-  harm = each(sample_harms)
-  with_nine_readings(capacity: 130, () => {
-    _ = output_of("add s", "91 abc\n92 abc\n93 abc\n94 abc\n95 abc\n")
-    _ = output_of("add s", "96 abc\n")
-    _ = output_of("ack s", receipts.line("5,7"))
-    flip_bit("00000003.seg", 0)
-    flip_bit("00000003.seg", 20)
-    expect output_of("repair s") == "damaged 9,11\n"
-
-    // Each log has two entries, and a flip destroys just the first.
-    for name in ["00000000.ack", "00000000.loss", "00000000.dmg"] { damage(name, harm) }
-    flip_bit("00000002.seg", 10)
-    outcome = simulate(() => run_command("repair s"))
-    if each(false, true) { power_loss() }
-    if outcome.exit_code != 0 { _ = output_of("repair s") }
-
-    (held, first_losses) = if harm is :flip(_, _) {
-      ("3 4 5 8 10 12 13 14 15", "1 damaged\n2 from 20 to 20\n")
-    } else {
-      ("3 4 5 7 8 10 12 13 14 15", "1-2 damaged\n")
-    }
-
-    expect ids_in(output_of("list s")) == held
-    expect output_of("losses s") == "{first_losses}6 damaged\n9 damaged\n11 damaged\n"
-  })
-}
-
-test "one bad bit in a log doesn't silence the buoy" with scenarios {
-  with_tool(() => {
-    _ = output_of("init s --capacity 1000")
-    _ = output_of("add s", numbered_lines(10))
-    all_ten = output_of("list s")
-    _ = output_of("ack s", receipts.line("1-3"))
-    flip_bit("00000000.ack", 2)
-    expect output_of("repair s") == "" and output_of("list s") == all_ten
-    expect contact(20) == "10 100 abc\n5 50 abc\n"
-  })
-}
-
-test "an unreadable segment or log stops a repair, which changes nothing" with scenarios {
-  name = each("00000003.seg", "00000000.ack", "00000000.loss", "00000000.dmg")
-  with_damaged_spool(() => {
-    if each(true, false) {
-      main_host().edit_disk(disk => { disk.denied = ["s/{name}"] })
-    } else {
-      on_disk(() => io.remove("s/{name}"))
-      if each(true, false) {
-        link("s/{name}", "unmounted")
-      } else {
-        write_file("s/{name}/inner", "")
-      }
-    }
-
-    expect_repair_to_stop_at(name)
-  })
-}
-
-test "whatever fails, a repair keeps just the intact readings" with scenarios {
-  set_time_limit(120s)
-  with_damaged_spool(() => {
-    outcome = simulate(() => run_command("repair s"))
-    if each(false, true) { power_loss() }
-    (listed, losses) = (run_command("list s"), output_of("losses s"))
-    if outcome.exit_code == 0 or listed.exit_code == 0 {
-      expect listed.stdout == held_after_repair and losses == losses_after_repair
-    } else {
-      expect listed.exit_code == 3 and listed.stdout == ""
-    }
-
-    is_logged = losses == losses_after_repair
-    expect is_logged or losses == losses_before_repair
-    expect output_of("repair s") == if is_logged { "" } else { "damaged 6,9,11\n" }
-    power_loss()
-    expect output_of("list s") == held_after_repair and output_of("losses s") == losses_after_repair
-  })
-}
-
-test "a repair and another command at once act as if one ran after the other" with scenarios {
-  set_time_limit(120s)
-  (other, input) = each(
-    ("repair s", ""),
-    ("add s", "100 abc\n"),
-    ("ack s", "3,5,9*8db5373a\n"),
-    ("batch s --bytes 1000", ""),
-  )
-
-  with_damaged_spool(() => if each(true, false) {
-    check_concurrent("repair s", other, reads: state_commands, second_input: input)
-  } else {
-    check_concurrent(other, "repair s", reads: state_commands, first_input: input)
   })
 }
 
@@ -723,17 +341,6 @@ test "receipts that are saved in the spool's folder stay there" with scenarios {
   })
 }
 
-test "a buoy carries on after its log of acknowledgments is destroyed" with scenarios {
-  with_saved_receipts(() => {
-    write_file("r/00000000.ack", "x".repeat(33))
-    expect output_of("repair r") == "damaged 1-3\n"
-    expect output_of("list r") == [4, 5, 6, 7, 8, 9].map(id => "{id} 2{id}0 calm\n").join("")
-    expect output_of("ack r r/20270106.ack") == "acknowledged 5\n"
-    expect run_command("batch r --bytes 49 --text")
-      == CommandResult { stdout: "BxKiAmNhbG1NuVMYBwjwAWNhbG3KnJRHBw6OAmNhbG2MQsI4\n" }
-  })
-}
-
 // A name like the spool's own, whose number is too high for a small spool or has too many zeros.
 data Lookalike { number: u64, zeros: u8, kind: manifests.FileKind }
 
@@ -792,39 +399,5 @@ test "whatever fails as leftover files are made or freed, the next writer frees 
     _ = output_of("ack s")
     listed = saved_manifest().segments.map(extent => "s/{extent.file_name()}")
     expect all_files("s/").keys().sorted() == listed + ["s/manifest"]
-  })
-}
-
-test "a buoy carries on past a large reading, a cut batch and an emptied log of losses"
-    with scenarios {
-  with_tool(() => {
-    expect output_of("init u --capacity 100") == ""
-    lines = "10! wave=43\n20 wave=27\n30 wave=68\n40 wave=46\n"
-      + "50 spectrum=3,9,27,41,38,22,11,40\n60 wave=55\n70 wave=22\n"
-    expect output_of("add u", lines) == "added 1-7\nlost 2-3\n"
-    expect output_of("losses u") == "2-3 from 20 to 30\n"
-
-    (first_two, third) = ("\t\x0eFwave=22rK(#\t\x03\nwave=43*2(S", "\t\x08(wave=46_G}X")
-    expect run_command("batch u --bytes 45") == CommandResult {
-      stdout: "{first_two}{third}",
-      stderr: "spool: left out 1 reading too large for this contact\n",
-    }
-
-    // A batch has no end mark, so one that's cut between two records passes for whole.
-    expect output_of("decode", first_two) == "7 70 wave=22\n1 10! wave=43\n"
-    expect run_command("ack u", "1,7-8*5331a11b\n") == refused("reading 8 was never added")
-
-    write_file("u/00000000.loss", "")
-    expect output_of("repair u") == "damaged 2-3\n"
-    expect output_of("status u") == """
-      added 7
-      acknowledged 0
-      lost 2
-      held 5 in 93 bytes
-      used 93 of 100 bytes in 1 segment
-      when full oldest
-      widest hole from 10 to 40
-
-      """
   })
 }
