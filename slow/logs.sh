@@ -1,9 +1,7 @@
 #!/bin/sh
 # Three buoys whose logs grow in different ways, and have to stay in the room that README.md allows.
 # It takes two minutes. Run it in an empty folder, with the built program's path in PROGRAM.
-set -eu
-
-spool() { "$PROGRAM" "$@"; }
+. "$(dirname "$0")/../test/common.sh"
 
 # Takes the spool, the size of an entry, and the most readings that it has held.
 expect_room() {

@@ -1,18 +1,13 @@
 #!/bin/sh
 # A week of readings is damaged and repaired, in many segments and in one. Every reading has to come
 # back unchanged, or else be listed as damaged.
-set -eu
-export LC_ALL=C
-
-spool() { "$PROGRAM" "$@"; }
+. "$(dirname "$0")/common.sh"
 
 # From reading 8,192 on, each record takes 40 bytes.
 awk 'BEGIN { for (i = 0; i < 604800; i++) printf "%d wave=%022d\n", 1799280000 + i, i }' > week
 
 expect_the_rest() {
-  spool losses "$1" > losses
-  awk 'NR == FNR { n = split($1, end, "-"); for (id = end[1]; id <= end[n]; id++) lost[id]; next }
-    !(FNR in lost) { print FNR, $0 }' losses week > expected
+  readings_not_lost "$1" week > expected
   spool list "$1" | cmp - expected
   spool status "$1" | grep -qx "lost $2"
 }

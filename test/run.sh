@@ -1,8 +1,6 @@
 #!/bin/sh
 # Tries the built program, $PROGRAM, on real files and pipes. It runs in an empty folder.
-set -eu
-
-spool() { "$PROGRAM" "$@"; }
+. "$(dirname "$0")/common.sh"
 
 expect() {
   [ "$1" = "$2" ] || { echo "expected '$2', but got '$1'"; exit 1; }

@@ -1,19 +1,12 @@
 #!/bin/sh
 # A week of readings, one each second, overflows the spool, which is then drained over a link that
 # drops. Every reading has to end up on shore, once and unchanged, or else in a loss record.
-set -eu
-export LC_ALL=C
-
-spool() { "$PROGRAM" "$@"; }
+. "$(dirname "$0")/common.sh"
 
 capacity=20000000
 allowance=3000000
 
-awk 'BEGIN {
-  for (i = 0; i < 604800; i++)
-    printf "%d%s wave=%.2f wind=%d temp=%.1f\n", 1799280000 + i, i % 9973 ? "" : "!",
-      i % 700 / 100, i % 41, 8 + i % 50 / 10
-}' > week
+storm_readings $week_seconds > week
 
 spool init buoy --capacity $capacity
 split -l 86400 week day.
@@ -36,9 +29,6 @@ done
 spool status buoy | grep -qx "used 0 of $capacity bytes in 0 segments"
 [ "$(cat buoy/* | wc -c)" -le 100000 ]
 
-spool losses buoy > losses
-[ -s losses ]
-awk 'NR == FNR { n = split($1, ends, "-"); for (id = ends[1]; id <= ends[n]; id++) lost[id]; next }
-  !(FNR in lost) { print FNR, $0 }' losses week > expected
+readings_not_lost buoy week > expected
 sort -n shore | cmp - expected
 [ "$(grep -c '!' shore)" = "$(grep -c '!' week)" ]

@@ -1,18 +1,11 @@
 #!/bin/sh
 # A week of readings, one each second, is sent as text: first in one line, and then over a link that
 # drops. Every reading has to end up on shore, once and unchanged.
-set -eu
-export LC_ALL=C
-
-spool() { "$PROGRAM" "$@"; }
+. "$(dirname "$0")/common.sh"
 
 allowance=8000000
 
-awk 'BEGIN {
-  for (i = 0; i < 604800; i++)
-    printf "%d%s wave=%.2f wind=%d temp=%.1f\n", 1799280000 + i, i % 9973 ? "" : "!",
-      i % 700 / 100, i % 41, 8 + i % 50 / 10
-}' > week
+storm_readings $week_seconds > week
 awk '{ print NR, $0 }' week > expected
 
 spool init buoy --capacity 30000000

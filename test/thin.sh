@@ -1,21 +1,14 @@
 #!/bin/sh
 # A week of readings, one each second, goes into a spool that thins and has room for a tenth of
 # them. No hole may be wide, and every reading has to end up on shore or else in a loss record.
-set -eu
-export LC_ALL=C
-
-spool() { "$PROGRAM" "$@"; }
+. "$(dirname "$0")/common.sh"
 
 capacity=2400000
 
-awk 'BEGIN {
-  for (i = 0; i < 604820; i++)
-    printf "%d%s wave=%.2f wind=%d temp=%.1f\n", 1799280000 + i, i % 9973 ? "" : "!",
-      i % 700 / 100, i % 41, 8 + i % 50 / 10
-}' > storm
+storm_readings $((week_seconds + 20)) > storm
 
 spool init buoy --capacity $capacity --when-full thin
-head -n 604800 storm | timeout 30 "$PROGRAM" add buoy > /dev/null
+head -n $week_seconds storm | timeout 30 "$PROGRAM" add buoy > /dev/null
 tail -n 20 storm | while read -r line; do
   echo "$line" | spool add buoy > /dev/null
   [ "$(cat buoy/*.seg | wc -c)" -le $capacity ]
@@ -32,12 +25,11 @@ done
 spool status buoy | grep -qx "used 0 of $capacity bytes in 0 segments"
 spool status buoy | tail -n 1 | cmp - hole
 
-# One such storm takes far less than the room that README.md says to allow.
+# This storm's logs take about 42 bytes for each reading that was kept. The limit of 80 is only this
+# test's, to catch logs that grow. It's far tighter than the room that a user is told to allow.
 [ "$(cat buoy/*.loss buoy/*.ack | wc -c)" -le $((80 * $(wc -l < shore))) ]
 
-spool losses buoy > losses
-awk 'NR == FNR { n = split($1, ends, "-"); for (id = ends[1]; id <= ends[n]; id++) lost[id]; next }
-  !(FNR in lost) { print FNR, $0 }' losses storm > expected
+readings_not_lost buoy storm > expected
 sort -n shore | cmp - expected
 [ "$(grep -c '!' shore)" = "$(grep -c '!' storm)" ]
 
