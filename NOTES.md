@@ -31,8 +31,7 @@
   left. A spool's first reading has no limit.
 
 ### Batches
-- The shore has seen what it has acknowledged, and what's earlier in the same batch. Making a batch
-  changes nothing, so a reading that isn't acknowledged is chosen again.
+- The shore has seen what it has acknowledged, and what's earlier in the same batch.
 - If the shore has seen a later reading, the newest held one is like any other, and waits its turn.
 - The first gap begins at the time of the first reading ever added, even if that was lost. A gap with
   no reading to send is passed over.

@@ -1,26 +1,55 @@
 # spool
 
-A transmission spool for an ocean buoy. After an outage it sends the backlog outline first: the
-newest reading, then the flagged extremes, then readings that halve the widest gaps in what the
-shore has seen. It keeps each reading until the shore acknowledges it, or storage is full.
+`spool` is a command that stores an ocean buoy's readings until the shore has them. After a storm
+cuts its link, a buoy can have days of readings and only minutes of satellite time. So `spool` sends
+an outline first: the newest reading, then those that are flagged as extremes, and then readings that
+halve the widest gaps in what the shore has seen. It keeps each reading until the shore acknowledges
+it. If storage fills or the disk is damaged, it lists the readings that were lost.
 
-Build it with `stet release -o out/spool`, and put out/ on your PATH.
+This page begins with [everyday use](#everyday-use). Read the [operator's limits](#operators-limits)
+before you deploy a buoy. The last part says [what's proved and what's only tested](#how-its-checked).
+NOTES.md has the finer rules.
+
+## Everyday use
+### Sending a backlog
+Build the program with `stet release -o out/spool`, and put out/ on your PATH. The examples on this
+page run in order, in an empty folder.
+
+On the buoy, make a spool, which is a folder, and add readings to it. Each is a line with a time and
+a payload, and a `!` after the time flags an extreme. The spool gives each reading an id, from 1 up.
 
     $ spool init buoy --capacity 1000000
     $ seq -f '%g0 calm' 8 | spool add buoy
     added 1-8
     $ printf '85! gale\n90 easing\n' | spool add buoy
     added 9-10
+
+When the buoy has a contact, make a batch that fits the bytes which the link allows. Sending it is
+up to you. On shore, `decode` prints each reading in the batch, after its id.
+
     $ spool batch buoy --bytes 50 > contact
     $ spool decode contact
     10 90 easing
     9 85! gale
     5 50 calm
     3 30 calm
-    $ spool receipt contact | spool ack buoy
+
+The shore answers with a receipt, which is one line that names the readings that arrived. Back on the
+buoy, `ack` releases those readings, and the next batch fills the widest gap that's left.
+
+    $ spool receipt contact | tee answer
+    3,5,9-10*bafec442
+    $ spool ack buoy answer
     acknowledged 3,5,9-10
     $ spool batch buoy --bytes 11 | spool decode
     7 70 calm
+
+Making a batch changes nothing. So if a batch or its receipt never arrives, those readings stay in
+the spool, and are chosen again.
+
+### Commands
+A spool keeps its readings in files called segments. Three logs name the readings that have left, as
+acknowledged, lost or damaged, and a manifest lists all of those files.
 
 | Command | What it does |
 |-|-|
@@ -35,33 +64,20 @@ Build it with `stet release -o out/spool`, and put out/ on your PATH.
 
 A missing FILE or BATCH means standard input. Each line has to end with a newline. The exit code is
 1 for refused input, 2 for a wrong command line, and 3 for a damaged spool, or any file that can't
-be read or written. Given a batch that's cut short, `decode` and `receipt` print what arrived whole,
-and exit with 1. NOTES.md has the finer rules.
+be read or written.
 
-One time far in the future blocks every true reading after it, so give `add` a `--max-step` that's
-longer than any real pause. A spool which has already taken such a time must be drained and
-replaced.
+### Receipts, and batches that are cut short
+A receipt is ranges of ids, a `*`, and a check, which is the CRC-32C of the ranges' text as eight
+lowercase hex digits. For no readings it's `*00000000`. `ack` takes several at once, and refuses them
+all if any check is missing or wrong. `--unchecked` excuses only a missing one. A receipt doesn't
+name its spool, so getting it to the right buoy is the link's job.
 
-## Replacing a spool
-Move the whole folder aside, and make a new one. That's safe even while other commands are running.
+If the link drops partway through a batch, `decode` prints the readings that arrived whole, and
+`receipt` names just those. The others stay held on the buoy. Both commands exit with 1 if the cut is
+inside a reading. But a binary batch has no end mark, so **one that's cut exactly between two
+readings looks whole, and they exit with 0.**
 
-    $ mv buoy old
-    $ spool init buoy --capacity 1000000
-
-A command finds its spool as it starts, before it waits for its input or its turn, and changes no
-other. If the folder is moved, or a link to it is changed, the command finishes on the old spool. If
-the folder is removed, or emptied for another `init`, it exits with 3. But one that's already
-writing can refill an emptied folder, and that `init` is then refused.
-
-**The limit** is other programs, which don't wait their turn. If you copy or move a spool's files
-into the folder of a running command, as in restoring a backup, it can overwrite them and lose their
-readings. So put them in a new folder, move the old one aside, and then rename the new. Don't copy a
-spool with hard links, or give `--out` a name in another spool's folder.
-
-A command that starts after the replacement gets the new spool, whose ids begin at 1 again. So keep
-the old spool's late receipts away from it, and give them to `ack old`.
-
-## Modems that take only text
+### Modems that take only text
 Give `--text` to `batch` on the buoy, and to `decode` and `receipt` on shore, which never guess the
 form of their input. The batch is then one line of standard, padded base64, or no output at all if
 it has no readings. Receipts are the same either way.
@@ -82,7 +98,7 @@ A line with no newline is cut short. One with a character outside base64, wrong 
 after its newline is damaged. Either way, `decode` and `receipt` print the readings whose bits all
 arrived before that point, or their receipt, and exit with 1.
 
-## When the spool is full
+### When the spool is full
 Ordinary readings give way first, then extremes, and never the newest. `--when-full` says which:
 
 - **`oldest`** keeps the latest stretch in full detail, and leaves nothing but extremes from before
@@ -95,7 +111,43 @@ Ordinary readings give way first, then extremes, and never the newest. `--when-f
 A hole is a run of lost or damaged readings, and reaches from the time of the reading before it to
 that of the one after. `status` ends with the worst, as in `widest hole from 230 to 270`.
 
-## Room for the logs
+### Repair
+Have the buoy's script run `repair` after an exit 3. No other command repairs anything. It deals
+with segments and logs that are changed, cut short or missing, in any mix, and leaves a sound spool
+as it is. If it's interrupted, run it again. A damaged manifest, a file that's there but can't be
+read, or intact log entries that contradict each other make it exit with 3 and give up nothing.
+`status` counts damaged readings as lost, and `losses` lists them without times, as in
+`6-7 damaged`. [What repair believes](#what-repair-believes) says which records count as intact.
+
+**A damaged log** keeps its intact entries, including those after the damage. A reading that none of
+them names is held if the segments have its intact record, even if it's then sent twice. Otherwise
+it's listed as damaged. So **the shore may already have a reading that's listed as damaged,** and
+since one entry can stand for months of acknowledgments, the range can be long.
+
+## Operator's limits
+### A time far in the future
+One time far in the future blocks every true reading after it, so give `add` a `--max-step` that's
+longer than any real pause. A spool which has already taken such a time must be drained and
+replaced.
+
+### A large reading
+One large reading can hold up the backlog, with no message, for as long as every contact also has a
+new extreme. That happens if it's next in order, and fits beside the newest reading but not beside
+the extreme too, since a batch ends at the first reading that doesn't fit.
+
+### Memory and time
+Memory grows with the backlog, to about seven times the held bytes for a batch, however small that
+batch is. So choose a capacity that the buoy has the memory to drain.
+
+With a week of readings at one a second (24 MB), a `repair` of every segment took 2.2 s and 270 MB,
+and no other command over 1 s or 220 MB. An `add` reads no segment while there's room. Once there
+isn't, it reads them all, as `batch` and `ack` do. Searching a damaged payload that isn't ASCII
+takes time that grows with the square of its size, and was 4 s for one of 2 MB.
+
+Thinning a week to a tenth in one `add` took 0.4 s and 220 MB. Adding one more reading then took
+15 ms, against 11 ms under `oldest`.
+
+### Room for the logs
 The logs lie outside the capacity, and are kept for good. **Under either setting, they grow for as
 long as readings are being lost,** and commands slow down as they do. Once the disk fills, `ack`
 fails, so size it for the spool's whole service, or drain and replace the spool in time.
@@ -136,29 +188,32 @@ being rewritten. The widest hole doubles just below 25% and 50% kept.
 | 12 MB | 50% | 2 s | 6.3 MB | 12.6 MB | 12.6 MB |
 | 20 MB | 84% | 2 s | 2.0 MB | 5.1 MB | 14.1 MB |
 
-Thinning that week to a tenth in one `add` took 0.4 s and 220 MB. Adding one more reading then took
-15 ms, against 11 ms under `oldest`.
+### Replacing a spool
+Move the whole folder aside, and make a new one. That's safe even while other commands are running.
 
-## Receipts
-A receipt is the ranges, a `*`, and the CRC-32C of the ranges' text as eight lowercase hex digits.
-For no readings it's `*00000000`. `ack` takes several at once, and refuses them all if any check is
-missing or wrong. `--unchecked` excuses only a missing one. A receipt doesn't name its spool, so
-getting it to the right buoy is the link's job.
+    $ mv buoy old
+    $ spool init buoy --capacity 1000000
 
-## Repair
-Have the buoy's script run `repair` after an exit 3. No other command repairs anything. It deals
-with segments and logs that are changed, cut short or missing, in any mix, and leaves a sound spool
-as it is. If it's interrupted, run it again. A damaged manifest, a file that's there but can't be
-read, or intact log entries that contradict each other make it exit with 3 and give up nothing.
-`status` counts damaged readings as lost, and `losses` lists them without times, as in
-`6-7 damaged`.
+A command finds its spool as it starts, before it waits for its input or its turn, and changes no
+other. If the folder is moved, or a link to it is changed, the command finishes on the old spool. If
+the folder is removed, or emptied for another `init`, it exits with 3. But one that's already
+writing can refill an emptied folder, and that `init` is then refused.
 
-**A damaged log** keeps its intact entries, including those after the damage. A reading that none of
-them names is held if the segments have its intact record, even if it's then sent twice. Otherwise
-it's listed as damaged. So **the shore may already have a reading that's listed as damaged,** and
-since one entry can stand for months of acknowledgments, the range can be long.
+**The limit** is other programs, which don't wait their turn. If you copy or move a spool's files
+into the folder of a running command, as in restoring a backup, it can overwrite them and lose their
+readings. So put them in a new folder, move the old one aside, and then rename the new. Don't copy a
+spool with hard links, or give `--out` a name in another spool's folder.
 
-**What counts as a record.** After damage, `repair` tries each later byte up to the segment's
+A command that starts after the replacement gets the new spool, whose ids begin at 1 again. So keep
+the old spool's late receipts away from it, and give them to `ack old`.
+
+### Putting files back
+An older manifest that's put back is trusted. The readings that were added since are forgotten, with
+no loss record, and their ids are used again. A segment that's put back after `repair` has given it
+up is ignored, and the next change deletes it. So restore a whole folder, and never single files.
+
+### What repair believes
+After damage, `repair` tries each later byte up to the segment's
 committed size, and carries on from the first that begins a record with a right checksum. It keeps a
 record unless its id or time contradicts the manifest, a log or a different record. Two records that
 contradict each other are both given up, unless just one of them has an unbroken run of records to
@@ -173,7 +228,7 @@ fits, and can cost the intact readings that they contradict or overlap. So encod
 carries records, say as base64. A log's entries are found in the same way and have the same limit,
 so another spool's log can pass for this one's.
 
-## Files
+### The spool's files
 A spool's folder has segments of readings (`.seg`), a log of acknowledgments (`.ack`), a log of
 losses (`.loss`), a log of damaged readings (`.dmg`) and a `manifest`, which says how much of each
 file counts. A change syncs its bytes, replaces the manifest, and only then removes the files that
@@ -181,7 +236,12 @@ it has retired. Keep it on a file system with a journal: on FAT or exFAT, a powe
 manifest as it's replaced. A spool from an earlier version still opens, but once this version has
 changed it, under either setting, that one calls its manifest damaged.
 
-**Your own files** can stay in the folder. The spool numbers its files upward from 0, with zeros in
+A segment and a batch are both a run of records. Each has a varint for the size of its body, the
+body, and a little-endian CRC-32C of both. A reading's body is a varint for twice its id, plus one
+for an extreme, then a varint for its time, and then its payload. Varints are LEB128.
+
+### Your own files
+Your own files can stay in the folder. The spool numbers its files upward from 0, with zeros in
 front to make eight digits, as in `00000012.seg`. A file with such a name and any of the four
 extensions is the spool's if its number has been used, or follows the last one used with no break,
 as an interrupted command's files do. Every command leaves any other file alone, and ignores it.
@@ -192,16 +252,11 @@ each new segment or rewritten log, which is about once for each `add` of a readi
 So `20270106.ack` lasts for many years at an `add` a minute, but only for months at one a second. A
 name with a letter or a dash before its extension, such as `2027-01-06.ack`, is always safe.
 
-A segment and a batch are both a run of records. Each has a varint for the size of its body, the
-body, and a little-endian CRC-32C of both. A reading's body is a varint for twice its id, plus one
-for an extreme, then a varint for its time, and then its payload. Varints are LEB128.
+## How it's checked
+A proof holds for every input, while a test tries only some. `stet prove --thorough` checks the
+proofs, and `stet test --thorough --scripts` runs the tests.
 
-With a week of readings at one a second (24 MB), a `repair` of every segment took 2.2 s and 270 MB,
-and no other command over 1 s or 220 MB. An `add` reads no segment while there's room. Once there
-isn't, it reads them all, as `batch` and `ack` do. Searching a damaged payload that isn't ASCII
-takes time that grows with the square of its size, and was 4 s for one of 2 MB.
-
-## What's proved
+### What's proved
 The proofs cover a command's decisions. The work around them is only tested: reading options, lines
 and receipts, loading and saving the spool's files, keeping the first and the latest time from one
 `add` to the next, and printing. So the rule that a reading leaves the spool only when it's
@@ -239,11 +294,11 @@ acknowledged or listed as lost is proved in the parts below, and only tested as 
   tested.
 - **Repair.** The search of a segment or a log finds every intact record or entry, unless it begins
   inside earlier bytes that pass for one too. Among rival records, just those that the rule under
-  Repair keeps are chosen, however many there are. Only readings that were found are kept, and just
-  the others that no entry names are given up. It's only tested which records have an unbroken run or
-  contradict the manifest or a log, which entries contradict each other, and that a damaged log is
-  rewritten. So is the whole rule that `repair` never gives up an intact reading or keeps an altered
-  one.
+  "What repair believes" keeps are chosen, however many there are. Only readings that were found are
+  kept, and just the others that no entry names are given up. It's only tested which records have an
+  unbroken run or contradict the manifest or a log, which entries contradict each other, and that a
+  damaged log is rewritten. So is the whole rule that `repair` never gives up an intact reading or
+  keeps an altered one.
 - **The right spool.** Apart from `--out`, files are changed only through an open folder, and never
   by a path. That it's the spool that the command began on is only tested.
 - **Compaction.** Each step leaves every held reading in the segments exactly once, provided that the
@@ -253,7 +308,7 @@ acknowledged or listed as lost is proved in the parts below, and only tested as 
 - **Records.** Readings, logged ranges and the manifest decode to exactly what was encoded, and so
   do the readings before a cut or any damage. That the checksums catch damage is only tested.
 
-## What's checked at run time
+### What's checked at run time
 - Every record's checksum is checked when it's read, and so is that no two segments share a file.
 - A command that reads the whole spool checks that each reading ever added is exactly one of held,
   acknowledged, lost or damaged, that none is held twice, and that the held readings' times rise
@@ -261,7 +316,7 @@ acknowledged or listed as lost is proved in the parts below, and only tested as 
   no spool that breaks those rules, and the proofs above rely on it. That it passes good spools, and
   refuses logged times that are out of order, is tested.
 
-## What's tested
+### What's tested
 - Batches, thinning, and whole histories of adds, contacts, receipts, damage, repairs and changes of
   setting, are compared with a slow model. That covers the code between the proofs, the widest hole
   and the size of the files. The damage is to segments and logs alike. Such histories are also held
